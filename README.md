@@ -1,0 +1,3 @@
+# Bridge fatigue history
+
+A strain history server that counts load cycles. SPEC.md says what it's for.

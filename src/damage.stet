@@ -1,0 +1,23 @@
+// Damage tables, which say how much damage one cycle of each strain range does.
+
+const max_rows = 4_096
+
+// A cycle whose range is at least `range`, and below the next row's, does this much damage. The
+// units are the engineer's own.
+pub data Row { range: Int, damage: Int } where range >= 1 and damage >= 0
+
+pub data DamageTable { rows: List<Row> } where is_valid(rows)
+
+// Damage never falls as the range grows, so the largest cycles are the most damaging by any table.
+fn is_valid(rows: [Row]) -> Bool {
+  1 <= rows.size <= max_rows and every i in 1..rows.size {
+    rows[i - 1].range < rows[i].range and rows[i - 1].damage <= rows[i].damage
+  }
+}
+
+pub fn DamageTable.of(take rows: List<Row>) -> DamageTable? {
+  if is_valid(rows) { DamageTable { rows } } else { none }
+}
+
+// Returns the rows as a client writes them.
+pub fn DamageTable.text(self) -> Text { @rows.map(row => "{row.range}:{row.damage}").join(" ") }

@@ -1,0 +1,11 @@
+// Why a request was rejected. A rejected request changes nothing.
+pub table Rejection | message: Str {
+  unknown           | "there's no such command"
+  args              | "the command has the wrong number of arguments"
+  bad_name          | "a name is 1 to 64 letters, digits, dots, dashes or underscores"
+  bad_number        | "a number is malformed or out of range"
+  bad_table         | "a table has 1 to 4096 rows of RANGE:DAMAGE, with rising ranges and no fall in damage"
+  no_table          | "there's no such damage table"
+  exists            | "a different damage table already has that name"
+  quota             | "that would go over one of the server's quotas"
+}

@@ -1,0 +1,73 @@
+// Handles one connection: it signs the engineer in, and then answers each line.
+import error
+import net
+import tasks
+import server/auth_throttle
+import server/config
+import server/listener
+import ./commands
+import ./protocol
+import ./rejection { Rejection }
+
+const max_sign_in_size = 1_024
+const max_line_size = 1 << 20
+
+pub const options: listener.Options = listener.Options {
+  idle_timeout: 30s,  // This is raised once the client has signed in.
+  read_timeout: 30s,
+  request_read_timeout: 2m,
+  shutdown_timeout: 4s,
+  limits: tasks.Limits { cpu: :per_slice(10s), memory: 512 << 20 },
+}
+
+pub fn handle_connection(edit connection: listener.Connection, tokens: config.Tokens) {
+  _ = sign_in(edit connection, tokens) else return
+  connection.idle_timeout = 8h
+  loop {
+    connection.mark_idle()  // A shutdown doesn't wait for a connection that is between requests.
+    line = connection.read_line(max_line_size)
+    reply = commands.run(protocol.parse(line)) catch e {
+      match e {
+        Rejection(reason) => "ERR {reason.name} {reason.message}"
+        error.Error(failure) => describe_failure(failure)
+      }
+    }
+
+    connection.send("{reply}\n")
+  }
+}
+
+// Answers the first line, and returns the engineer's name if it has a valid token.
+fn sign_in(edit connection: listener.Connection, tokens: config.Tokens) -> Text? {
+  connection.mark_idle()
+  token = protocol.parse_sign_in(connection.read_line(max_sign_in_size)) else {
+    connection.send("ERR auth begin with AUTH and your token\n")
+    return none
+  }
+
+  match auth_throttle.verify_token_text(connection.socket, token, tokens) {
+    :valid(engineer) => {
+      connection.send("OK engineer={engineer}\n")
+      return engineer
+    }
+    :invalid => connection.send("ERR auth that token isn't valid\n")
+    :try_later => connection.send("ERR busy try again later\n")
+  }
+
+  none
+}
+
+fn describe_failure(failure: error.Error) -> Text {
+  Log.line("the store failed: {failure}")
+  if failure.had_no_effect() { return "ERR down the store failed, and nothing was saved" }
+  "ERR unsure the store failed, and a write may or may not have been saved"
+}
+
+// The listener calls this whenever a connection ends, unless handle_connection returned normally.
+pub fn send_goodbye(socket: net.Conn, reason: listener.EndReason) {
+  match reason {
+    :full => _ = Net.write(socket, "ERR busy try again later\n")
+    :too_long => _ = Net.write(socket, "ERR too_long the line is too long\n")
+    :draining | :idle | :stopped(_) | :closed | :aborted => {}
+  }
+}
