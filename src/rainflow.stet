@@ -1,4 +1,5 @@
 // Rainflow counting by the four-point method, in a form that can be done a block at a time.
+part rainflow_proofs
 
 // A corrected reading, and the tick at which it was taken.
 pub data Point { tick: Int, value: Int }
@@ -36,7 +37,13 @@ fn enclosed(a: Sample, b: Sample, c: Sample, d: Sample) -> Cycle? {
 // Adds a sample to the unmatched turning points, and moves the cycles that it completes to
 // `cycles`.
 fn add_sample(edit unmatched: List<Sample>, edit cycles: List<Cycle>, sample: Sample) {
+  claim unmatched == left_by(old unmatched, sample)
+  claim cycles == old cycles + closed_by(old unmatched, sample)
+
   loop {
+    invariant left_by(unmatched, sample) == left_by(old unmatched, sample)
+    invariant cycles + closed_by(unmatched, sample) == old cycles + closed_by(old unmatched, sample)
+
     size = unmatched.size
     if size >= 1 and sample is none and unmatched[size - 1] is none { return }
     if size >= 2 and passes_through(unmatched[size - 2], unmatched[size - 1], sample) {
@@ -53,17 +60,29 @@ fn add_sample(edit unmatched: List<Sample>, edit cycles: List<Cycle>, sample: Sa
 }
 
 fn add_samples(edit unmatched: List<Sample>, samples: [Sample]) -> List<Cycle> {
+  claim unmatched == left_by_all(old unmatched, samples)
+  claim result == closed_by_all(old unmatched, samples)
+
   var cycles = List<Cycle>()
-  for sample in samples { add_sample(edit unmatched, edit cycles, sample) }
+  for at, sample in samples {
+    invariant unmatched == left_by_all(old unmatched, samples[..at])
+    invariant cycles == closed_by_all(old unmatched, samples[..at])
+
+    add_sample(edit unmatched, edit cycles, sample)
+  }
 
   cycles
 }
 
 // Returns a half cycle for each two neighbors that have no gap between them.
 fn half_cycles(unmatched: [Sample]) -> List<Cycle> {
+  claim result == halves_of(unmatched)
+
   var halves = List<Cycle>()
-  for i in 1..unmatched.size {
-    if unmatched[i - 1] is some(from) and unmatched[i] is some(to) {
+  for at, sample in unmatched {
+    invariant halves == halves_of(unmatched[..at])
+
+    if at > 0 and unmatched[at - 1] is some(from) and sample is some(to) {
       halves.push(Cycle { from, to, is_whole: false })
     }
   }
@@ -75,6 +94,8 @@ fn half_cycles(unmatched: [Sample]) -> List<Cycle> {
 pub data Summary { cycles: List<Cycle>, unmatched: List<Sample> }
 
 pub fn summarize(samples: [Sample]) -> Summary {
+  claim result.cycles == closed_by_all([], samples) and result.unmatched == left_by_all([], samples)
+
   var unmatched = List<Sample>()
   cycles = add_samples(edit unmatched, samples)
   Summary { cycles, unmatched }
@@ -84,10 +105,20 @@ pub fn summarize(samples: [Sample]) -> Summary {
 // summary's unmatched points, in which case the caller adds that summary's cycles.
 pub type Counter { unmatched: List<Sample> = [] }
 
-pub fn Counter.new() -> Counter { Counter {} }
+pub fn Counter.new() -> Counter {
+  claim result.unmatched.is_empty()
+
+  Counter {}
+}
 
 // Returns the cycles that these samples settle.
 pub fn Counter.feed(edit self, samples: [Sample]) -> List<Cycle> {
+  spec points = left_by_all(old @unmatched, samples)
+  claim @unmatched.size <= points.size and @unmatched == points[points.size - @unmatched.size..]
+  claim @unmatched.size == points.size or @unmatched.first() is some(none)
+  claim result
+    == closed_by_all(old @unmatched, samples) + halves_of(points[..points.size - @unmatched.size])
+
   var cycles = add_samples(edit @unmatched, samples)
 
   // What lies before a gap can never be matched, so it needn't stay in memory. The search is only
@@ -101,4 +132,72 @@ pub fn Counter.feed(edit self, samples: [Sample]) -> List<Cycle> {
 }
 
 // Returns the half cycles that are left at the end of the period.
-pub fn Counter.finish(take self) -> List<Cycle> { half_cycles(@unmatched) }
+pub fn Counter.finish(take self) -> List<Cycle> {
+  claim result == halves_of(@unmatched)
+
+  half_cycles(@unmatched)
+}
+
+// ## What's guaranteed
+
+// **Blocks equal one pass.** However a record is cut into blocks, a Counter that's given their
+// summaries finds each cycle, ticks and all, exactly as often as one pass over the record does.
+// Nothing calls this. It states the rule, in the calls that a report makes.
+pub fn count_from_summaries(blocks: [List<Sample>]) -> List<Cycle> {
+  claim every cycle: Cycle {
+    result.count_of(cycle) == times_counted([], joined(blocks), cycle)
+  }
+
+  var counter = Counter(), cycles = List<Cycle>()
+  for at, block in blocks {
+    invariant every cycle: Cycle {
+      cycles.count_of(cycle) + times_counted(counter.unmatched, joined(blocks[at..]), cycle)
+        == times_counted([], joined(blocks), cycle)
+    }
+
+    spec stack = counter.unmatched
+    summary = summarize(block)
+    settled = counter.feed(summary.unmatched)
+    spec rest = joined(blocks[at + 1..])
+    prove joined(blocks[at..]) == block + rest
+    prove every cycle: Cycle {
+      times_counted(stack, block + rest, cycle)
+        == summary.cycles.count_of(cycle)
+          + settled.count_of(cycle)
+          + times_counted(counter.unmatched, rest, cycle)
+    } by {
+      block_stands_in(stack, block, rest, cycle)
+      feed_loses_nothing(
+        stack,
+        summary.unmatched,
+        left_by_all(stack, summary.unmatched).size - counter.unmatched.size,
+        rest,
+        cycle,
+      )
+    }
+
+    cycles.extend(summary.cycles)
+    cycles.extend(settled)
+  }
+
+  cycles + counter.finish()
+}
+
+// **Gaps.** Both ends of each cycle are readings from the same side of any gap.
+pub proof fn no_cycle_crosses_a_gap(before: [Sample], after: [Sample], cycle: Cycle) {
+  require times_counted([], before + [none] + after, cycle) > 0
+
+  claim joins(before, cycle) or joins(after, cycle)
+
+  count_splits_at_gap(before, after, cycle)
+  count_invents_nothing([], before, cycle)
+  count_invents_nothing([none], after, cycle)
+}
+
+spec fn joined(blocks: [List<Sample>]) -> [Sample] {
+  if blocks.is_empty() { [] } else { blocks[0] + joined(blocks[1..]) }
+}
+
+spec fn joins(samples: [Sample], cycle: Cycle) -> Bool {
+  samples.has(some(cycle.from)) and samples.has(some(cycle.to))
+}
