@@ -30,6 +30,16 @@ fn refusal(connection: Str, request: Str) -> Text {
   word
 }
 
+// Sends requests that should all succeed.
+fn accept(connection: Str, requests: [Str]) {
+  for request in requests { expect send(connection, request).starts_with("OK") }
+}
+
+// Returns every value that a reply gives for this key, with spaces between them.
+fn column(reply: Str, key: Str) -> Text {
+  reply.words().list().filter_map(word => word.strip_prefix("{key}=")).join(" ")
+}
+
 // ## Connections
 
 test "nothing runs without a valid token" {
@@ -75,7 +85,7 @@ test "a damage table is shared, survives a power failure, and never changes" {
     expect send("bob", "TABLE steel 4:10 8:100") == "OK"
     expect refusal("bob", "TABLE steel 4:10 8:101") == "exists"
     expect send("bob", "TABLE steel") == "OK 4:10 8:100"
-    expect send("bob", "TABLES") == "table steel\nOK"
+    expect send("bob", "TABLES") == "table name=steel\nOK"
     expect refusal("bob", "TABLE iron") == "no_table"
   })
 }
@@ -103,5 +113,81 @@ test "when two engineers give one name to different tables at once, only one suc
     })
 
     expect replies.sorted() == ["OK", "exists"]
+  })
+}
+
+// ## Readings
+
+test "readings can be loaded in any order, across blocks, and again" {
+  with_server(() => {
+    sign_in("ann")
+    expect send("ann", "LOAD deck 8191 5 -6 7") == "OK added=3"
+    expect send("ann", "LOAD deck 8188 1") == "OK added=1"
+    expect send("ann", "LOAD deck 8190 4 5 -6") == "OK added=1"
+    expect send("ann", "LOAD deck2 8189 9") == "OK added=1"
+    expect send("ann", "CHANNELS") == """
+      channel name=deck from=8188 to=8194 readings=5
+      channel name=deck2 from=8189 to=8190 readings=1
+      OK
+      """
+
+    expect refusal("ann", "READ 0 9") == "not_open"
+    expect refusal("ann", "OPEN pier") == "no_channel"
+    accept("ann", ["OPEN deck"])
+    expect column(send("ann", "READ 0 8193"), "tick") == "8188 8190 8191 8192"
+    expect column(send("ann", "READ 8191 9000"), "raw") == "5 -6 7"
+  })
+}
+
+test "a load that contradicts a reading stores nothing, even in an earlier block" {
+  with_server(() => {
+    sign_in("ann")
+    accept("ann", ["LOAD deck 8192 5", "OPEN deck"])
+    expect refusal("ann", "LOAD deck 8191 4 6") == "differs"
+    expect column(send("ann", "READ 0 9000"), "raw") == "5"
+  })
+}
+
+test "ticks and readings are checked at the ends of their ranges" {
+  with_server(() => {
+    sign_in("ann")
+    accept("ann", ["LOAD deck 999999999999999998 2147483647 -2147483648", "OPEN deck"])
+    for rest in ["999999999999999999 1 2", "-1 1", "0 2147483648", "0 1 x"] {
+      expect refusal("ann", "LOAD deck {rest}") == "bad_number"
+    }
+
+    expect refusal("ann", "LOAD deck 0") == "args"
+    expect refusal("ann", "READ 5 5") == "bad_period"
+    expect refusal("ann", "READ 0 100001") == "too_wide"
+    expect column(send("ann", "READ 999999999999999000 1000000000000000000"), "raw")
+      == "2147483647 -2147483648"
+  })
+}
+
+test "when two engineers load different readings for one tick at once, only one succeeds" {
+  with_server(() => {
+    for engineer in ["ann", "bob"] { sign_in(engineer) }
+    replies = simulate(only: [], () => {
+      tasks.map_index(2, i => refusal(["ann", "bob"][i], "LOAD deck 0 {i}"))
+    })
+
+    expect replies.sorted() == ["OK added=1", "differs"]
+  })
+}
+
+// This runs many times, with a crash, a power loss or a bad disk at each write in turn.
+test "whatever fails, a load is saved whole or not at all, and a confirmed one is kept" {
+  set_time_limit(120s)
+  with_server(() => {
+    sign_in("ann")
+    reply = simulate(() => send("ann", "LOAD deck 8191 1 2"))
+
+    sign_in("bob")
+    if refusal("bob", "OPEN deck") == "no_channel" {
+      expect not reply.starts_with("OK")
+    } else {
+      expect column(send("bob", "READ 0 9000"), "raw") == "1 2"
+      expect not reply.starts_with("ERR down")
+    }
   })
 }

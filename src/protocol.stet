@@ -1,11 +1,21 @@
 // Parses a line into a request. README.md lists the commands.
+import ./blocks { Reading }
 import ./damage { DamageTable, Row }
+import ./period { max_tick, Period, Tick }
 import ./rejection { Rejection }
 
+const max_read_ticks = 100_000
 const max_name_size = 64
 const name_bytes = ascii_set_where(c => c is 'a'..='z' | 'A'..='Z' | '0'..='9' | '.' | '-' | '_')
 
-pub type Request = save_table(name: Text, table: DamageTable) | list_tables | show_table(name: Text)
+pub type Request =
+  | save_table(name: Text, table: DamageTable)
+  | list_tables
+  | show_table(name: Text)
+  | load(channel: Text, start: Tick, values: List<Reading>)
+  | list_channels
+  | open(channel: Text)
+  | list_readings(Period)
 
 // Returns the token, if the line is a request to sign in.
 pub fn parse_sign_in(line: [u8]) -> Text? {
@@ -20,12 +30,22 @@ pub fn parse(line: [u8]) -> Request {
     ["TABLES"] => :list_tables
     ["TABLE", name] => :show_table(parse_name(name))
     ["TABLE", name, ..] => :save_table(parse_name(name), parse_table(words[2..]))
+    ["LOAD", channel, start, _, ..] => parse_load(channel, start, words[3..])
+    ["CHANNELS"] => :list_channels
+    ["OPEN", channel] => :open(parse_name(channel))
+    ["READ", from, to] => {
+      period = parse_period(from, to)
+      if period.size() > max_read_ticks { fail Rejection.too_wide }
+      :list_readings(period)
+    }
     [word, ..] if is_command(word) => fail Rejection.args
     else => fail Rejection.unknown
   }
 }
 
-fn is_command(word: Str) -> Bool { word is "TABLES" | "TABLE" }
+fn is_command(word: Str) -> Bool {
+  word is "TABLES" | "TABLE" | "LOAD" | "CHANNELS" | "OPEN" | "READ"
+}
 
 fn parse_name(word: Str) -> Text {
   if word.size > max_name_size or word.skip(0, name_bytes) < word.size { fail Rejection.bad_name }
@@ -38,6 +58,23 @@ fn parse_number(word: Str, low: Int, high: Int = Int.max_value()) -> Int {
   number = word.to_int() else fail Rejection.bad_number
   if number < low or number > high { fail Rejection.bad_number }
   number
+}
+
+fn parse_reading(word: Str) -> Reading { i32(parse_number(word, i32.min_value(), i32.max_value())) }
+
+fn parse_period(from_word: Str, to_word: Str) -> Period {
+  from = parse_number(from_word, 0, max_tick)
+  to = parse_number(to_word, 0, max_tick)
+  if from >= to { fail Rejection.bad_period }
+  Period { from, to }
+}
+
+fn parse_load(channel: Str, start: Str, values: [Str]) -> Request {
+  :load(
+    parse_name(channel),
+    parse_number(start, 0, max_tick - values.size),
+    values.map(word => parse_reading(word)),
+  )
 }
 
 fn parse_table(words: [Str]) -> DamageTable {

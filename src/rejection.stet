@@ -7,5 +7,10 @@ pub table Rejection | message: Str {
   bad_table         | "a table has 1 to 4096 rows of RANGE:DAMAGE, with rising ranges and no fall in damage"
   no_table          | "there's no such damage table"
   exists            | "a different damage table already has that name"
+  bad_period        | "a period has to end after it starts"
+  too_wide          | "READ shows at most 100000 ticks at a time"
+  no_channel        | "there's no such channel"
+  not_open          | "OPEN a channel first"
+  differs           | "one of those ticks already has a different reading"
   quota             | "that would go over one of the server's quotas"
 }

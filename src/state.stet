@@ -1,13 +1,28 @@
 // The stored data, and the rules that every change to it has to follow.
+import server/marks
 import server/rules
 import server/saved_state
 import server/store
+import ./blocks { Block, Reading }
 import ./damage { DamageTable }
+import ./period { max_tick, Period, Tick }
 import ./rejection { Rejection }
 
 const max_tables = 10_000
+const max_channels = 10_000
 
-pub type State { pub readonly tables: store.Table<Text, DamageTable> = store.Table() }
+// One gauge's record. `span` runs from its first reading through its last.
+pub data Channel { span: Period, readings: Int }
+
+// A channel's name, and the first tick of a block.
+pub type BlockKey = (Text, Int)
+
+pub type State {
+  block_size: Int = 8_192,  // Saved blocks rely on this, so only tests may choose another.
+  pub readonly tables: store.Table<Text, DamageTable> = store.Table(),
+  pub readonly channels: store.Table<Text, Channel> = store.Table(),
+  blocks: store.Table<BlockKey, Block, store.OnDisk> = store.Table(),
+}
 
 pub State is store.Tables
 
@@ -18,6 +33,13 @@ pub State is saved_state.Stored {
   fn rules(before: State, after: State, edit tx: saved_state.Tx) {
     tables_are_fixed = after.tables.all_old_rows(before.tables, _ => false)
     tx.guard_rule("a damage table is never changed or removed", tables_are_fixed)
+
+    readings_are_kept = after.blocks.all_changes(before.blocks, (_, old_block, new_block) => {
+      earlier = old_block else return true
+      new_block is some(block) and block.keeps_all_of(earlier)
+    })
+
+    tx.guard_rule("a raw reading is never changed or removed", readings_are_kept)
   }
 }
 
@@ -25,7 +47,9 @@ type Outcome<T: Copy + Owned> = accepted(T) | rejected(Rejection)
 
 // Runs `apply` on a copy of the State, and waits until its edits are on disk. If it fails, they're
 // discarded.
-pub fn change<T: Copy + Owned>(apply: pure fn(edit State) -> T fails Rejection uses nothing) -> T {
+pub fn change<T: Copy + Owned>(
+  apply: pure fn(edit State) -> T fails Rejection allowing marks.Rows,
+) -> T {
   outcome = database.change(rules.no_caller(), (state, tx) => {
     value = apply(edit state) catch reason {
       tx.rollback()
@@ -56,4 +80,46 @@ pub fn State.save_table(edit self, name: Str, table: DamageTable) {
 
   if @tables.size() >= max_tables { fail Rejection.quota }
   @tables.insert(name, table)
+}
+
+// ## Readings
+
+pub fn State.channel(self, name: Str) -> Channel {
+  @channels.get(name) else fail Rejection.no_channel
+}
+
+// Returns the ticks of the block that has this one.
+pub fn State.block_span(self, tick: Tick) -> Period {
+  from = tick - tick % @block_size
+  Period { from, to: min(from + @block_size, max_tick) }
+}
+
+pub fn State.blocks_in(
+  self,
+  channel: Str,
+  period: Period,
+) -> store.Iter<BlockKey, Block, store.OnDisk> {
+  @blocks.all().from((channel, @block_span(period.from).from)).before((channel, period.to))
+}
+
+// Stores readings for consecutive ticks, and returns how many of them are new.
+pub fn State.load(edit self, name: Str, start: Tick, values: [Reading]) -> Int {
+  period = Period { from: start, to: start + values.size }
+  if not @channels.has(name) and @channels.size() >= max_channels { fail Rejection.quota }
+
+  var added = 0
+  for block_start in @block_span(start).from..period.to by @block_size {
+    span = @block_span(block_start)
+    part = span.shared_with(period)
+    var block = @blocks.get((name, block_start)) else Block.empty(span)
+    added_here = block.fill(part.from - block_start, values[part.from - start..part.to - start])
+    if added_here > 0 { @blocks.put((name, block_start), block) }
+    added += added_here
+  }
+
+  var channel = @channels.get(name) else Channel { span: period, readings: 0 }
+  channel.span = channel.span.joined_with(period)
+  channel.readings += added
+  @channels.put(name, channel)
+  added
 }

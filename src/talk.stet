@@ -8,6 +8,7 @@ import server/listener
 import ./commands
 import ./protocol
 import ./rejection { Rejection }
+import ./session { Session }
 
 const max_sign_in_size = 1_024
 const max_line_size = 1 << 20
@@ -23,10 +24,11 @@ pub const options: listener.Options = listener.Options {
 pub fn handle_connection(edit connection: listener.Connection, tokens: config.Tokens) {
   _ = sign_in(edit connection, tokens) else return
   connection.idle_timeout = 8h
+  var session = Session()
   loop {
     connection.mark_idle()  // A shutdown doesn't wait for a connection that is between requests.
     line = connection.read_line(max_line_size)
-    reply = commands.run(protocol.parse(line)) catch e {
+    reply = commands.run(edit session, protocol.parse(line)) catch e {
       match e {
         Rejection(reason) => "ERR {reason.name} {reason.message}"
         error.Error(failure) => describe_failure(failure)

@@ -1,0 +1,57 @@
+// Raw readings, which are kept in blocks of consecutive ticks.
+import ./period { Period, Tick }
+import ./rejection { Rejection }
+
+pub type Reading = i32
+
+// `readings` has an item for each tick from `start` on, which is none if nothing was loaded there.
+pub data Block { start: Tick, readings: List<Reading?> }
+
+pub fn Block.empty(span: Period) -> Block {
+  Block { start: span.from, readings: List<Reading?>.filled(span.size(), none) }
+}
+
+pub fn Block.span(self) -> Period { Period { from: @start, to: @start + @readings.size } }
+
+// Stores readings from this offset on, and returns how many of them are new. Loading the same
+// reading again does nothing, so a client can safely retry.
+pub fn Block.fill(edit self, offset: Size, values: [Reading]) -> Int {
+  require offset + values.size <= @readings.size
+
+  // **Raw readings.** A load stores just what it was given, and never replaces a reading.
+  claim @keeps_all_of(old self)
+  claim fails == any i in 0..values.size {
+    (old @readings)[offset + i] is some(raw) and raw != values[i]
+  }
+
+  claim if succeeds {
+    every i in 0..@readings.size {
+      @readings[i]
+        == if offset <= i < offset + values.size {
+          some(values[i - offset])
+        } else {
+          (old @readings)[i]
+        }
+    }
+  }
+
+  var added = 0
+  for at, value in values {
+    if @readings[offset + at] is some(raw) {
+      if raw != value { fail Rejection.differs }
+    } else {
+      @readings[offset + at] = value
+      added += 1
+    }
+  }
+
+  added
+}
+
+pub fn Block.keeps_all_of(self, earlier: Block) -> Bool {
+  @start == earlier.start
+    and @readings.size == earlier.readings.size
+    and every i in 0..@readings.size {
+      earlier.readings[i] is none or @readings[i] == earlier.readings[i]
+    }
+}
