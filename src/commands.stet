@@ -26,5 +26,12 @@ pub fn run(edit session: Session, request: Request) -> Text {
       channel = session.channel()
       store.read_state(database.state(), state => queries.list_readings(state, channel, period))
     }
+    :count(period, table, events) => {
+      channel = session.channel()
+      store.read_state(
+        database.state(),
+        state => queries.count(state, channel, period, table, events),
+      )
+    }
   }
 }

@@ -21,3 +21,18 @@ pub fn DamageTable.of(take rows: List<Row>) -> DamageTable? {
 
 // Returns the rows as a client writes them.
 pub fn DamageTable.text(self) -> Text { @rows.map(row => "{row.range}:{row.damage}").join(" ") }
+
+// Ranges are sorted into a bin for each row, after one for those that are too small to do damage.
+pub fn DamageTable.bin_count(self) -> Size { @rows.size + 1 }
+
+pub fn DamageTable.bin_of(self, range: Int) -> Size {
+  @rows.partition_point(row => row.range <= range)
+}
+
+pub fn DamageTable.lowest_range_in(self, bin: Size) -> Int {
+  if bin == 0 { 1 } else { @rows[bin - 1].range }
+}
+
+pub fn DamageTable.damage_in(self, bin: Size) -> Int {
+  if bin == 0 { 0 } else { @rows[bin - 1].damage }
+}

@@ -191,3 +191,42 @@ test "whatever fails, a load is saved whole or not at all, and a confirmed one i
     }
   })
 }
+
+// ## Counts
+
+test "the standard's example is counted, and its events are ranked by damage" {
+  with_server(() => {
+    sign_in("ann")
+    accept("ann", ["TABLE steel 4:15 8:25", "LOAD deck 8188 -2 1 -3 5 -1 3 -4 4 -2", "OPEN deck"])
+    expect send("ann", "COUNT 0 20000 steel 3") == """
+      bin range=1 cycles=0.5 damage=0
+      bin range=4 cycles=2 damage=30
+      bin range=8 cycles=1.5 damage=37.5
+      event range=4 cycles=1 damage=15 start=8192:-1 turn=8193:3
+      event range=9 cycles=0.5 damage=12.5 start=8191:5 turn=8194:-4
+      event range=8 cycles=0.5 damage=12.5 start=8190:-3 turn=8191:5
+      OK channel=deck from=0 to=20000 table=steel readings=9 cycles=4 damage=67.5
+      """
+    expect refusal("ann", "COUNT 0 20000 iron") == "no_table"
+    expect refusal("ann", "COUNT 0 20000 steel 101") == "bad_number"
+  })
+}
+
+test "nothing is paired across a block that has no readings, or outside the period" {
+  with_server(() => {
+    sign_in("ann")
+    accept("ann", ["TABLE steel 1:1", "LOAD deck 8191 0", "LOAD deck 16384 900 0", "OPEN deck"])
+    expect send("ann", "COUNT 0 16385 steel").ends_with(" cycles=0 damage=0")
+    expect send("ann", "COUNT 0 30000 steel").ends_with(" cycles=0.5 damage=0.5")
+    expect send("ann", "COUNT 50000 1000000000000000000 steel").ends_with(" cycles=0 damage=0")
+  })
+}
+
+test "the largest range and damage don't overflow" {
+  with_server(() => {
+    sign_in("ann")
+    accept("ann", ["TABLE steel 4294967295:9223372036854775807"])
+    accept("ann", ["LOAD deck 0{" 2147483647 -2147483648".repeat(4)}", "OPEN deck"])
+    expect send("ann", "COUNT 0 8 steel").ends_with(" cycles=3.5 damage=32281802128991715324.5")
+  })
+}

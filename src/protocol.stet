@@ -3,7 +3,10 @@ import ./blocks { Reading }
 import ./damage { DamageTable, Row }
 import ./period { max_tick, Period, Tick }
 import ./rejection { Rejection }
+import ./report { EventLimit }
+import ./summaries { max_events }
 
+const default_events = 10
 const max_read_ticks = 100_000
 const max_name_size = 64
 const name_bytes = ascii_set_where(c => c is 'a'..='z' | 'A'..='Z' | '0'..='9' | '.' | '-' | '_')
@@ -16,6 +19,7 @@ pub type Request =
   | list_channels
   | open(channel: Text)
   | list_readings(Period)
+  | count(period: Period, table: Text, events: EventLimit)
 
 // Returns the token, if the line is a request to sign in.
 pub fn parse_sign_in(line: [u8]) -> Text? {
@@ -38,13 +42,16 @@ pub fn parse(line: [u8]) -> Request {
       if period.size() > max_read_ticks { fail Rejection.too_wide }
       :list_readings(period)
     }
+    ["COUNT", from, to, table] => :count(parse_period(from, to), parse_name(table), default_events)
+    ["COUNT", from, to, table, events] =>
+      :count(parse_period(from, to), parse_name(table), parse_number(events, 0, max_events))
     [word, ..] if is_command(word) => fail Rejection.args
     else => fail Rejection.unknown
   }
 }
 
 fn is_command(word: Str) -> Bool {
-  word is "TABLES" | "TABLE" | "LOAD" | "CHANNELS" | "OPEN" | "READ"
+  word is "TABLES" | "TABLE" | "LOAD" | "CHANNELS" | "OPEN" | "READ" | "COUNT"
 }
 
 fn parse_name(word: Str) -> Text {

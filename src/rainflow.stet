@@ -13,6 +13,10 @@ pub data Cycle { from: Point, to: Point, is_whole: Bool }
 
 pub fn Cycle.range(self) -> Int { (@to.value - @from.value).abs() }
 
+pub fn Cycle.halves(self) -> Int {
+  if @is_whole { 2 } else { 1 }
+}
+
 // Of two equal readings the later counts as higher, so no pairing depends on which is seen first.
 // That can make a cycle whose range is 0, which reports leave out. A gap is neither above nor below
 // anything, so nothing is paired across it.

@@ -7,6 +7,7 @@ import ./blocks { Block, Reading }
 import ./damage { DamageTable }
 import ./period { max_tick, Period, Tick }
 import ./rejection { Rejection }
+import ./summaries { BlockSummary }
 
 const max_tables = 10_000
 const max_channels = 10_000
@@ -18,13 +19,18 @@ pub data Channel { span: Period, readings: Int }
 pub type BlockKey = (Text, Int)
 
 pub type State {
-  block_size: Int = 8_192,  // Saved blocks rely on this, so only tests may choose another.
+  block_size: Int = 8_192,
   pub readonly tables: store.Table<Text, DamageTable> = store.Table(),
   pub readonly channels: store.Table<Text, Channel> = store.Table(),
   blocks: store.Table<BlockKey, Block, store.OnDisk> = store.Table(),
+  // one for each block
+  summaries: store.Table<BlockKey, BlockSummary, store.OnDisk> = store.Table(),
 }
 
 pub State is store.Tables
+
+// Tests use this, so that a short record has many blocks.
+pub fn State.with_block_size(block_size: Int) -> State { State { block_size } }
 
 pub const database = saved_state.Database<State>.new()
 
@@ -102,6 +108,18 @@ pub fn State.blocks_in(
   @blocks.all().from((channel, @block_span(period.from).from)).before((channel, period.to))
 }
 
+pub fn State.summaries_in(
+  self,
+  channel: Str,
+  period: Period,
+) -> store.Iter<BlockKey, BlockSummary, store.OnDisk> {
+  @summaries.all().from((channel, @block_span(period.from).from)).before((channel, period.to))
+}
+
+pub fn State.block(self, channel: Str, span: Period) -> Block {
+  @blocks.get((channel, span.from)) else Block.empty(span)
+}
+
 // Stores readings for consecutive ticks, and returns how many of them are new.
 pub fn State.load(edit self, name: Str, start: Tick, values: [Reading]) -> Int {
   period = Period { from: start, to: start + values.size }
@@ -111,9 +129,12 @@ pub fn State.load(edit self, name: Str, start: Tick, values: [Reading]) -> Int {
   for block_start in @block_span(start).from..period.to by @block_size {
     span = @block_span(block_start)
     part = span.shared_with(period)
-    var block = @blocks.get((name, block_start)) else Block.empty(span)
+    var block = @block(name, span)
     added_here = block.fill(part.from - block_start, values[part.from - start..part.to - start])
-    if added_here > 0 { @blocks.put((name, block_start), block) }
+    if added_here == 0 { continue }
+
+    @summaries.put((name, block_start), BlockSummary.of(block.stretch(span)))
+    @blocks.put((name, block_start), block)
     added += added_here
   }
 

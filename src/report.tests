@@ -1,0 +1,85 @@
+import random
+import ./astm
+import ./blocks { Reading }
+import ./damage { Row }
+import ./rainflow { Point }
+
+// Each range up to 80 has a bin of its own, but neighboring ones do the same damage.
+const table: DamageTable = DamageTable {
+  rows: List.filled_by(80, i => Row { range: i + 1, damage: i / 3 }),
+}
+
+// Loads a record that starts at tick 0, in short pieces and in no order.
+fn loaded(record: [Int?], block_size: Int, edit rng: random.Rng) -> State {
+  var pieces = List<(Int, List<Reading>)>()
+  for tick, reading in record {
+    value = reading else continue
+    if tick == 0 or record[tick - 1] is none or rng.below(40) == 0 { pieces.push((tick, [])) }
+    pieces[pieces.size - 1].1.push(i32(value))
+  }
+
+  rng.shuffle(edit pieces)
+  var state = State.with_block_size(block_size)
+  for (start, values) in pieces { _ = state.load("deck", start, values) }
+
+  state
+}
+
+fn random_record(size: Int, edit rng: random.Rng) -> List<Int?> {
+  var record = List<Int?>()
+  spread = 2 + rng.below(30)
+  while record.size < size {
+    if rng.below(size) < 3 { record.grow_by(1 + rng.below(12), none) }
+    record.push(rng.below(spread) - 10)
+  }
+
+  record
+}
+
+fn random_period(size: Int, edit rng: random.Rng) -> Period {
+  from = rng.below(size / 2)
+  Period { from, to: from + 1 + rng.below(size - from) }
+}
+
+// Ranks every cycle of one pass, with no blocks and no summaries.
+fn plain_events(record: [Int?], period: Period, limit: Int) -> List<Event> {
+  var counter = Counter(), cycles = List<Cycle>(), events = List<Event>()
+  for tick in period.from..period.to {
+    cycles += counter.feed([record[tick].map(value => Point { tick, value })])
+  }
+
+  for cycle in cycles + counter.finish() {
+    damage = (cycle.range() - 1) / 3 * (if cycle.is_whole { 2 } else { 1 })
+    if damage > 0 { events.push(Event { cycle, damage_halves: damage }) }
+  }
+
+  events.sort_by(event => (-event.damage_halves, -event.cycle.range(), event.cycle.from.tick))
+  copy events.first_items(limit)
+}
+
+// `record` is what the report's period should hold.
+fn check_report(report: Report, record: [Int?], period: Period) {
+  ranges = astm.half_cycle_ranges(record[period.from..period.to])
+  expect report.half_cycles
+    == List.filled_by(81, bin => ranges.count(range => min(range, 80) == bin))
+  expect report.events == plain_events(record, period, report.event_limit)
+}
+
+test "a report from blocks matches one pass" (seed: u64, limit: EventLimit) {
+  var rng = random.new(seed)
+  record = random_record(120, edit rng)
+  state = loaded(record, 1 + rng.below(16), edit rng)
+  period = random_period(120, edit rng)
+
+  report = Report.of(state, "deck", period, table, limit)
+  check_report(report, record, period)
+  expect report.readings == record[period.from..period.to].count(reading => reading is not none)
+}
+
+test "no event is missed when a block has more cycles than its summary keeps" {
+  var rng = random.new(each(0..20))
+  record = random_record(2_000, edit rng)
+  period = Period { from: 0, to: 2_000 }
+  report = Report.of(loaded(record, 1_000, edit rng), "deck", period, table, max_events)
+  check_report(report, record, period)
+}
