@@ -1,6 +1,5 @@
 // Raw readings, which are kept in blocks of consecutive ticks.
 import ./period { Period, Tick }
-import ./rainflow { Point, Sample }
 import ./rejection { Rejection }
 
 pub type Reading = i32
@@ -55,18 +54,4 @@ pub fn Block.keeps_all_of(self, earlier: Block) -> Bool {
     and every i in 0..@readings.size {
       earlier.readings[i] is none or @readings[i] == earlier.readings[i]
     }
-}
-
-// Part of a block, ready to be counted. It has a sample for each tick.
-pub data Stretch { samples: List<Sample>, readings: Int }
-
-pub fn Block.stretch(self, part: Period) -> Stretch {
-  raw = @readings[part.from - @start..part.to - @start]
-  Stretch {
-    samples: List.filled_by(raw.size, i => raw[i].map(value => Point {
-      tick: part.from + i,
-      value,
-    })),
-    readings: raw.count(reading => reading is not none),
-  }
 }

@@ -1,10 +1,12 @@
 // Carries out each request. A write gets its reply only once it's on disk, and a read sees only
 // what's on disk.
+import server/marks
 import server/store
 import ./protocol { Request }
 import ./queries
+import ./rejection { Rejection }
 import ./session { Session }
-import ./state { change, database }
+import ./state { change, database, State }
 
 // Returns the reply, without its last newline.
 pub fn run(edit session: Session, request: Request) -> Text {
@@ -18,20 +20,23 @@ pub fn run(edit session: Session, request: Request) -> Text {
     :load(channel, start, values) =>
       "OK added={change(state => state.load(channel, start, values))}"
     :list_channels => queries.list_channels(database.state())
-    :open(channel) => {
-      session.open(database.state(), channel)
-      "OK"
-    }
-    :list_readings(period) => {
-      channel = session.channel()
-      store.read_state(database.state(), state => queries.list_readings(state, channel, period))
-    }
-    :count(period, table, events) => {
-      channel = session.channel()
-      store.read_state(
-        database.state(),
-        state => queries.count(state, channel, period, table, events),
-      )
-    }
+    :open(channel) => edit_session(edit session, it => it.open(database.state(), channel))
+    :correct(correction) => edit_session(edit session, it => it.correct(correction))
+    :undo => edit_session(edit session, it => it.undo())
+    :discard => edit_session(edit session, it => it.discard())
+    :show_draft => queries.show_draft(session.view())
+    :list_readings(period) => ask(state => queries.list_readings(state, session.view(), period))
+    :count(period, table, events) =>
+      ask(state => queries.count(state, session.view(), period, table, events))
   }
+}
+
+fn edit_session(edit session: Session, make_edit: fn(edit Session) fails Rejection) -> Text {
+  make_edit(edit session)
+  "OK {session.view().text()}"
+}
+
+// Runs a query on one snapshot of the store, while other connections carry on.
+fn ask(query: pure fn(State) -> Text fails Rejection allowing marks.Rows) -> Text {
+  store.read_state(database.state(), state => query(state))
 }

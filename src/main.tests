@@ -205,7 +205,7 @@ test "the standard's example is counted, and its events are ranked by damage" {
       event range=4 cycles=1 damage=15 start=8192:-1 turn=8193:3
       event range=9 cycles=0.5 damage=12.5 start=8191:5 turn=8194:-4
       event range=8 cycles=0.5 damage=12.5 start=8190:-3 turn=8191:5
-      OK channel=deck from=0 to=20000 table=steel readings=9 cycles=4 damage=67.5
+      OK channel=deck draft=0 table=steel from=0 to=20000 readings=9 masked=0 cycles=4 damage=67.5
       """
     expect refusal("ann", "COUNT 0 20000 iron") == "no_table"
     expect refusal("ann", "COUNT 0 20000 steel 101") == "bad_number"
@@ -228,5 +228,69 @@ test "the largest range and damage don't overflow" {
     accept("ann", ["TABLE steel 4294967295:9223372036854775807"])
     accept("ann", ["LOAD deck 0{" 2147483647 -2147483648".repeat(4)}", "OPEN deck"])
     expect send("ann", "COUNT 0 8 steel").ends_with(" cycles=3.5 damage=32281802128991715324.5")
+  })
+}
+
+// ## Drafts
+
+// Signs in both engineers, and has them open a record with a spike at tick 3.
+fn open_spiky_record() {
+  for engineer in ["ann", "bob"] { sign_in(engineer) }
+  accept("ann", ["TABLE steel 5:1 100:1000", "LOAD deck 0 0 10 0 900 0 10 0", "OPEN deck"])
+  accept("bob", ["OPEN deck"])
+}
+
+fn damage_seen_by(connection: Str) -> Text {
+  column(send(connection, "COUNT 0 8192 steel 0").cut_last('\n').1 else "", "damage")
+}
+
+test "a draft changes only its own session's results, which spell it out" {
+  with_server(() => {
+    open_spiky_record()
+    expect send("ann", "MASK 3 4") == "OK channel=deck draft=1"
+    expect send("ann", "COUNT 0 8192 steel 0") == """
+      draft kind=mask from=3 to=4
+      bin range=5 cycles=2 damage=2
+      OK channel=deck draft=1 table=steel from=0 to=8192 readings=7 masked=1 cycles=2 damage=2
+      """
+    expect damage_seen_by("bob") == "1002"
+
+    // Not even the same engineer's other connection sees it.
+    accept("laptop", ["AUTH ann-0123456789abcdef", "OPEN deck"])
+    expect damage_seen_by("laptop") == "1002"
+  })
+}
+
+test "a drift is subtracted along a line, and never twice" {
+  with_server(() => {
+    open_spiky_record()
+    accept("ann", ["DRIFT 1 6 2 -4", "MASK 3 4", "DRIFT 6 7 5 9"])
+    expect refusal("ann", "DRIFT 0 2 1 1") == "overlap"
+    reply = send("ann", "READ 0 9")
+    expect column(reply, "raw") == "0 10 0 900 0 10 0"
+    expect column(reply, "corrected") == "0 8 -1 masked 2 14 -5"
+    expect reply.starts_with("draft kind=drift from=1 to=6 first=2 last=-4\n")
+  })
+}
+
+test "the longest and steepest drift doesn't overflow" {
+  with_server(() => {
+    sign_in("ann")
+    accept("ann", ["LOAD deck 999999999999999998 -2147483648 2147483647", "OPEN deck"])
+    accept("ann", ["DRIFT 0 1000000000000000000 -2147483648 2147483647"])
+    expect column(send("ann", "READ 999999999999999998 1000000000000000000"), "corrected")
+      == "-4294967295 0"
+  })
+}
+
+test "a draft can be undone or discarded, but isn't lost by opening a channel" {
+  with_server(() => {
+    open_spiky_record()
+    accept("ann", ["MASK 3 4", "MASK 0 2", "UNDO"])
+    expect refusal("ann", "OPEN deck") == "unsaved"
+    expect send("ann", "DRAFT") == "draft kind=mask from=3 to=4\nOK channel=deck draft=1"
+    accept("ann", ["DISCARD"])
+    expect refusal("ann", "UNDO") == "no_draft"
+    expect damage_seen_by("ann") == "1002"
   })
 }

@@ -1,5 +1,6 @@
 // Parses a line into a request. README.md lists the commands.
 import ./blocks { Reading }
+import ./corrections { Correction, Drift }
 import ./damage { DamageTable, Row }
 import ./period { max_tick, Period, Tick }
 import ./rejection { Rejection }
@@ -20,6 +21,10 @@ pub type Request =
   | open(channel: Text)
   | list_readings(Period)
   | count(period: Period, table: Text, events: EventLimit)
+  | correct(Correction)
+  | undo
+  | discard
+  | show_draft
 
 // Returns the token, if the line is a request to sign in.
 pub fn parse_sign_in(line: [u8]) -> Text? {
@@ -45,13 +50,23 @@ pub fn parse(line: [u8]) -> Request {
     ["COUNT", from, to, table] => :count(parse_period(from, to), parse_name(table), default_events)
     ["COUNT", from, to, table, events] =>
       :count(parse_period(from, to), parse_name(table), parse_number(events, 0, max_events))
+    ["MASK", from, to] => :correct(:mask(parse_period(from, to)))
+    ["DRIFT", from, to, first, last] => :correct(:drift(Drift {
+      period: parse_period(from, to),
+      first: parse_reading(first),
+      last: parse_reading(last),
+    }))
+    ["UNDO"] => :undo
+    ["DISCARD"] => :discard
+    ["DRAFT"] => :show_draft
     [word, ..] if is_command(word) => fail Rejection.args
     else => fail Rejection.unknown
   }
 }
 
 fn is_command(word: Str) -> Bool {
-  word is "TABLES" | "TABLE" | "LOAD" | "CHANNELS" | "OPEN" | "READ" | "COUNT"
+  word is "TABLES" | "TABLE" | "LOAD" | "CHANNELS" | "OPEN" | "READ" | "COUNT" | "MASK" | "DRIFT"
+    | "UNDO" | "DISCARD" | "DRAFT"
 }
 
 fn parse_name(word: Str) -> Text {

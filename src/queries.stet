@@ -1,7 +1,9 @@
 // The requests that only read. Each returns its reply, without the last newline.
 import ./period { Period }
 import ./report { Event, EventLimit, Report }
+import ./session { View }
 import ./state { State }
+import ./stretch { Stretch }
 
 pub fn list_tables(state: State) -> Text {
   state.tables.all().map(row => "table name={row.key()}\n").join("") + "OK"
@@ -17,23 +19,26 @@ pub fn list_channels(state: State) -> Text {
   reply + "OK"
 }
 
-pub fn list_readings(state: State, channel: Str, period: Period) -> Text {
-  var reply = ""
-  for row in state.blocks_in(channel, period) {
+pub fn list_readings(state: State, view: View, period: Period) -> Text {
+  plan = view.plan()
+  var reply = draft_lines(view)
+  for row in state.blocks_in(view.channel, period) {
     block = row.value()
     part = block.span().shared_with(period)
-    for tick in part.from..part.to {
+    for at, sample in Stretch.of(block, part, plan).samples {
+      tick = part.from + at
       raw = block.readings[tick - block.start] else continue
-      reply.add("reading tick={tick} raw={raw}\n")
+      corrected = if sample is some(point) { "{point.value}" } else { "masked" }
+      reply.add("reading tick={tick} raw={raw} corrected={corrected}\n")
     }
   }
 
-  reply + "OK channel={channel} {period.text()}"
+  reply + "OK {view.text()} {period.text()}"
 }
 
-pub fn count(state: State, channel: Str, period: Period, table: Str, events: EventLimit) -> Text {
-  report = Report.of(state, channel, period, state.damage_table(table), events)
-  var reply = "", damage_halves: i128 = 0
+pub fn count(state: State, view: View, period: Period, table: Str, events: EventLimit) -> Text {
+  report = Report.of(state, view, period, state.damage_table(table), events)
+  var reply = draft_lines(view), damage_halves: i128 = 0
   for bin, halves in report.half_cycles {
     if halves == 0 { continue }
     damage_halves += report.damage_halves(bin)
@@ -43,8 +48,16 @@ pub fn count(state: State, channel: Str, period: Period, table: Str, events: Eve
 
   for event in report.events { reply.add("event {event_text(event)}\n") }
 
-  reply.add("OK channel={channel} {period.text()} table={table} readings={report.readings}")
+  reply.add("OK {view.text()} table={table} {period.text()}")
+  reply.add(" readings={report.readings} masked={report.masked}")
   reply + " cycles={halved(report.half_cycles.sum())} damage={halved(damage_halves)}"
+}
+
+pub fn show_draft(view: View) -> Text { draft_lines(view) + "OK {view.text()}" }
+
+// A draft has no name that would outlast its session, so a result spells it out.
+fn draft_lines(view: View) -> Text {
+  view.draft.map(correction => "draft {correction.text()}\n").join("")
 }
 
 fn event_text(event: Event) -> Text {

@@ -12,5 +12,8 @@ pub table Rejection | message: Str {
   no_channel        | "there's no such channel"
   not_open          | "OPEN a channel first"
   differs           | "one of those ticks already has a different reading"
+  overlap           | "a drift correction already covers some of those ticks"
+  unsaved           | "COMMIT or DISCARD your draft first"
+  no_draft          | "your draft is empty"
   quota             | "that would go over one of the server's quotas"
 }

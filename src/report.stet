@@ -1,9 +1,10 @@
 // Assembles a period's cycle counts and its most damaging events from its blocks.
-import ./blocks { Stretch }
 import ./damage { DamageTable }
 import ./period { Period }
 import ./rainflow { Counter, Cycle }
+import ./session { View }
 import ./state { State }
+import ./stretch { Stretch }
 import ./summaries { BlockSummary, max_events }
 
 pub type EventLimit = Int where 0 <= it <= max_events
@@ -21,20 +22,22 @@ pub type Report {
   pub readonly table: DamageTable,
   event_limit: EventLimit,
   pub readonly readings: Int = 0,
+  pub readonly masked: Int = 0,
   pub readonly half_cycles: List<Int>,  // for each of the table's bins
   pub readonly events: List<Event> = [],
 }
 
 pub fn Report.of(
   state: State,
-  channel: Str,
+  view: View,
   period: Period,
   table: DamageTable,
   event_limit: EventLimit,
 ) -> Report {
   var report = Report { table, event_limit, half_cycles: List.filled(table.bin_count(), 0) }
+  plan = view.plan()
   var counter = Counter(), next_tick = period.from
-  for row in state.summaries_in(channel, period) {
+  for row in state.summaries_in(view.channel, period) {
     span = state.block_span(row.key().1)
 
     // A block that has no readings isn't stored.
@@ -42,10 +45,11 @@ pub fn Report.of(
     next_tick = span.to
 
     part = span.shared_with(period)
-    if part == span {
-      report.add_summary(edit counter, row.value())
+    summary = row.value()
+    if part == span and summary.plan == plan.within(span) {
+      report.add_summary(edit counter, summary)
     } else {
-      report.add_stretch(edit counter, state.block(channel, span).stretch(part))
+      report.add_stretch(edit counter, Stretch.of(state.block(view.channel, span), part, plan))
     }
   }
 
@@ -59,6 +63,7 @@ pub fn Report.damage_halves(self, bin: Size) -> i128 {
 
 fn Report.add_summary(edit self, edit counter: Counter, summary: BlockSummary) {
   @readings += summary.readings
+  @masked += summary.masked
   for count in summary.counts { @count(count.range, 2 * count.cycles) }
 
   for cycle in summary.largest {
@@ -71,6 +76,7 @@ fn Report.add_summary(edit self, edit counter: Counter, summary: BlockSummary) {
 fn Report.add_stretch(edit self, edit counter: Counter, stretch: Stretch) {
   summary = rainflow.summarize(stretch.samples)
   @readings += stretch.readings
+  @masked += stretch.masked
   @add_cycles(summary.cycles)
   @add_cycles(counter.feed(summary.unmatched))
 }

@@ -1,6 +1,7 @@
 import random
 import ./astm
 import ./blocks { Reading }
+import ./corrections { Correction, Drift }
 import ./damage { Row }
 import ./rainflow { Point }
 
@@ -41,6 +42,49 @@ fn random_period(size: Int, edit rng: random.Rng) -> Period {
   Period { from, to: from + 1 + rng.below(size - from) }
 }
 
+// Returns a few masks, which may overlap, and a few drifts, which don't.
+fn random_corrections(size: Int, edit rng: random.Rng) -> List<Correction> {
+  var log = List<Correction>()
+  for _ in 0..rng.below(8) {
+    from = rng.below(size)
+    if rng.below(2) == 0 {
+      log.push(:mask(Period { from, to: from + 1 + rng.below(12) }))
+    } else {
+      period = Period { from, to: from + 1 + rng.below(size / 2) }
+      drift = Correction.drift(Drift {
+        period,
+        first: i32(rng.below(21) - 10),
+        last: i32(rng.below(21) - 10),
+      })
+
+      corrections.check_next(log, drift) catch _ { continue }
+      log.push(drift)
+    }
+  }
+
+  log
+}
+
+// Applies each correction to the whole record, in the order given.
+fn corrected(raw: [Int?], log: [Correction]) -> List<Int?> {
+  var record = copy raw
+  for correction in log {
+    for tick in 0..record.size {
+      value = record[tick] else continue
+      match correction {
+        :mask(period) => if period.from <= tick < period.to { record[tick] = none }
+        :drift(Drift { period, first, last }) => if period.from <= tick < period.to {
+          climb = F64((Int(last) - first) * (tick - period.from))
+            / F64(max(period.to - 1 - period.from, 1))
+          record[tick] = value - first - ((climb + 0.5).floor().to_int() else panic("it's small"))
+        }
+      }
+    }
+  }
+
+  record
+}
+
 // Ranks every cycle of one pass, with no blocks and no summaries.
 fn plain_events(record: [Int?], period: Period, limit: Int) -> List<Event> {
   var counter = Counter(), cycles = List<Cycle>(), events = List<Event>()
@@ -57,29 +101,37 @@ fn plain_events(record: [Int?], period: Period, limit: Int) -> List<Event> {
   copy events.first_items(limit)
 }
 
-// `record` is what the report's period should hold.
-fn check_report(report: Report, record: [Int?], period: Period) {
+fn check_report(report: Report, raw: [Int?], log: [Correction], period: Period) {
+  record = corrected(raw, log)
+  expect report.readings == raw[period.from..period.to].count(reading => reading is not none)
+  expect report.readings - report.masked
+    == record[period.from..period.to].count(reading => reading is not none)
+
   ranges = astm.half_cycle_ranges(record[period.from..period.to])
   expect report.half_cycles
     == List.filled_by(81, bin => ranges.count(range => min(range, 80) == bin))
   expect report.events == plain_events(record, period, report.event_limit)
 }
 
-test "a report from blocks matches one pass" (seed: u64, limit: EventLimit) {
+test "a report from blocks matches one pass over the corrected readings" (
+  seed: u64,
+  limit: EventLimit,
+) {
   var rng = random.new(seed)
   record = random_record(120, edit rng)
   state = loaded(record, 1 + rng.below(16), edit rng)
   period = random_period(120, edit rng)
+  draft = random_corrections(120, edit rng)
 
-  report = Report.of(state, "deck", period, table, limit)
-  check_report(report, record, period)
-  expect report.readings == record[period.from..period.to].count(reading => reading is not none)
+  report = Report.of(state, View { channel: "deck", draft }, period, table, limit)
+  check_report(report, record, draft, period)
 }
 
 test "no event is missed when a block has more cycles than its summary keeps" {
   var rng = random.new(each(0..20))
   record = random_record(2_000, edit rng)
   period = Period { from: 0, to: 2_000 }
-  report = Report.of(loaded(record, 1_000, edit rng), "deck", period, table, max_events)
-  check_report(report, record, period)
+  report =
+    Report.of(loaded(record, 1_000, edit rng), View { channel: "deck" }, period, table, max_events)
+  check_report(report, record, [], period)
 }

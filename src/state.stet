@@ -4,6 +4,7 @@ import server/rules
 import server/saved_state
 import server/store
 import ./blocks { Block, Reading }
+import ./corrections { Plan }
 import ./damage { DamageTable }
 import ./period { max_tick, Period, Tick }
 import ./rejection { Rejection }
@@ -133,7 +134,7 @@ pub fn State.load(edit self, name: Str, start: Tick, values: [Reading]) -> Int {
     added_here = block.fill(part.from - block_start, values[part.from - start..part.to - start])
     if added_here == 0 { continue }
 
-    @summaries.put((name, block_start), BlockSummary.of(block.stretch(span)))
+    @summaries.put((name, block_start), BlockSummary.of(block, Plan {}))
     @blocks.put((name, block_start), block)
     added += added_here
   }

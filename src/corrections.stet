@@ -1,0 +1,86 @@
+// Corrections, which say how to read a record. They never touch its raw readings.
+import ./blocks { Reading }
+import ./period { Period, Tick }
+import ./rejection { Rejection }
+
+// An error that goes in a straight line, from `first` at the period's first tick to `last` at its
+// last. It's subtracted from the readings.
+pub data Drift { period: Period, first: Reading, last: Reading }
+
+// Rounds to the nearest integer, and upward from a half.
+pub fn Drift.error_at(self, tick: Tick) -> Int {
+  require @period.from <= tick < @period.to
+
+  claim if tick == @period.from { result == @first }
+  claim if tick > @period.from and tick == @period.to - 1 { result == @last }
+  claim min(@first, @last) <= result <= max(@first, @last)
+
+  if tick == @period.from { return @first }
+  steps = i128(@period.size() - 1)
+  rise = (i128(@last) - @first) * (tick - @period.from)
+  @first + Int((2 * rise + steps).floor_div(2 * steps))
+}
+
+pub type Correction = mask(Period) | drift(Drift)
+
+pub fn Correction.text(self) -> Text {
+  match self {
+    :mask(period) => "kind=mask {period.text()}"
+    :drift(drift) => "kind=drift {drift.period.text()} first={drift.first} last={drift.last}"
+  }
+}
+
+// Fails if `next` can't follow the corrections in `log`.
+pub fn check_next(log: [Correction], next: Correction) {
+  match next {
+    :mask(_) => {}
+
+    // Two engineers who notice the same drift mustn't both subtract it.
+    :drift(drift) => if log.any(it => it is :drift(other) and other.period.overlaps(drift.period)) {
+      fail Rejection.overlap
+    }
+  }
+}
+
+// The effect of a list of corrections. Each list is in order of time, and has no overlaps.
+pub data Plan { masks: List<Period> = [], drifts: List<Drift> = [] }
+
+pub fn Plan.of(log: [Correction]) -> Plan {
+  var masks = List<Period>(), drifts = List<Drift>()
+  for correction in log {
+    match correction {
+      :mask(period) => masks.push(period)
+      :drift(drift) => drifts.push(drift)
+    }
+  }
+
+  Plan { masks: merged(masks), drifts: drifts.sorted_by(drift => drift.period.from) }
+}
+
+fn merged(periods: [Period]) -> List<Period> {
+  var apart = List<Period>()
+  for period in periods.sorted_by(period => period.from) {
+    if apart.last() is some(last) and period.from <= last.to {
+      apart[apart.size - 1] = last.joined_with(period)
+    } else {
+      apart.push(period)
+    }
+  }
+
+  apart
+}
+
+// Returns the part that affects a period. Masks are cut to fit it, so that one which grows
+// elsewhere gives the same answer.
+pub fn Plan.within(self, period: Period) -> Plan {
+  Plan {
+    masks: overlapping(@masks, period, mask => mask).map(mask => mask.shared_with(period)),
+    drifts: copy overlapping(@drifts, period, drift => drift.period),
+  }
+}
+
+fn overlapping<T>(items: [T], period: Period, period_of: fn(T) -> Period) -> [T] {
+  start = items.partition_point(item => period_of(item).to <= period.from)
+  end = items.partition_point(item => period_of(item).from < period.to)
+  items[start..end]
+}
