@@ -12,18 +12,26 @@ import ./state { change, database, State }
 pub fn run(edit session: Session, request: Request) -> Text {
   match request {
     :save_table(name, table) => {
-      change(state => state.save_table(name, table))
+      change((state, _) => state.save_table(name, table))
       "OK"
     }
     :list_tables => queries.list_tables(database.state())
     :show_table(name) => "OK {database.state().damage_table(name).text()}"
     :load(channel, start, values) =>
-      "OK added={change(state => state.load(channel, start, values))}"
+      "OK added={change((state, _) => state.load(channel, start, values))}"
     :list_channels => queries.list_channels(database.state())
-    :open(channel) => edit_session(edit session, it => it.open(database.state(), channel))
-    :correct(correction) => edit_session(edit session, it => it.correct(correction))
+    :open(channel, revision) =>
+      edit_session(edit session, it => it.open(database.state(), channel, revision))
+    :correct(correction) =>
+      edit_session(edit session, it => it.correct(database.state(), correction))
     :undo => edit_session(edit session, it => it.undo())
     :discard => edit_session(edit session, it => it.discard())
+    :rebase => edit_session(edit session, it => it.rebase(database.state()))
+    :commit(note) => {
+      published = change((state, now) => session.publish(edit state, now, note))
+      edit_session(edit session, it => it.switch_to(published))
+    }
+    :list_history => ask(state => queries.list_history(state, session.view().channel))
     :show_draft => queries.show_draft(session.view())
     :list_readings(period) => ask(state => queries.list_readings(state, session.view(), period))
     :count(period, table, events) =>

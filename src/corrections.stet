@@ -30,31 +30,28 @@ pub fn Correction.text(self) -> Text {
   }
 }
 
-// Fails if `next` can't follow the corrections in `log`.
-pub fn check_next(log: [Correction], next: Correction) {
-  match next {
-    :mask(_) => {}
-
-    // Two engineers who notice the same drift mustn't both subtract it.
-    :drift(drift) => if log.any(it => it is :drift(other) and other.period.overlaps(drift.period)) {
-      fail Rejection.overlap
-    }
+// Fails unless these corrections can all be in force together.
+pub fn check_log(log: [Correction]) {
+  // Two engineers who notice the same drift mustn't both subtract it.
+  drifts = sorted_drifts(log)
+  for i in 1..drifts.size {
+    if drifts[i - 1].period.overlaps(drifts[i].period) { fail Rejection.overlap }
   }
+}
+
+fn sorted_drifts(log: [Correction]) -> List<Drift> {
+  log
+    .filter_map(it => if it is :drift(drift) { drift } else { none })
+    .sorted_by(drift => drift.period.from)
 }
 
 // The effect of a list of corrections. Each list is in order of time, and has no overlaps.
 pub data Plan { masks: List<Period> = [], drifts: List<Drift> = [] }
 
+// The log must have passed `check_log`.
 pub fn Plan.of(log: [Correction]) -> Plan {
-  var masks = List<Period>(), drifts = List<Drift>()
-  for correction in log {
-    match correction {
-      :mask(period) => masks.push(period)
-      :drift(drift) => drifts.push(drift)
-    }
-  }
-
-  Plan { masks: merged(masks), drifts: drifts.sorted_by(drift => drift.period.from) }
+  masks = log.filter_map(it => if it is :mask(period) { period } else { none })
+  Plan { masks: merged(masks), drifts: sorted_drifts(log) }
 }
 
 fn merged(periods: [Period]) -> List<Period> {

@@ -126,8 +126,8 @@ test "readings can be loaded in any order, across blocks, and again" {
     expect send("ann", "LOAD deck 8190 4 5 -6") == "OK added=1"
     expect send("ann", "LOAD deck2 8189 9") == "OK added=1"
     expect send("ann", "CHANNELS") == """
-      channel name=deck from=8188 to=8194 readings=5
-      channel name=deck2 from=8189 to=8190 readings=1
+      channel name=deck from=8188 to=8194 readings=5 latest=0
+      channel name=deck2 from=8189 to=8190 readings=1 latest=0
       OK
       """
 
@@ -205,7 +205,7 @@ test "the standard's example is counted, and its events are ranked by damage" {
       event range=4 cycles=1 damage=15 start=8192:-1 turn=8193:3
       event range=9 cycles=0.5 damage=12.5 start=8191:5 turn=8194:-4
       event range=8 cycles=0.5 damage=12.5 start=8190:-3 turn=8191:5
-      OK channel=deck draft=0 table=steel from=0 to=20000 readings=9 masked=0 cycles=4 damage=67.5
+      OK channel=deck revision=0 draft=0 table=steel from=0 to=20000 readings=9 masked=0 cycles=4 damage=67.5
       """
     expect refusal("ann", "COUNT 0 20000 iron") == "no_table"
     expect refusal("ann", "COUNT 0 20000 steel 101") == "bad_number"
@@ -247,11 +247,11 @@ fn damage_seen_by(connection: Str) -> Text {
 test "a draft changes only its own session's results, which spell it out" {
   with_server(() => {
     open_spiky_record()
-    expect send("ann", "MASK 3 4") == "OK channel=deck draft=1"
+    expect send("ann", "MASK 3 4") == "OK channel=deck revision=0 draft=1"
     expect send("ann", "COUNT 0 8192 steel 0") == """
       draft kind=mask from=3 to=4
       bin range=5 cycles=2 damage=2
-      OK channel=deck draft=1 table=steel from=0 to=8192 readings=7 masked=1 cycles=2 damage=2
+      OK channel=deck revision=0 draft=1 table=steel from=0 to=8192 readings=7 masked=1 cycles=2 damage=2
       """
     expect damage_seen_by("bob") == "1002"
 
@@ -288,9 +288,111 @@ test "a draft can be undone or discarded, but isn't lost by opening a channel" {
     open_spiky_record()
     accept("ann", ["MASK 3 4", "MASK 0 2", "UNDO"])
     expect refusal("ann", "OPEN deck") == "unsaved"
-    expect send("ann", "DRAFT") == "draft kind=mask from=3 to=4\nOK channel=deck draft=1"
+    expect send("ann", "DRAFT") == "draft kind=mask from=3 to=4\nOK channel=deck revision=0 draft=1"
     accept("ann", ["DISCARD"])
     expect refusal("ann", "UNDO") == "no_draft"
     expect damage_seen_by("ann") == "1002"
+  })
+}
+
+// ## Revisions
+
+test "a commit publishes a revision, and the raw readings and older results remain" {
+  with_server(() => {
+    open_spiky_record()
+    raw_result = send("bob", "COUNT 0 8192 steel")
+    accept("ann", ["MASK 3 4", "DRIFT 5 6 6 6"])
+    expect send("ann", "COMMIT lightning strike") == "OK channel=deck revision=1 draft=0"
+    expect refusal("ann", "COMMIT again") == "no_draft"
+
+    // Bob's session stays on the revision that he opened.
+    expect send("bob", "COUNT 0 8192 steel") == raw_result
+
+    power_loss()
+    start([])
+    accept("later", ["AUTH bob-0123456789abcdef", "OPEN deck"])
+    expect send("later", "COUNT 0 8192 steel 0").ends_with(
+      "OK channel=deck revision=1 draft=0 table=steel from=0 to=8192 readings=7 masked=1 cycles=2 damage=1"
+    )
+    expect column(send("later", "READ 0 9"), "raw") == "0 10 0 900 0 10 0"
+
+    history = send("later", "HISTORY")
+    expect history == """
+      commit revision=1 author=ann time={column(history, "time")} note=lightning strike
+      correction number=1 kind=mask from=3 to=4
+      correction number=2 kind=drift from=5 to=6 first=6 last=6
+      OK channel=deck latest=1
+      """
+
+    expect refusal("later", "OPEN deck 2") == "no_revision"
+    accept("later", ["OPEN deck 0"])
+    expect send("later", "COUNT 0 8192 steel") == raw_result
+  })
+}
+
+test "corrections apply to readings that are loaded later, and only in their own channel" {
+  with_server(() => {
+    open_spiky_record()
+    accept("ann", ["MASK 7 8", "COMMIT", "LOAD deck 7 500", "LOAD deck2 7 500 0"])
+    expect damage_seen_by("ann") == "1002"
+    expect damage_seen_by("bob") == "1502"
+    expect send("ann", "OPEN deck2") == "OK channel=deck2 revision=0 draft=0"
+    expect damage_seen_by("ann") == "500"
+  })
+}
+
+test "when two engineers commit at once, one has to rebase, and nothing is lost" {
+  with_server(() => {
+    open_spiky_record()
+    accept("ann", ["MASK 3 4"])
+    accept("bob", ["MASK 0 1"])
+    engineers = ["ann", "bob"]
+    replies =
+      simulate(only: [], () => tasks.map(engineers, engineer => refusal(engineer, "COMMIT")))
+    expect replies.sorted() == ["OK channel=deck revision=1 draft=0", "behind"]
+
+    loser = if replies[0] == "behind" { "ann" } else { "bob" }
+    expect send(loser, "REBASE") == "OK channel=deck revision=1 draft=1"
+    expect send(loser, "COMMIT") == "OK channel=deck revision=2 draft=0"
+    expect column(send(loser, "READ 0 5"), "corrected") == "masked 10 0 masked 0"
+  })
+}
+
+test "two engineers can't both publish a correction for the same drift" {
+  with_server(() => {
+    open_spiky_record()
+    accept("bob", ["DRIFT 2 7 0 4"])
+    accept("ann", ["DRIFT 0 3 0 2", "COMMIT"])
+    expect refusal("bob", "COMMIT") == "behind"
+    expect refusal("bob", "REBASE") == "overlap"
+    expect send("bob", "DRAFT").ends_with("revision=0 draft=1")
+  })
+}
+
+test "a note can't be long, or control a reader's terminal" {
+  with_server(() => {
+    open_spiky_record()
+    accept("ann", ["MASK 3 4"])
+    expect refusal("ann", "COMMIT {"x".repeat(201)}") == "bad_note"
+    expect refusal("ann", "COMMIT \u{1b}[2J") == "bad_note"
+    accept("ann", ["COMMIT {"é".repeat(100)}"])
+  })
+}
+
+test "whatever fails, a commit is published whole or not at all, and a confirmed one is kept" {
+  set_time_limit(120s)
+  with_server(() => {
+    open_spiky_record()
+    accept("ann", ["MASK 3 4", "DRIFT 5 6 6 6"])
+    reply = simulate(() => send("ann", "COMMIT"))
+
+    accept("later", ["AUTH bob-0123456789abcdef"])
+    if column(send("later", "OPEN deck"), "revision") == "1" {
+      expect damage_seen_by("later") == "1"
+      expect not reply.starts_with("ERR down")
+    } else {
+      expect damage_seen_by("later") == "1002"
+      expect not reply.starts_with("OK")
+    }
   })
 }

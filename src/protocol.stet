@@ -9,6 +9,7 @@ import ./summaries { max_events }
 
 const default_events = 10
 const max_read_ticks = 100_000
+const max_note_size = 200
 const max_name_size = 64
 const name_bytes = ascii_set_where(c => c is 'a'..='z' | 'A'..='Z' | '0'..='9' | '.' | '-' | '_')
 
@@ -18,13 +19,16 @@ pub type Request =
   | show_table(name: Text)
   | load(channel: Text, start: Tick, values: List<Reading>)
   | list_channels
-  | open(channel: Text)
+  | open(channel: Text, revision: Int?)
   | list_readings(Period)
   | count(period: Period, table: Text, events: EventLimit)
   | correct(Correction)
   | undo
   | discard
   | show_draft
+  | rebase
+  | commit(note: Text)
+  | list_history
 
 // Returns the token, if the line is a request to sign in.
 pub fn parse_sign_in(line: [u8]) -> Text? {
@@ -41,7 +45,8 @@ pub fn parse(line: [u8]) -> Request {
     ["TABLE", name, ..] => :save_table(parse_name(name), parse_table(words[2..]))
     ["LOAD", channel, start, _, ..] => parse_load(channel, start, words[3..])
     ["CHANNELS"] => :list_channels
-    ["OPEN", channel] => :open(parse_name(channel))
+    ["OPEN", channel] => :open(parse_name(channel), none)
+    ["OPEN", channel, revision] => :open(parse_name(channel), parse_number(revision, 0))
     ["READ", from, to] => {
       period = parse_period(from, to)
       if period.size() > max_read_ticks { fail Rejection.too_wide }
@@ -59,6 +64,9 @@ pub fn parse(line: [u8]) -> Request {
     ["UNDO"] => :undo
     ["DISCARD"] => :discard
     ["DRAFT"] => :show_draft
+    ["REBASE"] => :rebase
+    ["COMMIT", ..] => :commit(parse_note(words[1..]))
+    ["HISTORY"] => :list_history
     [word, ..] if is_command(word) => fail Rejection.args
     else => fail Rejection.unknown
   }
@@ -66,12 +74,21 @@ pub fn parse(line: [u8]) -> Request {
 
 fn is_command(word: Str) -> Bool {
   word is "TABLES" | "TABLE" | "LOAD" | "CHANNELS" | "OPEN" | "READ" | "COUNT" | "MASK" | "DRIFT"
-    | "UNDO" | "DISCARD" | "DRAFT"
+    | "UNDO" | "DISCARD" | "DRAFT" | "REBASE" | "COMMIT" | "HISTORY"
 }
 
 fn parse_name(word: Str) -> Text {
   if word.size > max_name_size or word.skip(0, name_bytes) < word.size { fail Rejection.bad_name }
   word
+}
+
+fn parse_note(words: [Str]) -> Text {
+  note = words.join(" ")
+  if note.size > max_note_size or note.char_list().any(c => c.is_unsafe_to_print()) {
+    fail Rejection.bad_note
+  }
+
+  note
 }
 
 fn parse_number(word: Str, low: Int, high: Int = Int.max_value()) -> Int {

@@ -13,14 +13,15 @@ pub fn list_channels(state: State) -> Text {
   var reply = ""
   for row in state.channels.all() {
     channel = row.value()
-    reply.add("channel name={row.key()} {channel.span.text()} readings={channel.readings}\n")
+    reply.add("channel name={row.key()} {channel.span.text()} readings={channel.readings}")
+    reply.add(" latest={state.latest_revision(row.key())}\n")
   }
 
   reply + "OK"
 }
 
 pub fn list_readings(state: State, view: View, period: Period) -> Text {
-  plan = view.plan()
+  plan = view.plan(state)
   var reply = draft_lines(view)
   for row in state.blocks_in(view.channel, period) {
     block = row.value()
@@ -51,6 +52,23 @@ pub fn count(state: State, view: View, period: Period, table: Str, events: Event
   reply.add("OK {view.text()} table={table} {period.text()}")
   reply.add(" readings={report.readings} masked={report.masked}")
   reply + " cycles={halved(report.half_cycles.sum())} damage={halved(damage_halves)}"
+}
+
+// Lists all of a channel's revisions, including any that are newer than the session's.
+pub fn list_history(state: State, channel: Str) -> Text {
+  var reply = "", number = 0
+  for row in state.commits.all().under(channel) {
+    commit = row.value()
+    reply.add(
+      "commit revision={row.key().1} author={commit.author} time={commit.time} note={commit.note}\n"
+    )
+    for correction in commit.corrections {
+      number += 1
+      reply.add("correction number={number} {correction.text()}\n")
+    }
+  }
+
+  reply + "OK channel={channel} latest={state.latest_revision(channel)}"
 }
 
 pub fn show_draft(view: View) -> Text { draft_lines(view) + "OK {view.text()}" }

@@ -15,5 +15,8 @@ pub table Rejection | message: Str {
   overlap           | "a drift correction already covers some of those ticks"
   unsaved           | "COMMIT or DISCARD your draft first"
   no_draft          | "your draft is empty"
+  no_revision       | "there's no such revision"
+  bad_note          | "a note is at most 200 bytes of printable text"
+  behind            | "the channel has a newer revision, so REBASE and check your results first"
   quota             | "that would go over one of the server's quotas"
 }

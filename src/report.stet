@@ -35,7 +35,7 @@ pub fn Report.of(
   event_limit: EventLimit,
 ) -> Report {
   var report = Report { table, event_limit, half_cycles: List.filled(table.bin_count(), 0) }
-  plan = view.plan()
+  plan = view.plan(state)
   var counter = Counter(), next_tick = period.from
   for row in state.summaries_in(view.channel, period) {
     span = state.block_span(row.key().1)

@@ -4,14 +4,15 @@ import ./blocks { Reading }
 import ./corrections { Correction, Drift }
 import ./damage { Row }
 import ./rainflow { Point }
+import ./state { Commit }
 
 // Each range up to 80 has a bin of its own, but neighboring ones do the same damage.
 const table: DamageTable = DamageTable {
   rows: List.filled_by(80, i => Row { range: i + 1, damage: i / 3 }),
 }
 
-// Loads a record that starts at tick 0, in short pieces and in no order.
-fn loaded(record: [Int?], block_size: Int, edit rng: random.Rng) -> State {
+// Cuts a record that starts at tick 0 into short loads, in no order.
+fn shuffled_loads(record: [Int?], edit rng: random.Rng) -> List<(Int, List<Reading>)> {
   var pieces = List<(Int, List<Reading>)>()
   for tick, reading in record {
     value = reading else continue
@@ -20,8 +21,28 @@ fn loaded(record: [Int?], block_size: Int, edit rng: random.Rng) -> State {
   }
 
   rng.shuffle(edit pieces)
+  pieces
+}
+
+// Publishes each correction as a revision of its own, somewhere among the loads.
+fn stored(record: [Int?], log: [Correction], block_size: Int, edit rng: random.Rng) -> State {
   var state = State.with_block_size(block_size)
-  for (start, values) in pieces { _ = state.load("deck", start, values) }
+  var loads = shuffled_loads(record, edit rng)
+  var revision = 0
+  while revision < log.size or not loads.is_empty() {
+    if revision < log.size and rng.below(2) == 0 {
+      commit = Commit {
+        author: "ann",
+        time: Moment.epoch(),
+        note: "",
+        corrections: [log[revision]],
+      }
+
+      revision = state.publish("deck", revision, commit)
+    } else if loads.pop() is some((start, values)) {
+      _ = state.load("deck", start, values)
+    }
+  }
 
   state
 }
@@ -57,7 +78,7 @@ fn random_corrections(size: Int, edit rng: random.Rng) -> List<Correction> {
         last: i32(rng.below(21) - 10),
       })
 
-      corrections.check_next(log, drift) catch _ { continue }
+      corrections.check_log(log + [drift]) catch _ { continue }
       log.push(drift)
     }
   }
@@ -119,19 +140,37 @@ test "a report from blocks matches one pass over the corrected readings" (
 ) {
   var rng = random.new(seed)
   record = random_record(120, edit rng)
-  state = loaded(record, 1 + rng.below(16), edit rng)
-  period = random_period(120, edit rng)
-  draft = random_corrections(120, edit rng)
+  log = random_corrections(120, edit rng)
+  published = log[..rng.below(log.size + 1)]
+  state = stored(record, published, 1 + rng.below(16), edit rng)
 
-  report = Report.of(state, View { channel: "deck", draft }, period, table, limit)
-  check_report(report, record, draft, period)
+  // The view may be of an old revision, and may leave out corrections that were published later.
+  revision = rng.below(published.size + 1)
+  view = View {
+    channel: "deck",
+    revision,
+    draft: log[revision..revision + rng.below(log.size - revision + 1)],
+  }
+
+  period = random_period(120, edit rng)
+  check_report(
+    Report.of(state, view, period, table, limit),
+    record,
+    log[..revision] + view.draft,
+    period,
+  )
 }
 
 test "no event is missed when a block has more cycles than its summary keeps" {
   var rng = random.new(each(0..20))
   record = random_record(2_000, edit rng)
   period = Period { from: 0, to: 2_000 }
-  report =
-    Report.of(loaded(record, 1_000, edit rng), View { channel: "deck" }, period, table, max_events)
+  report = Report.of(
+    stored(record, [], 1_000, edit rng),
+    View { channel: "deck" },
+    period,
+    table,
+    max_events,
+  )
   check_report(report, record, [], period)
 }

@@ -1,20 +1,24 @@
 // What one connection is working on. Nothing here is saved, or seen by any other connection.
 import ./corrections { Correction, Plan }
 import ./rejection { Rejection }
-import ./state { State }
+import ./state { Commit, State }
 
 const max_draft_size = 10_000
 
-// A way of seeing a channel: with a draft of private corrections.
-pub data View { channel: Text, draft: List<Correction> = [] }
+// A way of seeing a channel: one published revision, and then a draft of private corrections.
+pub data View { channel: Text, revision: Int = 0, draft: List<Correction> = [] }
 
-pub fn View.plan(self) -> Plan { Plan.of(@draft) }
+fn View.log(self, state: State) -> List<Correction> { state.log(@channel, @revision) + @draft }
 
-pub fn View.text(self) -> Text { "channel={@channel} draft={@draft.size}" }
+pub fn View.plan(self, state: State) -> Plan { Plan.of(@log(state)) }
 
-pub type Session { opened: View? = none }
+pub fn View.text(self) -> Text {
+  "channel={@channel} revision={@revision} draft={@draft.size}"
+}
 
-pub fn Session.new() -> Session { Session {} }
+pub type Session { engineer: Text, opened: View? = none }
+
+pub fn Session.new(engineer: Str) -> Session { Session { engineer } }
 
 pub fn Session.view(self) -> read View fails Rejection { @opened else fail Rejection.not_open }
 
@@ -23,19 +27,42 @@ fn Session.view_to_edit(edit self) -> edit View fails Rejection {
   view
 }
 
-pub fn Session.open(edit self, state: State, channel: Str) {
+// Opens the latest revision, unless it's given another. Later commits don't change what it sees.
+pub fn Session.open(edit self, state: State, channel: Str, wanted: Int?) {
   if @opened is some(view) and not view.draft.is_empty() { fail Rejection.unsaved }
   _ = state.channel(channel)
-  @opened = View { channel }
+  latest = state.latest_revision(channel)
+  revision = wanted else latest
+  if revision > latest { fail Rejection.no_revision }
+  @opened = View { channel, revision }
 }
 
-pub fn Session.correct(edit self, correction: Correction) {
+pub fn Session.correct(edit self, state: State, correction: Correction) {
   edit view = @view_to_edit()
   if view.draft.size >= max_draft_size { fail Rejection.quota }
-  corrections.check_next(view.draft, correction)
+
+  // A mask can't clash with anything, and clients send them by the thousand.
+  if correction is not :mask(_) { corrections.check_log(view.log(state) + [correction]) }
   view.draft.push(correction)
 }
 
 pub fn Session.undo(edit self) { _ = @view_to_edit().draft.pop() else fail Rejection.no_draft }
 
 pub fn Session.discard(edit self) { @view_to_edit().draft.clear() }
+
+// Moves the draft onto the latest revision.
+pub fn Session.rebase(edit self, state: State) {
+  edit view = @view_to_edit()
+  latest = state.latest_revision(view.channel)
+  corrections.check_log(state.log(view.channel, latest) + view.draft)
+  view.revision = latest
+}
+
+// Publishes the draft, and returns the view that then takes its place.
+pub fn Session.publish(self, edit state: State, time: Moment, note: Str) -> View {
+  view = @view()
+  commit = Commit { author: @engineer, time, note, corrections: view.draft }
+  View { channel: view.channel, revision: state.publish(view.channel, view.revision, commit) }
+}
+
+pub fn Session.switch_to(edit self, take view: View) { @opened = view }

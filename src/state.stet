@@ -4,7 +4,7 @@ import server/rules
 import server/saved_state
 import server/store
 import ./blocks { Block, Reading }
-import ./corrections { Plan }
+import ./corrections { Correction, Plan }
 import ./damage { DamageTable }
 import ./period { max_tick, Period, Tick }
 import ./rejection { Rejection }
@@ -12,9 +12,14 @@ import ./summaries { BlockSummary }
 
 const max_tables = 10_000
 const max_channels = 10_000
+const max_corrections = 100_000  // for each channel
 
 // One gauge's record. `span` runs from its first reading through its last.
 pub data Channel { span: Period, readings: Int }
+
+// What one commit published. A channel's revision n has the corrections of its first n commits, so
+// revision 0 is the raw record.
+pub data Commit { author: Text, time: Moment, note: Text, corrections: List<Correction> }
 
 // A channel's name, and the first tick of a block.
 pub type BlockKey = (Text, Int)
@@ -23,6 +28,7 @@ pub type State {
   block_size: Int = 8_192,
   pub readonly tables: store.Table<Text, DamageTable> = store.Table(),
   pub readonly channels: store.Table<Text, Channel> = store.Table(),
+  pub readonly commits: store.Table<(Text, Int), Commit> = store.Table(),
   blocks: store.Table<BlockKey, Block, store.OnDisk> = store.Table(),
   // one for each block
   summaries: store.Table<BlockKey, BlockSummary, store.OnDisk> = store.Table(),
@@ -41,6 +47,9 @@ pub State is saved_state.Stored {
     tables_are_fixed = after.tables.all_old_rows(before.tables, _ => false)
     tx.guard_rule("a damage table is never changed or removed", tables_are_fixed)
 
+    commits_are_fixed = after.commits.all_old_rows(before.commits, _ => false)
+    tx.guard_rule("a revision is never changed or removed", commits_are_fixed)
+
     readings_are_kept = after.blocks.all_changes(before.blocks, (_, old_block, new_block) => {
       earlier = old_block else return true
       new_block is some(block) and block.keeps_all_of(earlier)
@@ -52,13 +61,13 @@ pub State is saved_state.Stored {
 
 type Outcome<T: Copy + Owned> = accepted(T) | rejected(Rejection)
 
-// Runs `apply` on a copy of the State, and waits until its edits are on disk. If it fails, they're
-// discarded.
+// Gives `apply` a copy of the State and the time, and waits until its edits are on disk. If it
+// fails, they're discarded.
 pub fn change<T: Copy + Owned>(
-  apply: pure fn(edit State) -> T fails Rejection allowing marks.Rows,
+  apply: pure fn(edit State, Moment) -> T fails Rejection allowing marks.Rows,
 ) -> T {
   outcome = database.change(rules.no_caller(), (state, tx) => {
-    value = apply(edit state) catch reason {
+    value = apply(edit state, tx.now) catch reason {
       tx.rollback()
       return Outcome<T>.rejected(reason)
     }
@@ -126,6 +135,7 @@ pub fn State.load(edit self, name: Str, start: Tick, values: [Reading]) -> Int {
   period = Period { from: start, to: start + values.size }
   if not @channels.has(name) and @channels.size() >= max_channels { fail Rejection.quota }
 
+  plan = Plan.of(@log(name, @latest_revision(name)))
   var added = 0
   for block_start in @block_span(start).from..period.to by @block_size {
     span = @block_span(block_start)
@@ -134,7 +144,7 @@ pub fn State.load(edit self, name: Str, start: Tick, values: [Reading]) -> Int {
     added_here = block.fill(part.from - block_start, values[part.from - start..part.to - start])
     if added_here == 0 { continue }
 
-    @summaries.put((name, block_start), BlockSummary.of(block, Plan {}))
+    @summaries.put((name, block_start), BlockSummary.of(block, plan))
     @blocks.put((name, block_start), block)
     added += added_here
   }
@@ -144,4 +154,30 @@ pub fn State.load(edit self, name: Str, start: Tick, values: [Reading]) -> Int {
   channel.readings += added
   @channels.put(name, channel)
   added
+}
+
+// ## Revisions
+
+pub fn State.latest_revision(self, channel: Str) -> Int { @commits.count_under(channel) }
+
+// Returns a revision's corrections, in the order that they were published.
+pub fn State.log(self, channel: Str, revision: Int) -> List<Correction> {
+  var log = List<Correction>()
+  for row in @commits.all().under(channel).through((channel, revision)) {
+    log.extend(row.value().corrections)
+  }
+
+  log
+}
+
+// Publishes corrections that were drafted on top of revision `base`, and returns the new revision.
+pub fn State.publish(edit self, channel: Str, base: Int, commit: Commit) -> Int {
+  if commit.corrections.is_empty() { fail Rejection.no_draft }
+  if base != @latest_revision(channel) { fail Rejection.behind }
+
+  log = @log(channel, base) + commit.corrections
+  if log.size > max_corrections { fail Rejection.quota }
+  corrections.check_log(log)
+  @commits.insert((channel, base + 1), commit)
+  base + 1
 }

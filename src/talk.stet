@@ -22,9 +22,9 @@ pub const options: listener.Options = listener.Options {
 }
 
 pub fn handle_connection(edit connection: listener.Connection, tokens: config.Tokens) {
-  _ = sign_in(edit connection, tokens) else return
+  engineer = sign_in(edit connection, tokens) else return
   connection.idle_timeout = 8h
-  var session = Session()
+  var session = Session(engineer)
   loop {
     connection.mark_idle()  // A shutdown doesn't wait for a connection that is between requests.
     line = connection.read_line(max_line_size)
