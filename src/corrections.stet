@@ -21,22 +21,43 @@ pub fn Drift.error_at(self, tick: Tick) -> Int {
   @first + Int((2 * rise + steps).floor_div(2 * steps))
 }
 
-pub type Correction = mask(Period) | drift(Drift)
+// A channel's corrections are numbered from 1, in the order that they were published. A retraction
+// cancels an earlier mask or drift.
+pub type Correction = mask(Period) | drift(Drift) | retract(number: Int)
 
 pub fn Correction.text(self) -> Text {
   match self {
     :mask(period) => "kind=mask {period.text()}"
     :drift(drift) => "kind=drift {drift.period.text()} first={drift.first} last={drift.last}"
+    :retract(number) => "kind=retract target={number}"
   }
 }
 
 // Fails unless these corrections can all be in force together.
 pub fn check_log(log: [Correction]) {
+  var retracted = Set<Int>()
+  for at, correction in log {
+    :retract(number) = correction else continue
+    if not (log[..at].get(number - 1) is some(:mask(_) | :drift(_)) and retracted.add(number)) {
+      fail Rejection.not_in_force
+    }
+  }
+
   // Two engineers who notice the same drift mustn't both subtract it.
-  drifts = sorted_drifts(log)
+  drifts = sorted_drifts(in_force(log))
   for i in 1..drifts.size {
     if drifts[i - 1].period.overlaps(drifts[i].period) { fail Rejection.overlap }
   }
+}
+
+fn in_force(log: [Correction]) -> List<Correction> {
+  retracted = Set.of(log.filter_map(it => if it is :retract(number) { number } else { none }))
+  var kept = List<Correction>()
+  for at, correction in log {
+    if not retracted.has(at + 1) { kept.push(correction) }
+  }
+
+  kept
 }
 
 fn sorted_drifts(log: [Correction]) -> List<Drift> {
@@ -50,8 +71,9 @@ pub data Plan { masks: List<Period> = [], drifts: List<Drift> = [] }
 
 // The log must have passed `check_log`.
 pub fn Plan.of(log: [Correction]) -> Plan {
-  masks = log.filter_map(it => if it is :mask(period) { period } else { none })
-  Plan { masks: merged(masks), drifts: sorted_drifts(log) }
+  kept = in_force(log)
+  masks = kept.filter_map(it => if it is :mask(period) { period } else { none })
+  Plan { masks: merged(masks), drifts: sorted_drifts(kept) }
 }
 
 fn merged(periods: [Period]) -> List<Period> {

@@ -396,3 +396,22 @@ test "whatever fails, a commit is published whole or not at all, and a confirmed
     }
   })
 }
+
+test "a published correction can be retracted once, and then replaced" {
+  with_server(() => {
+    open_spiky_record()
+    accept("ann", ["MASK 3 4", "DRIFT 0 2 5 5"])
+    expect refusal("ann", "RETRACT 1") == "not_in_force"
+    accept("ann", ["COMMIT", "RETRACT 1", "RETRACT 2", "DRIFT 1 2 1 1"])
+    expect refusal("ann", "RETRACT 1") == "not_in_force"
+
+    accept("bob", ["REBASE", "RETRACT 1"])
+    accept("ann", ["COMMIT"])
+    expect refusal("bob", "REBASE") == "not_in_force"
+    expect refusal("ann", "RETRACT 3") == "not_in_force"
+    expect column(send("ann", "READ 0 4"), "corrected") == "0 9 0 900"
+
+    accept("ann", ["OPEN deck 1"])
+    expect column(send("ann", "READ 0 4"), "corrected") == "-5 5 0 masked"
+  })
+}

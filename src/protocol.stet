@@ -61,6 +61,7 @@ pub fn parse(line: [u8]) -> Request {
       first: parse_reading(first),
       last: parse_reading(last),
     }))
+    ["RETRACT", number] => :correct(:retract(parse_number(number, 1)))
     ["UNDO"] => :undo
     ["DISCARD"] => :discard
     ["DRAFT"] => :show_draft
@@ -74,7 +75,7 @@ pub fn parse(line: [u8]) -> Request {
 
 fn is_command(word: Str) -> Bool {
   word is "TABLES" | "TABLE" | "LOAD" | "CHANNELS" | "OPEN" | "READ" | "COUNT" | "MASK" | "DRIFT"
-    | "UNDO" | "DISCARD" | "DRAFT" | "REBASE" | "COMMIT" | "HISTORY"
+    | "UNDO" | "DISCARD" | "DRAFT" | "REBASE" | "COMMIT" | "HISTORY" | "RETRACT"
 }
 
 fn parse_name(word: Str) -> Text {

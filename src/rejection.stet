@@ -18,5 +18,6 @@ pub table Rejection | message: Str {
   no_revision       | "there's no such revision"
   bad_note          | "a note is at most 200 bytes of printable text"
   behind            | "the channel has a newer revision, so REBASE and check your results first"
+  not_in_force      | "no published mask or drift with that number is in force"
   quota             | "that would go over one of the server's quotas"
 }

@@ -63,36 +63,43 @@ fn random_period(size: Int, edit rng: random.Rng) -> Period {
   Period { from, to: from + 1 + rng.below(size - from) }
 }
 
-// Returns a few masks, which may overlap, and a few drifts, which don't.
+fn random_correction(size: Int, edit rng: random.Rng) -> Correction {
+  from = rng.below(size)
+  match rng.below(3) {
+    0 => :mask(Period { from, to: from + 1 + rng.below(12) })
+    1 => :retract(1 + rng.below(4))
+    else => :drift(Drift {
+      period: Period { from, to: from + 1 + rng.below(size / 2) },
+      first: i32(rng.below(21) - 10),
+      last: i32(rng.below(21) - 10),
+    })
+  }
+}
+
+fn is_allowed(log: [Correction]) -> Bool {
+  corrections.check_log(log) catch _ { return false }
+  true
+}
+
 fn random_corrections(size: Int, edit rng: random.Rng) -> List<Correction> {
   var log = List<Correction>()
-  for _ in 0..rng.below(8) {
-    from = rng.below(size)
-    if rng.below(2) == 0 {
-      log.push(:mask(Period { from, to: from + 1 + rng.below(12) }))
-    } else {
-      period = Period { from, to: from + 1 + rng.below(size / 2) }
-      drift = Correction.drift(Drift {
-        period,
-        first: i32(rng.below(21) - 10),
-        last: i32(rng.below(21) - 10),
-      })
-
-      corrections.check_log(log + [drift]) catch _ { continue }
-      log.push(drift)
-    }
+  for _ in 0..rng.below(12) {
+    correction = random_correction(size, edit rng)
+    if is_allowed(log + [correction]) { log.push(correction) }
   }
 
   log
 }
 
-// Applies each correction to the whole record, in the order given.
+// Applies each correction that's in force to the whole record, in the order given.
 fn corrected(raw: [Int?], log: [Correction]) -> List<Int?> {
   var record = copy raw
-  for correction in log {
+  for at, correction in log {
+    if log.has(:retract(at + 1)) { continue }
     for tick in 0..record.size {
       value = record[tick] else continue
       match correction {
+        :retract(_) => {}
         :mask(period) => if period.from <= tick < period.to { record[tick] = none }
         :drift(Drift { period, first, last }) => if period.from <= tick < period.to {
           climb = F64((Int(last) - first) * (tick - period.from))
@@ -146,12 +153,14 @@ test "a report from blocks matches one pass over the corrected readings" (
 
   // The view may be of an old revision, and may leave out corrections that were published later.
   revision = rng.below(published.size + 1)
-  view = View {
-    channel: "deck",
-    revision,
-    draft: log[revision..revision + rng.below(log.size - revision + 1)],
+  var draft = List<Correction>()
+  for correction in log[revision..] {
+    if rng.below(3) > 0 and is_allowed(log[..revision] + draft + [correction]) {
+      draft.push(correction)
+    }
   }
 
+  view = View { channel: "deck", revision, draft }
   period = random_period(120, edit rng)
   check_report(
     Report.of(state, view, period, table, limit),

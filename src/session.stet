@@ -41,6 +41,11 @@ pub fn Session.correct(edit self, state: State, correction: Correction) {
   edit view = @view_to_edit()
   if view.draft.size >= max_draft_size { fail Rejection.quota }
 
+  // A draft's own corrections have no numbers yet, since a rebase would change them.
+  if correction is :retract(number) and number > state.log(view.channel, view.revision).size {
+    fail Rejection.not_in_force
+  }
+
   // A mask can't clash with anything, and clients send them by the thousand.
   if correction is not :mask(_) { corrections.check_log(view.log(state) + [correction]) }
   view.draft.push(correction)
