@@ -25,6 +25,15 @@ pub fn Drift.error_at(self, tick: Tick) -> Int {
 // cancels an earlier mask or drift.
 pub type Correction = mask(Period) | drift(Drift) | retract(number: Int)
 
+// Returns the ticks that this affects. `log` has the corrections that came before it.
+pub fn Correction.period(self, log: [Correction]) -> Period {
+  match self {
+    :mask(period) => period
+    :drift(drift) => drift.period
+    :retract(number) => log[number - 1].period(log)
+  }
+}
+
 pub fn Correction.text(self) -> Text {
   match self {
     :mask(period) => "kind=mask {period.text()}"

@@ -1,7 +1,7 @@
 import random
 import ./astm
 import ./blocks { Reading }
-import ./corrections { Correction, Drift }
+import ./corrections { Correction, Drift, Plan }
 import ./damage { Row }
 import ./rainflow { Point }
 import ./state { Commit }
@@ -24,12 +24,14 @@ fn shuffled_loads(record: [Int?], edit rng: random.Rng) -> List<(Int, List<Readi
   pieces
 }
 
-// Publishes each correction as a revision of its own, somewhere among the loads.
+// Publishes each correction as a revision of its own, somewhere among the loads. Summaries are
+// only partly refreshed.
 fn stored(record: [Int?], log: [Correction], block_size: Int, edit rng: random.Rng) -> State {
   var state = State.with_block_size(block_size)
   var loads = shuffled_loads(record, edit rng)
   var revision = 0
   while revision < log.size or not loads.is_empty() {
+    if rng.below(3) == 0 { state.refresh_summaries(1 + rng.below(3)) }
     if revision < log.size and rng.below(2) == 0 {
       commit = Commit {
         author: "ann",
@@ -182,4 +184,20 @@ test "no event is missed when a block has more cycles than its summary keeps" {
     max_events,
   )
   check_report(report, record, [], period)
+}
+
+test "refreshing ends with every summary fit for the latest revision" (seed: u64) {
+  var rng = random.new(seed)
+  record = random_record(120, edit rng)
+  log = random_corrections(120, edit rng)
+  var state = stored(record, log, 1 + rng.below(16), edit rng)
+  while state.has_stale_summaries() { state.refresh_summaries(1 + rng.below(3)) }
+
+  period = Period { from: 0, to: 120 }
+  for row in state.summaries_in("deck", period) {
+    expect row.value().plan == Plan.of(log).within(state.block_span(row.key().1))
+  }
+
+  view = View { channel: "deck", revision: log.size }
+  check_report(Report.of(state, view, period, table, max_events), record, log, period)
 }

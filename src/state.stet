@@ -32,6 +32,8 @@ pub type State {
   blocks: store.Table<BlockKey, Block, store.OnDisk> = store.Table(),
   // one for each block
   summaries: store.Table<BlockKey, BlockSummary, store.OnDisk> = store.Table(),
+  // where a channel's summaries may be out of date
+  stale: store.Table<Text, Period> = store.Table(),
 }
 
 pub State is store.Tables
@@ -135,7 +137,7 @@ pub fn State.load(edit self, name: Str, start: Tick, values: [Reading]) -> Int {
   period = Period { from: start, to: start + values.size }
   if not @channels.has(name) and @channels.size() >= max_channels { fail Rejection.quota }
 
-  plan = Plan.of(@log(name, @latest_revision(name)))
+  plan = @latest_plan(name)
   var added = 0
   for block_start in @block_span(start).from..period.to by @block_size {
     span = @block_span(block_start)
@@ -170,6 +172,10 @@ pub fn State.log(self, channel: Str, revision: Int) -> List<Correction> {
   log
 }
 
+fn State.latest_plan(self, channel: Str) -> Plan {
+  Plan.of(@log(channel, @latest_revision(channel)))
+}
+
 // Publishes corrections that were drafted on top of revision `base`, and returns the new revision.
 pub fn State.publish(edit self, channel: Str, base: Int, commit: Commit) -> Int {
   if commit.corrections.is_empty() { fail Rejection.no_draft }
@@ -179,5 +185,36 @@ pub fn State.publish(edit self, channel: Str, base: Int, commit: Commit) -> Int 
   if log.size > max_corrections { fail Rejection.quota }
   corrections.check_log(log)
   @commits.insert((channel, base + 1), commit)
+
+  var stale = @stale.get(channel) else commit.corrections[0].period(log)
+  for correction in commit.corrections { stale = stale.joined_with(correction.period(log)) }
+
+  @stale.put(channel, stale)
   base + 1
+}
+
+// ## Keeping summaries up to date
+
+pub fn State.has_stale_summaries(self) -> Bool { @stale.size() > 0 }
+
+// Makes up to `limit` summaries match their channel's latest revision.
+pub fn State.refresh_summaries(edit self, limit: Int) {
+  [(channel, stale)] = @stale.all().limit(1).to_list()[..] else return
+  plan = @latest_plan(channel)
+  batch = @summaries_in(channel, stale).limit(limit).to_list()
+  var done_to = stale.from
+  for (key, summary) in batch {
+    span = @block_span(key.1)
+    if summary.plan != plan.within(span) {
+      @summaries.put(key, BlockSummary.of(@block(channel, span), plan))
+    }
+
+    done_to = span.to
+  }
+
+  if batch.size == limit and done_to < stale.to {
+    @stale.put(channel, Period { from: done_to, to: stale.to })
+  } else {
+    @stale.remove(channel)
+  }
 }
