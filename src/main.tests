@@ -1,7 +1,7 @@
 // These tests run the real main on a simulated network, disk and clock.
 import tasks
 import server/scenarios {
-  checkpoint, power_loss, send_sigterm, start, write_bytes, write_bytes_until,
+  becomes_true, checkpoint, power_loss, send_sigterm, set_disk_fault, start, write_bytes, wait,
 }
 
 with scenarios
@@ -126,8 +126,8 @@ test "readings can be loaded in any order, across blocks, and again" {
     expect send("ann", "LOAD deck 8190 4 5 -6") == "OK added=1"
     expect send("ann", "LOAD deck2 8189 9") == "OK added=1"
     expect send("ann", "CHANNELS") == """
-      channel name=deck from=8188 to=8194 readings=5 latest=0
-      channel name=deck2 from=8189 to=8190 readings=1 latest=0
+      channel name=deck from=8188 to=8194 readings=5 latest=0 summaries=current
+      channel name=deck2 from=8189 to=8190 readings=1 latest=0 summaries=current
       OK
       """
 
@@ -413,5 +413,32 @@ test "a published correction can be retracted once, and then replaced" {
 
     accept("ann", ["OPEN deck 1"])
     expect column(send("ann", "READ 0 4"), "corrected") == "-5 5 0 masked"
+  })
+}
+
+test "results are exact while summaries can't be refreshed, and the refresh resumes after a crash" {
+  with_server(() => {
+    open_spiky_record()
+    accept("ann", ["MASK 3 4"])
+
+    // The disk fills after the commit is written, and before the refresh is.
+    set_disk_fault(:slow(1s))
+    (reply, _) = tasks.all(
+      () => send("ann", "COMMIT"),
+      () => {
+        wait(500ms)
+        set_disk_fault(:full)
+      },
+    )
+    expect reply == "OK channel=deck revision=1 draft=0"
+    expect column(send("ann", "CHANNELS"), "summaries") == "refreshing"
+    expect damage_seen_by("ann") == "2"
+
+    power_loss()
+    set_disk_fault(:ok)
+    start([])
+    accept("later", ["AUTH bob-0123456789abcdef", "OPEN deck"])
+    expect becomes_true(5s, () => column(send("later", "CHANNELS"), "summaries") == "current")
+    expect damage_seen_by("later") == "2"
   })
 }

@@ -14,7 +14,8 @@ pub fn list_channels(state: State) -> Text {
   for row in state.channels.all() {
     channel = row.value()
     reply.add("channel name={row.key()} {channel.span.text()} readings={channel.readings}")
-    reply.add(" latest={state.latest_revision(row.key())}\n")
+    summaries = if state.stale.has(row.key()) { "refreshing" } else { "current" }
+    reply.add(" latest={state.latest_revision(row.key())} summaries={summaries}\n")
   }
 
   reply + "OK"

@@ -33,7 +33,7 @@ pub type State {
   // one for each block
   summaries: store.Table<BlockKey, BlockSummary, store.OnDisk> = store.Table(),
   // where a channel's summaries may be out of date
-  stale: store.Table<Text, Period> = store.Table(),
+  pub readonly stale: store.Table<Text, Period> = store.Table(),
 }
 
 pub State is store.Tables
