@@ -115,6 +115,8 @@ pub fn Counter.new() -> Counter {
   Counter {}
 }
 
+pub fn Counter.unmatched_count(self) -> Size { @unmatched.size }
+
 // Returns the cycles that these samples settle.
 pub fn Counter.feed(edit self, samples: [Sample]) -> List<Cycle> {
   spec points = left_by_all(old @unmatched, samples)

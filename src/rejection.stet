@@ -19,5 +19,6 @@ pub table Rejection | message: Str {
   bad_note          | "a note is at most 200 bytes of printable text"
   behind            | "the channel has a newer revision, so REBASE and check your results first"
   not_in_force      | "no published mask or drift with that number is in force"
+  unmatched         | "over 1000000 turning points in a row are unmatched, so count a shorter period"
   quota             | "that would go over one of the server's quotas"
 }

@@ -2,10 +2,15 @@
 import ./damage { DamageTable }
 import ./period { Period }
 import ./rainflow { Counter, Cycle }
+import ./rejection { Rejection }
 import ./session { View }
 import ./state { State }
 import ./stretch { Stretch }
 import ./summaries { BlockSummary, max_events }
+
+// Only a swing that grows or shrinks for a million turns reaches this. Without it, such a record
+// would use up the session's memory, and its draft would be lost.
+const max_unmatched = 1_000_000
 
 pub type EventLimit = Int where 0 <= it <= max_events
 
@@ -51,6 +56,8 @@ pub fn Report.of(
     } else {
       report.add_stretch(edit counter, Stretch.of(state.block(view.channel, span), part, plan))
     }
+
+    if counter.unmatched_count() > max_unmatched { fail Rejection.unmatched }
   }
 
   report.add_cycles(counter.finish())

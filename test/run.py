@@ -1,0 +1,156 @@
+#!/usr/bin/env python3
+"""Runs the built server at its largest sizes, and checks its counts against ASTM E1049.
+
+The test runner sets PROGRAM and PORT, and starts this in an empty folder.
+"""
+import collections
+import itertools
+import math
+import os
+import random
+import socket
+import subprocess
+import time
+
+PORT = int(os.environ["PORT"])
+TOKEN = "0123456789abcdef0123"
+MAX_LINE = 1 << 20
+
+
+def start_server():
+    server = subprocess.Popen(
+        [os.environ["PROGRAM"], "--listen", f"127.0.0.1:{PORT}"],
+        env={**os.environ, "TOKENS": f"ann:{TOKEN}"},
+        stdout=subprocess.PIPE,
+    )
+    assert server.stdout.readline().startswith(b"listening")
+    return server
+
+
+class Client:
+    def __init__(self):
+        self.socket = socket.create_connection(("127.0.0.1", PORT), timeout=60)
+        self.replies = self.socket.makefile()
+        self.ask(f"AUTH {TOKEN}")
+
+    def ask(self, request, expected="OK"):
+        """Returns the reply's lines."""
+        self.socket.sendall(f"{request}\n".encode())
+        lines = []
+        while not lines or not lines[-1].startswith(("OK", "ERR")):
+            lines.append(self.replies.readline())
+            assert lines[-1], f"no reply to {request[:40]}"
+        assert lines[-1].startswith(expected), f"{request[:40]} gave {lines[-1]}"
+        return lines
+
+    def load(self, channel, values):
+        for start in range(0, len(values), 100_000):
+            self.ask(f"LOAD {channel} {start} " + " ".join(map(str, values[start:start + 100_000])))
+
+    def cycles_by_range(self, start, end):
+        lines = self.ask(f"COUNT {start} {end} cubic 100")
+        bins = [dict(word.split("=") for word in line.split()[1:]) for line in lines if line.startswith("bin ")]
+        return {int(row["range"]): float(row["cycles"]) for row in bins}
+
+
+def astm_cycles_by_range(record):
+    """Counts each run of readings in one pass. None is a gap."""
+    counts = collections.Counter()
+    for is_gap, run in itertools.groupby(record, lambda value: value is None):
+        if is_gap:
+            continue
+        values = [value for value, _ in itertools.groupby(run)]
+        turns = [b for a, b, c in zip(values, values[1:], values[2:]) if (b > a) == (b > c)]
+        points = []
+        for point in values[:1] + turns + values[1:][-1:]:
+            points.append(point)
+            while len(points) >= 3 and abs(points[-1] - points[-2]) >= abs(points[-2] - points[-3]):
+                if len(points) == 3:
+                    counts[abs(points[1] - points[0])] += 0.5
+                    del points[0]
+                else:
+                    counts[abs(points[-2] - points[-3])] += 1
+                    del points[-3:-1]
+        for a, b in zip(points, points[1:]):
+            counts[abs(b - a)] += 0.5
+    return counts
+
+
+def publish_a_long_record(client):
+    """Returns the raw readings and the corrected ones."""
+    rng, size = random.Random(1), 2_000_000
+    corrected = [round(300 * math.sin(tick / 400) ** 9 + rng.gauss(0, 6)) for tick in range(size)]
+    raw = [value + (2 * 900 * tick + size - 1) // (2 * (size - 1)) for tick, value in enumerate(corrected)]
+    spikes = rng.sample(range(size // 2), 9_999)
+    for tick in spikes:
+        raw[tick] += 2_000
+        corrected[tick] = None
+
+    client.ask("TABLE cubic " + " ".join(f"{size}:{size ** 3}" for size in range(1, 4_097)))
+    client.load("deck", raw)
+    client.ask("OPEN deck")
+    client.ask(f"DRIFT 0 {size} 0 900")
+    for tick in spikes:
+        client.ask(f"MASK {tick} {tick + 1}")
+    client.ask("MASK 0 1", expected="ERR quota")
+    client.ask("COMMIT spikes and drift")
+    return raw, corrected
+
+
+def check_a_long_record(client, raw, corrected):
+    client.ask("OPEN deck")
+    expected = astm_cycles_by_range(corrected[77:1_999_000])
+    assert client.cycles_by_range(77, 1_999_000) == expected
+
+    deadline = time.time() + 60
+    while "refreshing" in client.ask("CHANNELS")[0]:
+        assert time.time() < deadline, "the summaries weren't refreshed"
+        time.sleep(0.1)
+    assert client.cycles_by_range(77, 1_999_000) == expected
+    assert len(client.ask("READ 0 100000")) == 100_001
+
+    client.ask("OPEN deck 0")
+    assert client.cycles_by_range(0, len(raw)) == astm_cycles_by_range(raw)
+
+
+def check_the_limits(client):
+    longest = "LOAD longest 0" + " 0 9" * ((MAX_LINE - 14) // 4) + " 0"
+    assert len(longest) == MAX_LINE
+    client.ask(longest, expected="OK added=524281")
+
+    # A channel can have 100,000 corrections.
+    client.ask("OPEN longest")
+    for first in range(0, 200_000, 20_000):
+        for tick in range(first, first + 20_000, 2):
+            client.ask(f"MASK {tick} {tick + 1}")
+        client.ask("COMMIT")
+    assert client.cycles_by_range(0, 10**18) == {9: (524_281 - 199_999 - 1) / 2}
+    assert len(client.ask("HISTORY")) == 100_011
+    client.ask("MASK 1 2")
+    client.ask("COMMIT", expected="ERR quota")
+    client.ask("DISCARD")
+
+    # Each swing is larger than the last, so none is ever matched. The draft has to outlive that.
+    client.load("growing", [tick if tick % 2 else -tick for tick in range(1_100_000)])
+    client.ask("OPEN growing")
+    client.ask("MASK 0 1")
+    assert sum(client.cycles_by_range(0, 999_999).values()) == 999_997 / 2
+    client.ask("COUNT 0 1100000 cubic", expected="ERR unmatched")
+    assert len(client.ask("DRAFT")) == 2
+
+
+server = start_server()
+try:
+    raw, corrected = publish_a_long_record(Client())
+    server.kill()
+    server.wait()
+
+    server = start_server()
+    client = Client()
+    check_a_long_record(client, raw, corrected)
+    check_the_limits(client)
+
+    server.terminate()
+    assert server.wait(10) == 0, "the server didn't stop cleanly"
+finally:
+    server.kill()
