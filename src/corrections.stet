@@ -30,7 +30,7 @@ pub fn Correction.period(self, log: [Correction]) -> Period {
   match self {
     :mask(period) => period
     :drift(drift) => drift.period
-    :retract(number) => log[number - 1].period(log)
+    :retract(number) => log[number - 1].period(log[..number - 1])
   }
 }
 

@@ -26,6 +26,9 @@ pub fn DamageTable.text(self) -> Text { @rows.map(row => "{row.range}:{row.damag
 pub fn DamageTable.bin_count(self) -> Size { @rows.size + 1 }
 
 pub fn DamageTable.bin_of(self, range: Int) -> Size {
+  claim result < @bin_count()
+  claim every i, row in @rows { (i < result) == (row.range <= range) }
+
   @rows.partition_point(row => row.range <= range)
 }
 

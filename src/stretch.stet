@@ -12,6 +12,14 @@ pub data Stretch {
 }
 
 pub fn Stretch.of(block: Block, part: Period, plan: Plan) -> Stretch {
+  // A tick that has no reading is a gap, whatever the corrections say, and no reading is moved.
+  claim result.samples.size == part.size()
+  claim every i, sample in result.samples {
+    if sample is some(point) {
+      point.tick == part.from + i and block.readings[point.tick - block.start] is not none
+    }
+  }
+
   raw = block.readings[part.from - block.start..part.to - block.start]
   var samples =
     List.filled_by(raw.size, i => raw[i].map(value => Point { tick: part.from + i, value }))
