@@ -68,12 +68,7 @@ fn add_samples(edit unmatched: List<Sample>, samples: [Sample]) -> List<Cycle> {
   claim result == closed_by_all(old unmatched, samples)
 
   var cycles = List<Cycle>()
-  for at, sample in samples {
-    invariant unmatched == left_by_all(old unmatched, samples[..at])
-    invariant cycles == closed_by_all(old unmatched, samples[..at])
-
-    add_sample(edit unmatched, edit cycles, sample)
-  }
+  for sample in samples { add_sample(edit unmatched, edit cycles, sample) }
 
   cycles
 }
@@ -84,8 +79,6 @@ fn half_cycles(unmatched: [Sample]) -> List<Cycle> {
 
   var halves = List<Cycle>()
   for at, sample in unmatched {
-    invariant halves == halves_of(unmatched[..at])
-
     if at > 0 and unmatched[at - 1] is some(from) and sample is some(to) {
       halves.push(Cycle { from, to, is_whole: false })
     }
@@ -165,7 +158,6 @@ pub fn count_from_summaries(blocks: [List<Sample>]) -> List<Cycle> {
     summary = summarize(block)
     settled = counter.feed(summary.unmatched)
     spec rest = joined(blocks[at + 1..])
-    prove joined(blocks[at..]) == block + rest
     prove every cycle: Cycle {
       times_counted(stack, block + rest, cycle)
         == summary.cycles.count_of(cycle)

@@ -68,10 +68,7 @@ proof fn pass_splits(stack: [Sample], first: [Sample], second: [Sample]) {
   claim closed_by_all(stack, first + second)
     == closed_by_all(stack, first) + closed_by_all(left_by_all(stack, first), second)
 
-  if second.size > 0 {
-    pass_splits(stack, first, second[..second.size - 1])
-    prove (first + second)[..first.size + second.size - 1] == first + second[..second.size - 1]
-  }
+  if second.size > 0 { pass_splits(stack, first, second[..second.size - 1]) }
 }
 
 // ## Each rule can be applied early
@@ -87,9 +84,6 @@ proof fn passing_point_is_ignored(stack: [Sample], b: Sample, c: Sample) {
   } else if completed(stack, b) is not none {
     prove completed(stack, c) == completed(stack, b) and not extends(stack, c)
     passing_point_is_ignored(stack[..stack.size - 2], b, c)
-  } else {
-    prove (stack + [b])[..stack.size] == stack
-    prove extends(stack + [b], c)
   }
 }
 
@@ -127,19 +121,9 @@ proof fn enclosed_cycle_is_found(stack: [Sample], b: Sample, c: Sample, d: Sampl
   prove not extends(with_b, c) and completed(with_b, c) is none
   prove with_c == with_b + [c]
   prove not extends(with_c, d) and completed(with_c, d) == cycle
-  prove extends(with_b, d)
-  prove with_c[..with_c.size - 2] == with_b[..with_b.size - 1]
 }
 
 // ## A summary stands for its samples
-
-proof fn pass_takes_last(stack: [Sample], samples: [Sample], next: Sample) {
-  claim left_by_all(stack, samples + [next]) == left_by(left_by_all(stack, samples), next)
-  claim closed_by_all(stack, samples + [next])
-    == closed_by_all(stack, samples) + closed_by(left_by_all(stack, samples), next)
-
-  prove (samples + [next])[..samples.size] == samples
-}
 
 proof fn step_can_be_early(stack: [Sample], points: [Sample], next: Sample, cycle: Cycle) {
   spec before = left_by_all(stack, points)
@@ -148,25 +132,17 @@ proof fn step_can_be_early(stack: [Sample], points: [Sample], next: Sample, cycl
       + closed_by(points, next).count_of(cycle)
     == closed_by_all(stack, points).count_of(cycle) + closed_by(before, next).count_of(cycle)
 
-  if repeats_gap(points, next) {
-    prove repeats_gap(before, next)
-  } else if extends(points, next) {
+  if extends(points, next) {
     spec rest = points[..points.size - 1]
     step_can_be_early(stack, rest, next, cycle)
-    prove left_by_all(stack, rest).last() == some(points[points.size - 2])
     passing_point_is_ignored(left_by_all(stack, rest), points[points.size - 1], next)
   } else if completed(points, next) is some(found) {
     spec rest = points[..points.size - 2]
     spec b = points[points.size - 2]
     spec c = points[points.size - 1]
     step_can_be_early(stack, rest, next, cycle)
-    prove points == rest + [b] + [c]
-    pass_takes_last(stack, rest, b)
-    pass_takes_last(stack, rest + [b], c)
     prove left_by_all(stack, rest).last() == some(points[points.size - 3])
     enclosed_cycle_is_found(left_by_all(stack, rest), b, c, next, found)
-  } else {
-    pass_takes_last(stack, points, next)
   }
 }
 
@@ -193,14 +169,10 @@ proof fn step_stops_at_gap(before: [Sample], stack: [Sample], next: Sample) {
   claim left_by(stack, next)[0] is none
 
   spec whole = before + stack
-  prove repeats_gap(whole, next) == repeats_gap(stack, next)
   prove extends(whole, next) == extends(stack, next)
-  prove completed(whole, next) == completed(stack, next)
   if extends(stack, next) {
-    prove whole[..whole.size - 1] == before + stack[..stack.size - 1]
     step_stops_at_gap(before, stack[..stack.size - 1], next)
   } else if completed(stack, next) is not none {
-    prove whole[..whole.size - 2] == before + stack[..stack.size - 2]
     step_stops_at_gap(before, stack[..stack.size - 2], next)
   }
 }
@@ -223,8 +195,6 @@ proof fn halves_stop_at_gap(before: [Sample], stack: [Sample]) {
   require stack.size >= 1 and stack[0] is none
 
   claim halves_of(before + stack) == halves_of(before) + halves_of(stack)
-
-  prove (before + stack)[..before.size + stack.size - 1] == before + stack[..stack.size - 1]
 
   if stack.size >= 2 { halves_stop_at_gap(before, stack[..stack.size - 1]) }
 }
@@ -284,9 +254,7 @@ proof fn count_splits_at_gap(before: [Sample], after: [Sample], cycle: Cycle) {
   spec with_gap = left_by(stack, none)
   spec settled = with_gap[..with_gap.size - 1]
   pass_splits([], before + [none], after)
-  pass_takes_last([], before, none)
   prove closed_by(stack, none) == []
-  prove with_gap == settled + [none]
   prove halves_of(settled) == halves_of(stack)
   settled_before_gap(settled, [none], after, cycle)
 }
@@ -319,7 +287,6 @@ proof fn feed_loses_nothing(
 
   pass_splits(stack, samples, rest)
   if dropped > 0 {
-    prove points == points[..dropped] + points[dropped..]
     settled_before_gap(points[..dropped], points[dropped..], rest, cycle)
   }
 }
