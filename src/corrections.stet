@@ -27,10 +27,11 @@ pub type Correction = mask(Period) | drift(Drift) | retract(number: Int)
 
 // Returns the ticks that this affects. `log` has the corrections that came before it.
 pub fn Correction.period(self, log: [Correction]) -> Period {
-  match self {
+  target = if self is :retract(number) { log[number - 1] } else { self }
+  match target {
     :mask(period) => period
     :drift(drift) => drift.period
-    :retract(number) => log[number - 1].period(log[..number - 1])
+    :retract(_) => panic("check_log lets no retraction be retracted")
   }
 }
 
