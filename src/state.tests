@@ -1,0 +1,48 @@
+// These tests break each rule in `State.rules` on purpose, which the commands never do.
+import ./damage { Row }
+
+// Returns whether the rules allow this edit to a State that has a table, a reading and a revision.
+fn is_allowed(make_edit: fn(edit State) fails Rejection) -> Bool {
+  var before = State.with_block_size(4)
+  before.save_table("steel", DamageTable { rows: [Row { range: 1, damage: 1 }] })
+  _ = before.load("deck", 1, [7])
+  mask = Correction.mask(Period { from: 0, to: 2 })
+  _ = before.publish("deck", 0, Commit {
+    author: "ann",
+    time: Moment.epoch(),
+    note: "",
+    corrections: [mask],
+  })
+
+  var after = copy before, tx = saved_state.fake_tx("", Moment.epoch())
+  make_edit(edit after)
+  saved_state.run_rules(before, after, edit tx)
+  tx.broken_rule is none
+}
+
+fn set_reading(edit state: State, tick: Int, reading: Reading?) {
+  expect state.blocks.update(("deck", 0), block => { block.readings[tick] = reading })
+}
+
+test "a raw reading can be added, but not changed or removed" {
+  expect is_allowed(state => set_reading(edit state, 2, 8))
+  expect not is_allowed(state => set_reading(edit state, 1, 8))
+  expect not is_allowed(state => set_reading(edit state, 1, none))
+  expect not is_allowed(state => state.blocks.remove(("deck", 0)))
+}
+
+test "a revision can't be changed or removed" {
+  expect not is_allowed(state => {
+    _ = state.commits.update(("deck", 1), commit => commit.corrections.clear())
+  })
+
+  expect not is_allowed(state => state.commits.remove(("deck", 1)))
+}
+
+test "a damage table can't be changed or removed" {
+  expect not is_allowed(state => state.tables.put("steel", DamageTable {
+    rows: [Row { range: 1, damage: 2 }],
+  }))
+
+  expect not is_allowed(state => state.tables.remove("steel"))
+}
