@@ -1,7 +1,8 @@
 // These tests run the real main on a simulated network, disk and clock.
 import tasks
 import server/scenarios {
-  becomes_true, checkpoint, power_loss, send_sigterm, set_disk_fault, start, write_bytes, wait,
+  becomes_true, checkpoint, close, power_loss, send_sigterm, set_disk_fault, start, write_bytes,
+  wait,
 }
 
 with scenarios
@@ -145,6 +146,16 @@ test "a load that contradicts a reading stores nothing, even in an earlier block
     accept("ann", ["LOAD deck 8192 5", "OPEN deck"])
     expect refusal("ann", "LOAD deck 8191 4 6") == "differs"
     expect column(send("ann", "READ 0 9000"), "raw") == "5"
+  })
+}
+
+test "a load that's cut off partway through a number stores nothing" {
+  with_server(() => {
+    for engineer in ["ann", "bob"] { sign_in(engineer) }
+    _ = write_bytes("ann", "LOAD deck 0 100 10", 1s)
+    close("ann")
+    wait(1s)
+    expect send("bob", "CHANNELS") == "OK"
   })
 }
 

@@ -25,14 +25,14 @@ pub data Commit { author: Text, time: Moment, note: Text, corrections: List<Corr
 pub type BlockKey = (Text, Int)
 
 pub type State {
-  block_size: Int = 8_192,
+  block_size: Int = 8_192,  // Saved blocks rely on this, so it's saved with them.
   pub readonly tables: store.Table<Text, DamageTable> = store.Table(),
   pub readonly channels: store.Table<Text, Channel> = store.Table(),
   pub readonly commits: store.Table<(Text, Int), Commit> = store.Table(),
   blocks: store.Table<BlockKey, Block, store.OnDisk> = store.Table(),
-  // one for each block
+  // There's a summary for each block.
   summaries: store.Table<BlockKey, BlockSummary, store.OnDisk> = store.Table(),
-  // where a channel's summaries may be out of date
+  // This is where each channel's summaries may be out of date.
   pub readonly stale: store.Table<Text, Period> = store.Table(),
 }
 
