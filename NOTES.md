@@ -13,3 +13,18 @@
 4. A raw reading is never changed or lost, whatever is corrected or loaded later.
 5. Every result names the corrections and the damage table that produced it, and those names never come to mean something else.
 6. A load or a commit that was confirmed survives a crash, and one that wasn't is saved whole or not at all.
+
+## Other rules
+- A draft belongs to one connection, and is lost when that closes, or after 8 idle hours.
+- OPEN is refused while the draft has anything in it.
+- A session stays on its revision, but sees new readings as soon as they're loaded. Corrections apply to readings that are loaded later, too.
+- Drifts that are in force can't overlap, so replacing one means retracting it. Masks can overlap anything.
+- A drift is rounded to the nearest integer, and upward from a half. One that covers a single tick subtracts `first`.
+- Only a published mask or drift can be retracted, and only once. A retraction counts toward the limit on corrections.
+- A half cycle does half the damage of a whole one. A swing whose range is 0 isn't counted.
+- Of two equal readings the later counts as higher. So a flat peak is at its last tick and a flat valley at its first, and a cycle that only just closes may be listed as two halves, with the same totals.
+- Events are ranked by damage, then by range, and then earliest first. A cycle that does no damage isn't an event.
+- A COUNT is refused if it finds over a million turning points in a row unmatched at the end of a block, which takes a swing that grows or shrinks for that long.
+- After a commit, CHANNELS says `summaries=refreshing` until the summaries have caught up. Counts are slower meanwhile, but the same.
+- A wrong token or an overlong line closes the connection. A mistyped command doesn't, so that it can't cost a draft.
+- Nothing that was loaded can be deleted. A wrong load can only be masked, or loaded again under another channel's name.

@@ -1,3 +1,80 @@
 # Bridge fatigue history
 
-A strain history server that counts load cycles. SPEC.md says what it's for.
+A TCP server that keeps strain readings and counts their load cycles, by the rainflow method, over any period. An engineer can mask spikes and correct drift in a private draft, see what that does to the damage, and then publish it as a revision. The raw readings and every earlier revision stay readable.
+
+Readings are kept in blocks of 8,192 ticks, each with a summary of its completed cycles and unmatched turning points. A count merges those, and only goes through the readings at the period's ends and where the session's corrections differ. For 100 million readings, we measured 7 s to load, 0.1 s to count, and 4 s to count under a draft drift that covered them all.
+
+## Running it
+
+    stet build
+    TOKENS=ann:replace-with-a-random-token tmp/main --listen 127.0.0.1:7400 --data data
+
+TOKENS is a list of `name:token` pairs, with commas between them. Every engineer may do everything. The connection isn't encrypted, so reach it from other machines through a tunnel.
+
+Connect with any line-based client, such as `nc 127.0.0.1 7400`, and type what follows each `>`:
+
+    > AUTH replace-with-a-random-token
+    OK engineer=ann
+    > TABLE steel 5:1 100:1000
+    OK
+    > LOAD deck 0 0 10 0 900 0 10 0
+    OK added=7
+    > OPEN deck
+    OK channel=deck revision=0 draft=0
+    > COUNT 0 7 steel 1
+    bin range=5 cycles=2 damage=2
+    bin range=100 cycles=1 damage=1000
+    event range=900 cycles=0.5 damage=500 start=0:0 turn=3:900
+    OK channel=deck revision=0 draft=0 table=steel from=0 to=7 readings=7 masked=0 cycles=3 damage=1002
+    > MASK 3 4
+    OK channel=deck revision=0 draft=1
+    > COUNT 0 7 steel 0
+    draft kind=mask from=3 to=4
+    bin range=5 cycles=2 damage=2
+    OK channel=deck revision=0 draft=1 table=steel from=0 to=7 readings=7 masked=1 cycles=2 damage=2
+    > COMMIT lightning strike
+    OK channel=deck revision=1 draft=0
+
+## The protocol
+A request is one line of words. A reply is any number of data lines, and then a line that begins with `OK`, or else just `ERR word explanation`.
+
+A *channel* is one gauge's record. Time is in *ticks*, from 0 to 10^18, with one tick for each sample, so a tick that has no reading is a gap. A period includes `from` but not `to`. Readings are signed 32-bit integers.
+
+| Request | What it does |
+|-|-|
+| `AUTH token` | Signs in. It has to come first. |
+| `LOAD channel tick reading…` | Stores readings for consecutive ticks, in any order of loads. Repeating a reading is harmless, and contradicting one is refused. |
+| `CHANNELS` | Lists the channels. |
+| `TABLE name range:damage…` | Saves a damage table, for good. Each row gives the damage of one whole cycle from that range up to the next row's, as an integer in your own units. Smaller ranges do none. |
+| `TABLE name`, `TABLES` | Shows a table, or lists them all. |
+| `OPEN channel [revision]` | Puts the session on that revision, or the latest, where it stays. Revision 0 is the raw record. |
+| `COUNT from to table [events]` | Gives the cycles and damage for each row of the table that has any, and the most damaging cycles (10 by default), each with the `tick:value` of its two turning points. |
+| `READ from to` | Lists the raw and corrected readings. |
+| `MASK from to` | Adds a mask to the draft, which makes those ticks a gap. |
+| `DRIFT from to first last` | Adds a drift, which subtracts `first` at the period's first tick, `last` at its last, and a straight line between. |
+| `RETRACT number` | Adds the canceling of a published mask or drift. |
+| `DRAFT`, `UNDO`, `DISCARD` | Shows the draft, drops its last correction, or drops them all. |
+| `COMMIT [note]` | Publishes the draft as the next revision. It's refused unless the session is on the latest. |
+| `REBASE` | Moves the session and its draft to the latest revision. |
+| `HISTORY` | Lists the channel's revisions and their numbered corrections. |
+
+A result names its revision and table, neither of which ever changes, and lists its draft in full. Readings can only be added, so the same request gives the same result as long as `readings` is the same.
+
+After `ERR unsure` or no reply, a write may or may not have been saved. A LOAD or a TABLE can just be sent again, and HISTORY shows whether a COMMIT went through. Any other error changes nothing.
+
+The limits are 1 MiB a line, 100 events a COUNT, 100,000 ticks a READ, 4,096 rows a table, 10,000 corrections a draft and 100,000 a channel, and 10,000 each of channels and tables.
+
+## What's proved, and what isn't
+**Proved,** for every input:
+- However corrected readings are cut into blocks, merging the blocks' summaries finds the same cycles as one pass, down to their ticks.
+- Both ends of each cycle are readings from the same side of any gap. Within a block, a tick that has no reading stays a gap, whatever the corrections say.
+- Putting readings in a block stores just those, and is refused exactly when one contradicts a reading that's there.
+- A drift starts at `first`, ends at `last` if it's longer than one tick, and stays between them.
+- A range is matched with the right row of a damage table.
+
+**Checked on every write,** which isn't saved otherwise: no raw reading, revision or damage table is changed or removed.
+
+**Only tested:**
+- That one pass is rainflow counting as ASTM E1049 defines it. It's compared with plain versions of that standard's method.
+- The rest of a COUNT: applying masks and drifts, marking the gaps between blocks, choosing when a saved summary still holds, shrinking its cycles to a count for each range, ranking events and adding up damage. Together these are compared with one pass over generated records, and over 2 million readings in the built server.
+- That drafts are private, that results name their corrections and table, that only one of two racing commits succeeds, and that confirmed writes survive crashes, power loss and a full disk.
