@@ -15,6 +15,16 @@ pub fn Drift.error_at(self, tick: Tick) -> Int {
   claim if tick > @period.from and tick == @period.to - 1 { result == @last }
   claim min(@first, @last) <= result <= max(@first, @last)
 
+  // The line is the mean of `first` and `last`, weighted by how near the tick is to each. It's at
+  // most a half below the result, and less than a half above it.
+  spec weight = @period.size() - 1
+  spec weighted = @first * (@period.to - 1 - tick) + @last * (tick - @period.from)
+  claim if weight > 0 {
+    (2 * result - 1) * weight <= 2 * weighted < (2 * result + 1) * weight
+  }
+
+  claim never panics
+
   if tick == @period.from { return @first }
   steps = i128(@period.size() - 1)
   rise = (i128(@last) - @first) * (tick - @period.from)
