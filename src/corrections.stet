@@ -64,10 +64,14 @@ pub fn check_log(log: [Correction]) {
   }
 
   // Two engineers who notice the same drift mustn't both subtract it.
-  drifts = sorted_drifts(in_force(log))
-  for i in 1..drifts.size {
-    if drifts[i - 1].period.overlaps(drifts[i].period) { fail Rejection.overlap }
-  }
+  if have_overlap(sorted_drifts(in_force(log))) { fail Rejection.overlap }
+}
+
+// The drifts have to be sorted by their first ticks.
+fn have_overlap(drifts: [Drift]) -> Bool {
+  claim result == not are_apart(drifts.map(drift => drift.period))
+
+  any i in 1..drifts.size { drifts[i].period.from < drifts[i - 1].period.to }
 }
 
 fn in_force(log: [Correction]) -> List<Correction> {
@@ -86,19 +90,53 @@ fn sorted_drifts(log: [Correction]) -> List<Drift> {
     .sorted_by(drift => drift.period.from)
 }
 
-// The effect of a list of corrections. Each list is in order of time, and has no overlaps.
+// What corrections do to the reading at one tick.
+pub spec type Effect = masked | subtract(Int)
+
+// The effect of a list of corrections.
 pub data Plan { masks: List<Period> = [], drifts: List<Drift> = [] }
+
+// Each list is in order of time, and has no overlaps.
+pub spec fn Plan.is_in_order(self) -> Bool {
+  are_apart(@masks) and are_apart(@drifts.map(drift => drift.period))
+}
+
+spec fn are_apart(periods: [Period]) -> Bool {
+  every j in 0..periods.size {
+    every i in 0..j { periods[i].to <= periods[j].from }
+  }
+}
+
+pub spec fn Plan.effect_at(self, tick: Tick) -> Effect {
+  opaque
+
+  claim if result is :subtract(error) { i32.min_value() <= error <= i32.max_value() }
+
+  if @masks.any(mask => mask.has(tick)) { return :masked }
+  drift = @drifts.first_where(drift => drift.period.has(tick)) else return :subtract(0)
+  :subtract(drift.error_at(tick))
+}
 
 // The log must have passed `check_log`.
 pub fn Plan.of(log: [Correction]) -> Plan {
+  claim result.is_in_order()
+
   kept = in_force(log)
   masks = kept.filter_map(it => if it is :mask(period) { period } else { none })
-  Plan { masks: merged(masks), drifts: sorted_drifts(kept) }
+  drifts = sorted_drifts(kept)
+  if have_overlap(drifts) { panic("check_log lets no drifts overlap") }
+  Plan { masks: merged(masks), drifts }
 }
 
 fn merged(periods: [Period]) -> List<Period> {
+  claim are_apart(result)
+
   var apart = List<Period>()
-  for period in periods.sorted_by(period => period.from) {
+  sorted = periods.sorted_by(period => period.from)
+  for at, period in sorted {
+    invariant are_apart(apart)
+    invariant if apart.last() is some(last) { at > 0 and last.from <= sorted[at - 1].from }
+
     if apart.last() is some(last) and period.from <= last.to {
       apart[apart.size - 1] = last.joined_with(period)
     } else {
@@ -112,6 +150,12 @@ fn merged(periods: [Period]) -> List<Period> {
 // Returns the part that affects a period. Masks are cut to fit it, so that one which grows
 // elsewhere gives the same answer.
 pub fn Plan.within(self, period: Period) -> Plan {
+  proved require @is_in_order()
+  claim result.is_in_order()
+  claim every tick in period.from..period.to { result.effect_at(tick) == @effect_at(tick) }
+  claim every mask in result.masks { period.from <= mask.from and mask.to <= period.to }
+  claim every drift in result.drifts { drift.period.overlaps(period) }
+
   Plan {
     masks: overlapping(@masks, period, mask => mask).map(mask => mask.shared_with(period)),
     drifts: copy overlapping(@drifts, period, drift => drift.period),

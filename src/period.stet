@@ -9,6 +9,8 @@ pub data Period { from: Tick, to: Tick } where from < to
 
 pub fn Period.size(self) -> Int { @to - @from }
 
+pub spec fn Period.has(self, tick: Int) -> Bool { @from <= tick < @to }
+
 pub fn Period.overlaps(self, other: Period) -> Bool { @from < other.to and other.from < @to }
 
 pub fn Period.shared_with(self, other: Period) -> Period {

@@ -1,7 +1,7 @@
 // Applies corrections to raw readings.
-import ./blocks { Block }
-import ./corrections { Plan }
-import ./period { Period }
+import ./blocks { Block, Reading }
+import ./corrections { Effect, Plan }
+import ./period { Period, Tick }
 import ./rainflow { Point, Sample }
 
 // Part of a block, corrected and ready to be counted.
@@ -11,7 +11,28 @@ pub data Stretch {
   masked: Int,            // how many of those became gaps
 }
 
+// A reading less its drift, or a gap if it's masked or there isn't one.
+pub spec fn corrected(raw: Reading?, tick: Tick, effect: Effect) -> Sample {
+  value = try raw
+  :subtract(error) = effect else return none
+  Point { tick, value: value - error }
+}
+
+// What's counted for each tick of a period.
+pub spec fn corrected_samples(block: Block, part: Period, plan: Plan) -> [Sample] {
+  range_list(part.from, part.to)
+    .map(tick => corrected(block.reading_at(tick), tick, plan.effect_at(tick)))
+}
+
 pub fn Stretch.of(block: Block, part: Period, plan: Plan) -> Stretch {
+  proved require plan.is_in_order()
+
+  // **Corrections.** A reading is kept unless it's masked, and its drift is subtracted once.
+  claim result.samples == corrected_samples(block, part, plan)
+  claim result.readings
+    == range_list(part.from, part.to).count(tick => block.reading_at(tick) is not none)
+  claim result.readings - result.masked == result.samples.count(sample => sample is not none)
+
   // A tick that has no reading is a gap, whatever the corrections say, and no reading is moved.
   claim result.samples.size == part.size()
   claim every i, sample in result.samples {
@@ -25,14 +46,41 @@ pub fn Stretch.of(block: Block, part: Period, plan: Plan) -> Stretch {
     List.filled_by(raw.size, i => raw[i].map(value => Point { tick: part.from + i, value }))
 
   local = plan.within(part)
-  for drift in local.drifts {
+  for done, drift in local.drifts {
+    invariant samples.size == raw.size
+    invariant every i in 0..raw.size {
+      samples[i] == corrected(
+        raw[i],
+        part.from + i,
+        Plan { drifts: local.drifts[..done] }.effect_at(part.from + i),
+      )
+    }
+
     ticks = drift.period.shared_with(part)
+    spec before = samples
     for tick in ticks.from..ticks.to {
+      invariant samples.size == raw.size
+      invariant every i in 0..raw.size {
+        samples[i]
+          == if ticks.from <= part.from + i < tick {
+            corrected(raw[i], part.from + i, :subtract(drift.error_at(part.from + i)))
+          } else {
+            before[i]
+          }
+      }
+
       if edit samples[tick - part.from] is some(point) { point.value -= drift.error_at(tick) }
     }
   }
 
-  for mask in local.masks {
+  spec unmasked = samples
+  for done, mask in local.masks {
+    invariant samples.size == raw.size
+    invariant every i in 0..raw.size {
+      samples[i]
+        == if local.masks[..done].any(it => it.has(part.from + i)) { none } else { unmasked[i] }
+    }
+
     for tick in mask.from..mask.to { samples[tick - part.from] = none }
   }
 

@@ -21,6 +21,8 @@ pub data BlockSummary {
 }
 
 pub fn BlockSummary.of(block: Block, plan: Plan) -> BlockSummary {
+  proved require plan.is_in_order()
+
   stretch = Stretch.of(block, block.span(), plan)
   summary = rainflow.summarize(stretch.samples)
 
