@@ -53,10 +53,73 @@ pub fn Correction.text(self) -> Text {
   }
 }
 
+// ## What a log means
+
+spec fn is_retracted(log: [Correction], number: Int) -> Bool {
+  any correction in log { correction is :retract(target) and target == number }
+}
+
+// The corrections that no other one cancels.
+spec fn standing(log: [Correction]) -> [Correction] {
+  range_list(0, log.size).filter(at => not is_retracted(log, at + 1)).map(at => log[at])
+}
+
+spec fn masks_in(log: [Correction]) -> [Period] {
+  log.filter_map(it => if it is :mask(period) { period } else { none })
+}
+
+spec fn drifts_in(log: [Correction]) -> [Drift] {
+  log.filter_map(it => if it is :drift(drift) { drift } else { none })
+}
+
+// What corrections do to the reading at one tick.
+pub spec type Effect = masked | subtract(Int)
+
+// A mask hides a reading, whatever drift covers it too.
+spec fn effect_of(masks: [Period], drifts: [Drift], tick: Tick) -> Effect {
+  claim if result is :subtract(error) { i32.min_value() <= error <= i32.max_value() }
+
+  if masks.any(mask => mask.has(tick)) { return :masked }
+  drift = drifts.first_where(drift => drift.period.has(tick)) else return :subtract(0)
+  :subtract(drift.error_at(tick))
+}
+
+pub spec fn effect_at(log: [Correction], tick: Tick) -> Effect {
+  opaque
+
+  claim if result is :subtract(error) { i32.min_value() <= error <= i32.max_value() }
+
+  effect_of(masks_in(standing(log)), drifts_in(standing(log)), tick)
+}
+
+// Each retraction cancels an earlier mask or drift, which no other one has canceled.
+spec fn has_valid_retractions(log: [Correction]) -> Bool {
+  every at, correction in log {
+    if correction is :retract(number) {
+      1 <= number <= at
+        and log[number - 1] is not :retract(_)
+        and not is_retracted(log[..at], number)
+    }
+  }
+}
+
+spec fn never_overlap(drifts: [Drift]) -> Bool {
+  every j in 0..drifts.size {
+    every i in 0..j { not drifts[i].period.overlaps(drifts[j].period) }
+  }
+}
+
+// ## Checking a log
+
 // Fails unless these corrections can all be in force together.
 pub fn check_log(log: [Correction]) {
+  claim succeeds == (has_valid_retractions(log) and never_overlap(drifts_in(standing(log))))
+
   var retracted = Set<Int>()
   for at, correction in log {
+    invariant has_valid_retractions(log[..at])
+    invariant every number: Int { retracted.has(number) == is_retracted(log[..at], number) }
+
     :retract(number) = correction else continue
     if not (log[..at].get(number - 1) is some(:mask(_) | :drift(_)) and retracted.add(number)) {
       fail Rejection.not_in_force
@@ -75,9 +138,14 @@ fn have_overlap(drifts: [Drift]) -> Bool {
 }
 
 fn in_force(log: [Correction]) -> List<Correction> {
+  claim result == standing(log)
+
   retracted = Set.of(log.filter_map(it => if it is :retract(number) { number } else { none }))
   var kept = List<Correction>()
   for at, correction in log {
+    invariant kept == range_list(0, at).filter(i => not is_retracted(log, i + 1)).map(i => log[i])
+
+    prove retracted.has(at + 1) == is_retracted(log, at + 1)
     if not retracted.has(at + 1) { kept.push(correction) }
   }
 
@@ -85,13 +153,15 @@ fn in_force(log: [Correction]) -> List<Correction> {
 }
 
 fn sorted_drifts(log: [Correction]) -> List<Drift> {
+  claim is_permutation(result, drifts_in(log))
+  claim never_overlap(drifts_in(log)) == are_apart(result.map(drift => drift.period))
+
   log
     .filter_map(it => if it is :drift(drift) { drift } else { none })
     .sorted_by(drift => drift.period.from)
 }
 
-// What corrections do to the reading at one tick.
-pub spec type Effect = masked | subtract(Int)
+// ## Plans
 
 // The effect of a list of corrections.
 pub data Plan { masks: List<Period> = [], drifts: List<Drift> = [] }
@@ -112,13 +182,12 @@ pub spec fn Plan.effect_at(self, tick: Tick) -> Effect {
 
   claim if result is :subtract(error) { i32.min_value() <= error <= i32.max_value() }
 
-  if @masks.any(mask => mask.has(tick)) { return :masked }
-  drift = @drifts.first_where(drift => drift.period.has(tick)) else return :subtract(0)
-  :subtract(drift.error_at(tick))
+  effect_of(@masks, @drifts, tick)
 }
 
 // The log must have passed `check_log`.
 pub fn Plan.of(log: [Correction]) -> Plan {
+  claim every tick: Tick { result.effect_at(tick) == effect_at(log, tick) }
   claim result.is_in_order()
 
   kept = in_force(log)
@@ -130,11 +199,18 @@ pub fn Plan.of(log: [Correction]) -> Plan {
 
 fn merged(periods: [Period]) -> List<Period> {
   claim are_apart(result)
+  claim every tick: Tick {
+    result.any(it => it.has(tick)) == periods.any(it => it.has(tick))
+  }
 
   var apart = List<Period>()
   sorted = periods.sorted_by(period => period.from)
   for at, period in sorted {
     invariant are_apart(apart)
+    invariant every tick: Tick {
+      apart.any(it => it.has(tick)) == sorted[..at].any(it => it.has(tick))
+    }
+
     invariant if apart.last() is some(last) { at > 0 and last.from <= sorted[at - 1].from }
 
     if apart.last() is some(last) and period.from <= last.to {
