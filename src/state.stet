@@ -44,20 +44,36 @@ pub fn State.with_block_size(block_size: Int) -> State { State { block_size } }
 pub const database = saved_state.Database<State>.new()
 
 pub State is saved_state.Stored {
-  // This runs after every change, and nothing is saved if a rule is broken.
+  // These are proved for every change, including any that's added later. They also run after each
+  // one, and nothing is saved if one is broken.
   fn rules(before: State, after: State, edit tx: saved_state.Tx) {
     tables_are_fixed = after.tables.all_old_rows(before.tables, _ => false)
-    tx.guard_rule("a damage table is never changed or removed", tables_are_fixed)
+    kept_tables = tx.keeps_rule("a damage table is never changed or removed", tables_are_fixed)
+    proved require kept_tables
 
     commits_are_fixed = after.commits.all_old_rows(before.commits, _ => false)
-    tx.guard_rule("a revision is never changed or removed", commits_are_fixed)
+    kept_commits = tx.keeps_rule("a revision is never changed or removed", commits_are_fixed)
+    proved require kept_commits
+
+    // A commit with a lower number would become part of the revisions after it.
+    commits_go_last = after.commits.all_changes(before.commits, (key, _, _) => {
+      key.1 == before.latest_revision(key.0) + 1
+    })
+
+    kept_order = tx.keeps_rule("a new revision follows its channel's latest", commits_go_last)
+    proved require kept_order
 
     readings_are_kept = after.blocks.all_changes(before.blocks, (_, old_block, new_block) => {
       earlier = old_block else return true
       new_block is some(block) and block.keeps_all_of(earlier)
     })
 
-    tx.guard_rule("a raw reading is never changed or removed", readings_are_kept)
+    kept_readings = tx.keeps_rule("a raw reading is never changed or removed", readings_are_kept)
+    proved require kept_readings
+
+    // With another size, the saved blocks wouldn't be found.
+    kept_size = tx.keeps_rule("the size of a block is fixed", after.block_size == before.block_size)
+    proved require kept_size
   }
 }
 
@@ -146,8 +162,8 @@ pub fn State.load(edit self, name: Str, start: Tick, values: [Reading]) -> Int {
     added_here = block.fill(part.from - block_start, values[part.from - start..part.to - start])
     if added_here == 0 { continue }
 
-    @summaries.put((name, block_start), BlockSummary.of(block, plan))
-    @blocks.put((name, block_start), block)
+    @summaries.put((name, span.from), BlockSummary.of(block, plan))
+    @blocks.put((name, span.from), block)
     added += added_here
   }
 

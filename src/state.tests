@@ -1,18 +1,17 @@
 // These tests break each rule in `State.rules` on purpose, which the commands never do.
 import ./damage { Row }
 
+fn masking_commit() -> Commit {
+  mask = Correction.mask(Period { from: 0, to: 2 })
+  Commit { author: "ann", time: Moment.epoch(), note: "", corrections: [mask] }
+}
+
 // Returns whether the rules allow this edit to a State that has a table, a reading and a revision.
 fn is_allowed(make_edit: fn(edit State) fails Rejection) -> Bool {
   var before = State.with_block_size(4)
   before.save_table("steel", DamageTable { rows: [Row { range: 1, damage: 1 }] })
   _ = before.load("deck", 1, [7])
-  mask = Correction.mask(Period { from: 0, to: 2 })
-  _ = before.publish("deck", 0, Commit {
-    author: "ann",
-    time: Moment.epoch(),
-    note: "",
-    corrections: [mask],
-  })
+  _ = before.publish("deck", 0, masking_commit())
 
   var after = copy before, tx = saved_state.fake_tx("", Moment.epoch())
   make_edit(edit after)
@@ -37,6 +36,17 @@ test "a revision can't be changed or removed" {
   })
 
   expect not is_allowed(state => state.commits.remove(("deck", 1)))
+}
+
+test "a revision can only be added after its channel's latest" {
+  expect is_allowed(state => state.commits.insert(("deck", 2), masking_commit()))
+  expect is_allowed(state => state.commits.insert(("pier", 1), masking_commit()))
+  expect not is_allowed(state => state.commits.insert(("deck", 0), masking_commit()))
+  expect not is_allowed(state => state.commits.insert(("deck", 3), masking_commit()))
+}
+
+test "the size of a block can't be changed" {
+  expect not is_allowed(state => { state.block_size = 8 })
 }
 
 test "a damage table can't be changed or removed" {
