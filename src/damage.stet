@@ -25,7 +25,15 @@ pub fn DamageTable.text(self) -> Text { @rows.map(row => "{row.range}:{row.damag
 // Ranges are sorted into a bin for each row, after one for those that are too small to do damage.
 pub fn DamageTable.bin_count(self) -> Size { @rows.size + 1 }
 
+// A range of 0 isn't a cycle, so no bin has it.
+pub spec fn DamageTable.is_in_bin(self, range: Int, bin: Int) -> Bool {
+  0 <= bin <= @rows.size
+    and range >= (if bin == 0 { 1 } else { @rows[bin - 1].range })
+    and (bin == @rows.size or range < @rows[bin].range)
+}
+
 pub fn DamageTable.bin_of(self, range: Int) -> Size {
+  claim every bin: Int { @is_in_bin(range, bin) == (range > 0 and bin == result) }
   claim result < @bin_count()
   claim every i, row in @rows { (i < result) == (row.range <= range) }
 

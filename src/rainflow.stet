@@ -13,6 +13,9 @@ pub data Cycle { from: Point, to: Point, is_whole: Bool }
 
 pub fn Cycle.range(self) -> Int { (@to.value - @from.value).abs() }
 
+// The same for claims, which have to cover values that are too far apart for an Int.
+pub spec fn Cycle.exact_range(self) -> Int { max(@to.value - @from.value, @from.value - @to.value) }
+
 pub fn Cycle.halves(self) -> Int {
   if @is_whole { 2 } else { 1 }
 }
@@ -90,8 +93,13 @@ fn half_cycles(unmatched: [Sample]) -> List<Cycle> {
 // A stretch of the record: its completed cycles, and its unmatched turning points and gaps.
 pub data Summary { cycles: List<Cycle>, unmatched: List<Sample> }
 
+// What one pass has completed by the end of these samples, and what it has left unmatched.
+pub spec fn completed_in(samples: [Sample]) -> [Cycle] { closed_by_all([], samples) }
+
+pub spec fn unmatched_in(samples: [Sample]) -> [Sample] { left_by_all([], samples) }
+
 pub fn summarize(samples: [Sample]) -> Summary {
-  claim result.cycles == closed_by_all([], samples) and result.unmatched == left_by_all([], samples)
+  claim result.cycles == completed_in(samples) and result.unmatched == unmatched_in(samples)
 
   var unmatched = List<Sample>()
   cycles = add_samples(edit unmatched, samples)

@@ -32,6 +32,8 @@ spec fn left_by(stack: [Sample], next: Sample) -> [Sample] {
 
 // The cycles that one more sample completes.
 spec fn closed_by(stack: [Sample], next: Sample) -> [Cycle] {
+  claim every cycle in result { cycle.is_whole }
+
   if repeats_gap(stack, next) { return [] }
   if extends(stack, next) { return closed_by(stack[..stack.size - 1], next) }
   cycle = completed(stack, next) else return []
@@ -44,6 +46,8 @@ spec fn left_by_all(stack: [Sample], samples: [Sample]) -> [Sample] {
 }
 
 spec fn closed_by_all(stack: [Sample], samples: [Sample]) -> [Cycle] {
+  claim every cycle in result { cycle.is_whole }
+
   last = samples.last() else return []
   earlier = samples[..samples.size - 1]
   closed_by_all(stack, earlier) + closed_by(left_by_all(stack, earlier), last)

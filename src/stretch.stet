@@ -24,13 +24,16 @@ pub spec fn corrected_samples(block: Block, part: Period, plan: Plan) -> [Sample
     .map(tick => corrected(block.reading_at(tick), tick, plan.effect_at(tick)))
 }
 
+pub spec fn readings_in(block: Block, part: Period) -> Int {
+  range_list(part.from, part.to).count(tick => block.reading_at(tick) is not none)
+}
+
 pub fn Stretch.of(block: Block, part: Period, plan: Plan) -> Stretch {
   proved require plan.is_in_order()
 
   // **Corrections.** A reading is kept unless it's masked, and its drift is subtracted once.
   claim result.samples == corrected_samples(block, part, plan)
-  claim result.readings
-    == range_list(part.from, part.to).count(tick => block.reading_at(tick) is not none)
+  claim result.readings == readings_in(block, part)
   claim result.readings - result.masked == result.samples.count(sample => sample is not none)
 
   // A tick that has no reading is a gap, whatever the corrections say, and no reading is moved.
