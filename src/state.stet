@@ -74,7 +74,41 @@ pub State is saved_state.Stored {
     // With another size, the saved blocks wouldn't be found.
     kept_size = tx.keeps_rule("the size of a block is fixed", after.block_size == before.block_size)
     proved require kept_size
+
+    // Working each summary out again would nearly double the time of a load. So only this much is
+    // tested as the server runs, and the rest is left to the proof of `is_valid`.
+    are_paired = after.blocks.all_changes(before.blocks, (key, _, _) => after.has_pair(key))
+      and after.summaries.all_changes(before.summaries, (key, _, _) => after.has_pair(key))
+    tx.guard_rule("each block has a summary, which counts all of its readings", are_paired)
+
+    if not tx.skips_proof {
+      proved require if before.is_valid() { after.is_valid() and are_paired }
+    }
   }
+}
+
+// **Saved summaries.** Each block is where a report looks for it, and has a summary that's true to
+// its readings. There are no other summaries.
+pub spec fn State.is_valid(self) -> Bool {
+  @block_size > 0 and every key: BlockKey { @is_valid_at(key) }
+}
+
+spec fn State.is_valid_at(self, key: BlockKey) -> Bool {
+  block = @blocks.row(key) else return @summaries.row(key) is none
+  @block_size > 0
+    and block.start == key.1
+    and block.start % @block_size == 0
+    and block.readings.size == min(@block_size, max_tick - block.start)
+    and @summaries.row(key) is some(summary)
+    and summary.is_true_to(block)
+}
+
+pub proof fn new_state_is_valid() { claim State {}.is_valid() }
+
+fn State.has_pair(self, key: BlockKey) -> Bool {
+  @blocks.get(key) is some(block)
+    and @summaries.get(key) is some(summary)
+    and summary.readings == block.readings.count(reading => reading is not none)
 }
 
 type Outcome<T: Copy + Owned> = accepted(T) | rejected(Rejection)
@@ -150,21 +184,27 @@ pub fn State.block(self, channel: Str, span: Period) -> Block {
 
 // Stores readings for consecutive ticks, and returns how many of them are new.
 pub fn State.load(edit self, name: Str, start: Tick, values: [Reading]) -> Int {
+  claim if (old self).is_valid() { @is_valid() }
+
   period = Period { from: start, to: start + values.size }
   if not @channels.has(name) and @channels.size() >= max_channels { fail Rejection.quota }
 
   plan = @latest_plan(name)
-  var added = 0
-  for block_start in @block_span(start).from..period.to by @block_size {
-    span = @block_span(block_start)
-    part = span.shared_with(period)
-    var block = @block(name, span)
-    added_here = block.fill(part.from - block_start, values[part.from - start..part.to - start])
-    if added_here == 0 { continue }
+  var added = 0, tick = start
+  while tick < period.to {
+    invariant if (old self).is_valid() { @is_valid() }
 
-    @summaries.put((name, span.from), BlockSummary.of(block, plan))
-    @blocks.put((name, span.from), block)
+    span = @block_span(tick)
+    end = min(span.to, period.to)
+    var block = @block(name, span)
+    added_here = block.fill(tick - span.from, values[tick - start..end - start])
+    if added_here > 0 {
+      @summaries.put((name, span.from), BlockSummary.of(block, plan))
+      @blocks.put((name, span.from), block)
+    }
+
     added += added_here
+    tick = end
   }
 
   var channel = @channels.get(name) else Channel { span: period, readings: 0 }
@@ -215,11 +255,15 @@ pub fn State.has_stale_summaries(self) -> Bool { @stale.size() > 0 }
 
 // Makes up to `limit` summaries match their channel's latest revision.
 pub fn State.refresh_summaries(edit self, limit: Int) {
+  claim if (old self).is_valid() { @is_valid() }
+
   [(channel, stale)] = @stale.all().limit(1).to_list()[..] else return
   plan = @latest_plan(channel)
   batch = @summaries_in(channel, stale).limit(limit).to_list()
   var done_to = stale.from
   for (key, summary) in batch {
+    invariant if (old self).is_valid() { @is_valid() }
+
     span = @block_span(key.1)
     if summary.plan != plan.within(span) {
       @summaries.put(key, BlockSummary.of(@block(channel, span), plan))

@@ -19,8 +19,15 @@ fn is_allowed(make_edit: fn(edit State) fails Rejection) -> Bool {
   tx.broken_rule is none
 }
 
-fn set_reading(edit state: State, tick: Int, reading: Reading?) {
+// Edits the block, and leaves its summary as it was.
+fn set_in_block(edit state: State, tick: Int, reading: Reading?) {
   expect state.blocks.update(("deck", 0), block => { block.readings[tick] = reading })
+}
+
+fn set_reading(edit state: State, tick: Int, reading: Reading?) {
+  set_in_block(edit state, tick, reading)
+  block = state.block("deck", state.block_span(0))
+  state.summaries.put(("deck", 0), BlockSummary.of(block, Plan {}))
 }
 
 test "a raw reading can be added, but not changed or removed" {
@@ -28,6 +35,15 @@ test "a raw reading can be added, but not changed or removed" {
   expect not is_allowed(state => set_reading(edit state, 1, 8))
   expect not is_allowed(state => set_reading(edit state, 1, none))
   expect not is_allowed(state => state.blocks.remove(("deck", 0)))
+}
+
+test "a block can't be saved without its summary, nor a summary without its block" {
+  block = Block { start: 4, readings: [1, 2, 3, 4] }
+  expect not is_allowed(state => state.blocks.put(("deck", 4), block))
+  expect not is_allowed(state => state.summaries.put(("deck", 4), BlockSummary.of(block, Plan {})))
+  expect not is_allowed(state => state.summaries.remove(("deck", 0)))
+  expect not is_allowed(state => set_in_block(edit state, 2, 8))
+  expect is_allowed(state => state.refresh_summaries(1))
 }
 
 test "a revision can't be changed or removed" {

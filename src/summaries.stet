@@ -26,6 +26,10 @@ pub data BlockSummary {
 pub spec fn BlockSummary.is_true_to(self, block: Block) -> Bool {
   opaque
 
+  claim if result {
+    @readings == block.readings.count(reading => reading is not none)
+  }
+
   block.start + block.readings.size <= max_tick
     and not block.readings.is_empty()
     and @stands_for(corrected_samples(block, block.span(), @plan), readings_in(block, block.span()))
