@@ -38,6 +38,8 @@ pub fn Block.fill(edit self, offset: Size, values: [Reading]) -> Int {
     }
   }
 
+  claim if succeeds { result >= 0 and (result > 0 or @readings == old @readings) }
+
   var added = 0
   for at, value in values {
     if @readings[offset + at] is some(raw) {

@@ -156,8 +156,16 @@ pub fn State.channel(self, name: Str) -> Channel {
   @channels.get(name) else fail Rejection.no_channel
 }
 
+spec fn State.is_span(self, span: Period) -> Bool {
+  @block_size > 0
+    and span.from % @block_size == 0
+    and span.to == min(span.from + @block_size, max_tick)
+}
+
 // Returns the ticks of the block that has this one.
 pub fn State.block_span(self, tick: Tick) -> Period {
+  claim if @block_size > 0 { @is_span(result) and result.from <= tick }
+
   from = tick - tick % @block_size
   Period { from, to: min(from + @block_size, max_tick) }
 }
@@ -179,12 +187,54 @@ pub fn State.summaries_in(
 }
 
 pub fn State.block(self, channel: Str, span: Period) -> Block {
+  claim if @is_valid() and @is_span(span) {
+    result.start == span.from
+      and result.readings.size == span.size()
+      and every tick in span.from..span.to { result.reading_at(tick) == @reading_at(channel, tick) }
+  }
+
+  proof if @is_span(span) { @ticks_of_span(span) }
   @blocks.get((channel, span.from)) else Block.empty(span)
+}
+
+// The raw record.
+pub spec fn State.reading_at(self, channel: Text, tick: Tick) -> Reading? {
+  opaque
+
+  if @block_size <= 0 { return none }
+  (try @blocks.row((channel, tick - tick % @block_size))).reading_at(tick)
+}
+
+proof fn State.ticks_of_span(self, span: Period) {
+  require @is_span(span)
+
+  claim every tick in 0..max_tick { (tick - tick % @block_size == span.from) == span.has(tick) }
 }
 
 // Stores readings for consecutive ticks, and returns how many of them are new.
 pub fn State.load(edit self, name: Str, start: Tick, values: [Reading]) -> Int {
   claim if (old self).is_valid() { @is_valid() }
+
+  // **Loads.** A load stores just what it was given. It's only refused if it contradicts a reading,
+  // or there's no room for its channel.
+  claim if (old self).is_valid() and succeeds {
+    every channel: Text {
+      every tick: Tick {
+        @reading_at(channel, tick)
+          == if channel == name and start <= tick < start + values.size {
+            some(values[tick - start])
+          } else {
+            (old self).reading_at(channel, tick)
+          }
+      }
+    }
+  }
+
+  claim if (old self).is_valid() and fails {
+    (old @channels).size() >= max_channels or any i, value in values {
+      (old self).reading_at(name, start + i) is some(raw) and raw != value
+    }
+  }
 
   period = Period { from: start, to: start + values.size }
   if not @channels.has(name) and @channels.size() >= max_channels { fail Rejection.quota }
@@ -193,14 +243,32 @@ pub fn State.load(edit self, name: Str, start: Tick, values: [Reading]) -> Int {
   var added = 0, tick = start
   while tick < period.to {
     invariant if (old self).is_valid() { @is_valid() }
+    invariant if (old self).is_valid() {
+      every channel: Text {
+        every other: Tick {
+          @reading_at(channel, other)
+            == if channel == name and start <= other < tick {
+              some(values[other - start])
+            } else {
+              (old self).reading_at(channel, other)
+            }
+        }
+      }
+    }
 
     span = @block_span(tick)
+    proof if @is_span(span) { @ticks_of_span(span) }
     end = min(span.to, period.to)
     var block = @block(name, span)
     added_here = block.fill(tick - span.from, values[tick - start..end - start])
+    spec filled = block
     if added_here > 0 {
       @summaries.put((name, span.from), BlockSummary.of(block, plan))
       @blocks.put((name, span.from), block)
+    }
+
+    prove if (old self).is_valid() {
+      every other in span.from..span.to { @reading_at(name, other) == filled.reading_at(other) }
     }
 
     added += added_here
