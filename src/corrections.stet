@@ -109,11 +109,17 @@ spec fn never_overlap(drifts: [Drift]) -> Bool {
   }
 }
 
+pub spec fn is_consistent(log: [Correction]) -> Bool {
+  opaque
+
+  has_valid_retractions(log) and never_overlap(drifts_in(standing(log)))
+}
+
 // ## Checking a log
 
 // Fails unless these corrections can all be in force together.
 pub fn check_log(log: [Correction]) {
-  claim succeeds == (has_valid_retractions(log) and never_overlap(drifts_in(standing(log))))
+  claim succeeds == is_consistent(log)
 
   var retracted = Set<Int>()
   for at, correction in log {

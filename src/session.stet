@@ -1,5 +1,6 @@
 // What one connection is working on. Nothing here is saved, or seen by any other connection.
 import ./corrections { Correction, Plan }
+import ./period { Tick }
 import ./rejection { Rejection }
 import ./state { Commit, State }
 
@@ -8,9 +9,22 @@ const max_draft_size = 10_000
 // A way of seeing a channel: one published revision, and then a draft of private corrections.
 pub data View { channel: Text, revision: Int = 0, draft: List<Correction> = [] }
 
+// The corrections that a result names, by its revision and its draft.
+pub spec fn View.named(self, state: State) -> [Correction] {
+  state.published(@channel, @revision) + @draft
+}
+
 fn View.log(self, state: State) -> List<Correction> { state.log(@channel, @revision) + @draft }
 
-pub fn View.plan(self, state: State) -> Plan { Plan.of(@log(state)) }
+pub fn View.plan(self, state: State) -> Plan {
+  claim every tick: Tick {
+    result.effect_at(tick) == corrections.effect_at(@named(state), tick)
+  }
+
+  claim result.is_in_order()
+
+  Plan.of(@log(state))
+}
 
 pub fn View.text(self) -> Text {
   "channel={@channel} revision={@revision} draft={@draft.size}"
@@ -65,6 +79,14 @@ pub fn Session.rebase(edit self, state: State) {
 
 // Publishes the draft, and returns the view that then takes its place.
 pub fn Session.publish(self, edit state: State, time: Moment, note: Str) -> View {
+  // Whoever opens the new revision has just the corrections that its author had.
+  claim if succeeds {
+    @opened is some(drafted)
+      and result.channel == drafted.channel
+      and result.draft.is_empty()
+      and result.named(state) == drafted.named(old state)
+  }
+
   view = @view()
   commit = Commit { author: @engineer, time, note, corrections: view.draft }
   View { channel: view.channel, revision: state.publish(view.channel, view.revision, commit) }

@@ -286,13 +286,61 @@ pub fn State.load(edit self, name: Str, start: Tick, values: [Reading]) -> Int {
 
 pub fn State.latest_revision(self, channel: Str) -> Int { @commits.count_under(channel) }
 
-// Returns a revision's corrections, in the order that they were published.
-pub fn State.log(self, channel: Str, revision: Int) -> List<Correction> {
-  var log = List<Correction>()
-  for row in @commits.all().under(channel).through((channel, revision)) {
-    log.extend(row.value().corrections)
+// A revision has the corrections of each commit up to its own.
+pub spec fn State.published(self, channel: Text, revision: Int) -> [Correction] {
+  decreases revision
+
+  if revision <= 0 { return [] }
+  earlier = @published(channel, revision - 1)
+  if @commits.row((channel, revision)) is some(commit) {
+    earlier + commit.corrections
+  } else {
+    earlier
+  }
+}
+
+proof fn State.nothing_is_published(self, channel: Text, after: Int, through: Int) {
+  require 0 <= after <= through
+  require every number in after + 1..through + 1 { @commits.row((channel, number)) is none }
+  decreases through
+
+  claim @published(channel, through) == @published(channel, after)
+
+  if through > after { @nothing_is_published(channel, after, through - 1) }
+}
+
+proof fn State.same_commits_publish_the_same(self, other: State, channel: Text, revision: Int) {
+  decreases revision
+
+  claim if every number in 1..revision + 1 {
+    @commits.row((channel, number)) == other.commits.row((channel, number))
+  } {
+    @published(channel, revision) == other.published(channel, revision)
   }
 
+  if revision > 0 { @same_commits_publish_the_same(other, channel, revision - 1) }
+}
+
+// Returns a revision's corrections, in the order that they were published.
+pub fn State.log(self, channel: Str, revision: Int) -> List<Correction> {
+  claim result == @published(channel, revision)
+
+  var log = List<Correction>()
+  spec var done = 0
+  for row in @commits.all().from((channel, 1)).through((channel, revision)) {
+    invariant 0 <= done <= max(revision, 0) and log == @published(channel, done)
+    invariant every key: (Text, Int) {
+      _rest.rows_left().has(key)
+        == (@commits.row(key) is not none and key.0 == channel and done < key.1 <= revision)
+    }
+
+    spec number = row.key().1
+    proof @nothing_is_published(channel, done, number - 1)
+    log.extend(row.value().corrections)
+    spec done = number
+  }
+
+  proof @nothing_is_published(channel, done, max(revision, 0))
   log
 }
 
@@ -302,6 +350,26 @@ fn State.latest_plan(self, channel: Str) -> Plan {
 
 // Publishes corrections that were drafted on top of revision `base`, and returns the new revision.
 pub fn State.publish(edit self, channel: Str, base: Int, commit: Commit) -> Int {
+  // **Commits.** The new revision is its base and then the whole draft, and no other is affected.
+  spec drafted = (old self).published(channel, base) + commit.corrections
+  claim if succeeds {
+    result == base + 1 and @published(channel, result) == drafted
+  }
+
+  claim every other: Text {
+    every revision: Int {
+      if other != channel or revision <= base {
+        @published(other, revision) == (old self).published(other, revision)
+      }
+    }
+  }
+
+  claim succeeds
+    == (base == (old self).latest_revision(channel)
+      and not commit.corrections.is_empty()
+      and drafted.size <= max_corrections
+      and corrections.is_consistent(drafted))
+
   if commit.corrections.is_empty() { fail Rejection.no_draft }
   if base != @latest_revision(channel) { fail Rejection.behind }
 
@@ -309,6 +377,15 @@ pub fn State.publish(edit self, channel: Str, base: Int, commit: Commit) -> Int 
   if log.size > max_corrections { fail Rejection.quota }
   corrections.check_log(log)
   @commits.insert((channel, base + 1), commit)
+  prove every other: Text {
+    every revision: Int {
+      if other != channel or revision <= base {
+        @published(other, revision) == (old self).published(other, revision)
+      }
+    }
+  } by {
+    @same_commits_publish_the_same(old self, other, revision)
+  }
 
   var stale = @stale.get(channel) else commit.corrections[0].period(log)
   for correction in commit.corrections { stale = stale.joined_with(correction.period(log)) }
