@@ -32,7 +32,23 @@ pub spec fn DamageTable.is_in_bin(self, range: Int, bin: Int) -> Bool {
     and (bin == @rows.size or range < @rows[bin].range)
 }
 
+// The damage of one whole cycle.
+pub spec fn DamageTable.damage_of(self, range: Int) -> Int {
+  opaque
+
+  claim result >= 0
+
+  @rows.last_where(row => row.range <= range)?.damage else 0
+}
+
+pub proof fn DamageTable.larger_does_more(self, smaller: Int, larger: Int) {
+  require smaller <= larger
+
+  claim @damage_of(smaller) <= @damage_of(larger)
+}
+
 pub fn DamageTable.bin_of(self, range: Int) -> Size {
+  claim @damage_in(result) == @damage_of(range)
   claim every bin: Int { @is_in_bin(range, bin) == (range > 0 and bin == result) }
   claim result < @bin_count()
   claim every i, row in @rows { (i < result) == (row.range <= range) }

@@ -1,12 +1,17 @@
 // Assembles a period's cycle counts and its most damaging events from its blocks.
+part report_proofs
+
+import ./corrections { effect_at }
 import ./damage { DamageTable }
-import ./period { Period }
-import ./rainflow { Counter, Cycle }
+import ./period { Period, Tick }
+import ./rainflow { completed_in, Counter, Cycle, Sample }
 import ./rejection { Rejection }
 import ./session { View }
 import ./state { State }
-import ./stretch { Stretch }
-import ./summaries { BlockSummary, max_events }
+import ./stretch { corrected_sample, Stretch }
+import ./summaries {
+  are_counts_of, are_largest_of, BlockSummary, comes_before, counted_in_bin, max_events, RangeCount,
+}
 
 // Only a swing that grows or shrinks for a million turns reaches this. Without it, such a record
 // would use up the session's memory, and its draft would be lost.
@@ -30,7 +35,74 @@ pub type Report {
   pub readonly masked: Int = 0,
   pub readonly half_cycles: List<Int>,  // for each of the table's bins
   pub readonly events: List<Event> = [],
+  found: ProofOnly<List<Cycle>> = proof_only([]),  // all the cycles so far
 }
+
+// ## What a report means
+
+// A raw reading, after the corrections that the view names.
+pub spec fn sample_at(state: State, view: View, tick: Tick) -> Sample {
+  corrected_sample(state.reading_at(view.channel, tick), tick, effect_at(view.named(state), tick))
+}
+
+// The record tick by tick, with no blocks and no summaries.
+pub spec fn record_of(state: State, view: View, from: Tick, to: Tick) -> [Sample] {
+  range_list(from, to).map(tick => sample_at(state, view, tick))
+}
+
+// Whether this has the right count in each bin, and the right events, for these cycles.
+pub spec fn Report.describes(self, cycles: [Cycle]) -> Bool {
+  are_bins_of(@half_cycles, @table, cycles) and are_worst_of(@events, @event_limit, @table, cycles)
+}
+
+spec fn are_bins_of(half_cycles: [Int], table: DamageTable, cycles: [Cycle]) -> Bool {
+  half_cycles.size == table.bin_count()
+    and every bin, halves in half_cycles { halves == halves_in_bin(cycles, table, bin) }
+}
+
+spec fn halves_in_bin(cycles: [Cycle], table: DamageTable, bin: Int) -> Int {
+  cycles.sum(cycle => if table.is_in_bin(cycle.exact_range(), bin) { cycle.halves() } else { 0 })
+}
+
+// Each event is one of the cycles, and no cycle is left out that deserves a place.
+spec fn are_worst_of(events: [Event], limit: Int, table: DamageTable, cycles: [Cycle]) -> Bool {
+  is_ranking(events, limit, table) and every cycle: Cycle {
+    times_listed(events, cycle) == cycles.count_of(cycle)
+      or (times_listed(events, cycle) < cycles.count_of(cycle)
+        and is_outranked(cycle, events, limit, table))
+  }
+}
+
+spec fn times_listed(events: [Event], cycle: Cycle) -> Int {
+  events.count(event => event.cycle == cycle)
+}
+
+spec fn is_ranking(events: [Event], limit: Int, table: DamageTable) -> Bool {
+  events.size <= limit
+    and every event in events { event.damage_halves == damage_by(event.cycle, table) > 0 }
+    and every j in 0..events.size {
+      every i in 0..j { not is_worse(events[j].cycle, events[i].cycle, table) }
+    }
+}
+
+// It does no damage, or else the list is full of cycles that are at least as bad.
+spec fn is_outranked(cycle: Cycle, events: [Event], limit: Int, table: DamageTable) -> Bool {
+  damage_by(cycle, table) == 0
+    or (events.size == limit and every event in events { not is_worse(cycle, event.cycle, table) })
+}
+
+spec fn is_worse(a: Cycle, b: Cycle, table: DamageTable) -> Bool {
+  damage_by(a, table) > damage_by(b, table)
+    or (damage_by(a, table) == damage_by(b, table) and comes_before(a, b))
+}
+
+// This is in halves.
+spec fn damage_by(cycle: Cycle, table: DamageTable) -> Int {
+  damage = table.damage_of(cycle.exact_range())
+  if cycle.is_whole { 2 * damage } else { damage }
+}
+
+// ## Making one
 
 pub fn Report.of(
   state: State,
@@ -52,7 +124,11 @@ pub fn Report.of(
     part = span.shared_with(period)
     summary = row.value()
     if part == span and summary.plan == plan.within(span) {
-      report.add_summary(edit counter, summary)
+      report.add_summary(
+        edit counter,
+        summary,
+        proof_only(record_of(state, view, span.from, span.to)),
+      )
     } else {
       report.add_stretch(edit counter, Stretch.of(state.block(view.channel, span), part, plan))
     }
@@ -68,16 +144,64 @@ pub fn Report.damage_halves(self, bin: Size) -> i128 {
   i128(@half_cycles[bin]) * @table.damage_in(bin)
 }
 
-fn Report.add_summary(edit self, edit counter: Counter, summary: BlockSummary) {
+// `samples` is what the summary stands for.
+fn Report.add_summary(
+  edit self,
+  edit counter: Counter,
+  summary: BlockSummary,
+  samples: ProofOnly<List<Sample>>,
+) {
   @readings += summary.readings
   @masked += summary.masked
-  for count in summary.counts { @count(count.range, 2 * count.cycles) }
+  @add_completed(summary, proof_only(completed_in(samples)))
+  @add_cycles(counter.feed(summary.unmatched))
+}
 
-  for cycle in summary.largest {
+// Adds a block's completed cycles, of which its summary has only the counts and the largest.
+fn Report.add_completed(edit self, summary: BlockSummary, cycles: ProofOnly<List<Cycle>>) {
+  claim @found == old @found + cycles
+  claim if (old self).describes(old @found)
+      and are_counts_of(summary.counts, cycles)
+      and are_largest_of(summary.largest, cycles)
+      and cycles.all(cycle => cycle.is_whole) {
+    @describes(@found)
+  }
+
+  for at, count in summary.counts {
+    invariant @half_cycles.size == old @half_cycles.size
+    invariant every bin, halves in @half_cycles {
+      halves == (old @half_cycles)[bin] + 2 * counted_in_bin(summary.counts[..at], @table, bin)
+    }
+
+    @count(count.range, 2 * count.cycles)
+  }
+
+  spec is_sound = (old self).describes(old @found)
+    and are_counts_of(summary.counts, cycles)
+    and are_largest_of(summary.largest, cycles)
+    and cycles.all(cycle => cycle.is_whole)
+  proof if is_sound {
+    counts_stand_in(old @half_cycles, @half_cycles, @table, old @found, summary.counts, cycles)
+  }
+
+  proof if is_sound { largest_are_worst(summary.largest, cycles, @table) }
+  spec var offered = 0
+  for at, cycle in summary.largest {
+    invariant offered == at and @found == old @found + summary.largest[..at]
+    invariant if is_sound { are_worst_of(@events, @event_limit, @table, @found) }
+    invariant if is_sound and at > 0 {
+      @events.size >= at and not is_worse(summary.largest[at - 1], @events[at - 1].cycle, @table)
+    }
+
+    spec offered += 1
     if not @offer_event(cycle) { break }  // The rest rank lower still.
   }
 
-  @add_cycles(counter.feed(summary.unmatched))
+  proof if is_sound {
+    rest_are_outranked(@events, @event_limit, @table, old @found, summary.largest, offered, cycles)
+  }
+
+  @found = proof_only(old @found + cycles)
 }
 
 fn Report.add_stretch(edit self, edit counter: Counter, stretch: Stretch) {
@@ -89,18 +213,48 @@ fn Report.add_stretch(edit self, edit counter: Counter, stretch: Stretch) {
 }
 
 fn Report.add_cycles(edit self, cycles: [Cycle]) {
-  for cycle in cycles {
+  claim @found == old @found + cycles
+  claim if (old self).describes(old @found) { @describes(@found) }
+
+  for at, cycle in cycles {
+    invariant @found == old @found + cycles[..at]
+    invariant if (old self).describes(old @found) { @describes(@found) }
+
     @count(cycle.range(), cycle.halves())
     _ = @offer_event(cycle)
   }
 }
 
 fn Report.count(edit self, range: Int, halves: Int) {
+  claim @half_cycles.size == old @half_cycles.size
+  claim every bin, total in @half_cycles {
+    total == (old @half_cycles)[bin] + if @table.is_in_bin(range, bin) { halves } else { 0 }
+  }
+
   if range > 0 { @half_cycles[@table.bin_of(range)] += halves }
 }
 
 // Returns true if the cycle is among the most damaging so far.
 fn Report.offer_event(edit self, cycle: Cycle) -> Bool {
+  claim @found == old @found + [cycle]
+  claim if are_worst_of(old @events, @event_limit, @table, old @found) {
+    are_worst_of(@events, @event_limit, @table, @found)
+  }
+
+  claim if is_ranking(old @events, @event_limit, @table) and not result {
+    is_outranked(cycle, @events, @event_limit, @table)
+  }
+
+  // It takes the place after those that are at least as bad, or a higher one.
+  claim if is_ranking(old @events, @event_limit, @table) and result {
+    every ahead in 0..old @events.size + 1 {
+      if ahead == 0 or not is_worse(cycle, (old @events)[ahead - 1].cycle, @table) {
+        @events.size > ahead and not is_worse(cycle, @events[ahead].cycle, @table)
+      }
+    }
+  }
+
+  @found = proof_only(@found + [cycle])
   damage = @table.damage_in(@table.bin_of(cycle.range()))
   if damage == 0 { return false }
 
@@ -110,6 +264,15 @@ fn Report.offer_event(edit self, cycle: Cycle) -> Bool {
     _ = @events.pop()
   }
 
-  @events.insert(@events.partition_point(other => other.outranks(event)), event)
+  place = @events.partition_point(other => other.outranks(event))
+  prove if is_ranking(old @events, @event_limit, @table) and place > 0 {
+    is_worse(@events[place - 1].cycle, cycle, @table)
+  }
+
+  prove if is_ranking(old @events, @event_limit, @table) and place < @events.size {
+    not is_worse(@events[place].cycle, cycle, @table)
+  }
+
+  @events.insert(place, event)
   true
 }

@@ -12,7 +12,7 @@ pub data Stretch {
 }
 
 // A reading less its drift, or a gap if it's masked or there isn't one.
-pub spec fn corrected(raw: Reading?, tick: Tick, effect: Effect) -> Sample {
+pub spec fn corrected_sample(raw: Reading?, tick: Tick, effect: Effect) -> Sample {
   value = try raw
   :subtract(error) = effect else return none
   Point { tick, value: value - error }
@@ -21,7 +21,7 @@ pub spec fn corrected(raw: Reading?, tick: Tick, effect: Effect) -> Sample {
 // What's counted for each tick of a period.
 pub spec fn corrected_samples(block: Block, part: Period, plan: Plan) -> [Sample] {
   range_list(part.from, part.to)
-    .map(tick => corrected(block.reading_at(tick), tick, plan.effect_at(tick)))
+    .map(tick => corrected_sample(block.reading_at(tick), tick, plan.effect_at(tick)))
 }
 
 pub spec fn readings_in(block: Block, part: Period) -> Int {
@@ -52,7 +52,7 @@ pub fn Stretch.of(block: Block, part: Period, plan: Plan) -> Stretch {
   for done, drift in local.drifts {
     invariant samples.size == raw.size
     invariant every i in 0..raw.size {
-      samples[i] == corrected(
+      samples[i] == corrected_sample(
         raw[i],
         part.from + i,
         Plan { drifts: local.drifts[..done] }.effect_at(part.from + i),
@@ -66,7 +66,7 @@ pub fn Stretch.of(block: Block, part: Period, plan: Plan) -> Stretch {
       invariant every i in 0..raw.size {
         samples[i]
           == if ticks.from <= part.from + i < tick {
-            corrected(raw[i], part.from + i, :subtract(drift.error_at(part.from + i)))
+            corrected_sample(raw[i], part.from + i, :subtract(drift.error_at(part.from + i)))
           } else {
             before[i]
           }
