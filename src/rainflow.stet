@@ -110,8 +110,37 @@ pub fn summarize(samples: [Sample]) -> Summary {
 // summary's unmatched points, in which case the caller adds that summary's cycles.
 pub type Counter { unmatched: List<Sample> = [] }
 
+// Whether this is just where one pass over `record` would be, with the same cycles `found`. It may
+// have settled what lies before a gap, which one pass leaves until the end.
+pub spec fn Counter.has_counted(self, record: [Sample], found: [Cycle]) -> Bool {
+  opaque
+
+  claim if result { @unmatched_count() <= unmatched_in(record).size }
+
+  points = unmatched_in(record)
+  settled = points.size - @unmatched.size
+  @is_end_of(points) and is_permutation(found, completed_in(record) + halves_of(points[..settled]))
+}
+
+spec fn Counter.is_end_of(self, points: [Sample]) -> Bool {
+  @unmatched.size <= points.size
+    and @unmatched == points[points.size - @unmatched.size..]
+    and (@unmatched.size == points.size or @unmatched.first() is some(none))
+}
+
+// Whether feeding `samples` to `before` leaves this Counter, and settles these cycles.
+pub spec fn Counter.follows(self, before: Counter, samples: [Sample], settled: [Cycle]) -> Bool {
+  opaque
+
+  points = left_by_all(before.unmatched, samples)
+  @is_end_of(points)
+    and settled
+      == closed_by_all(before.unmatched, samples)
+        + halves_of(points[..points.size - @unmatched.size])
+}
+
 pub fn Counter.new() -> Counter {
-  claim result.unmatched.is_empty()
+  claim result.unmatched.is_empty() and result.has_counted([], [])
 
   Counter {}
 }
@@ -120,11 +149,7 @@ pub fn Counter.unmatched_count(self) -> Size { @unmatched.size }
 
 // Returns the cycles that these samples settle.
 pub fn Counter.feed(edit self, samples: [Sample]) -> List<Cycle> {
-  spec points = left_by_all(old @unmatched, samples)
-  claim @unmatched.size <= points.size and @unmatched == points[points.size - @unmatched.size..]
-  claim @unmatched.size == points.size or @unmatched.first() is some(none)
-  claim result
-    == closed_by_all(old @unmatched, samples) + halves_of(points[..points.size - @unmatched.size])
+  claim @follows(old self, samples, result)
 
   var cycles = add_samples(edit @unmatched, samples)
 
@@ -138,70 +163,88 @@ pub fn Counter.feed(edit self, samples: [Sample]) -> List<Cycle> {
   cycles
 }
 
+pub spec fn Counter.leftovers(self) -> [Cycle] { halves_of(@unmatched) }
+
 // Returns the half cycles that are left at the end of the period.
 pub fn Counter.finish(take self) -> List<Cycle> {
-  claim result == halves_of(@unmatched)
+  claim result == @leftovers()
 
   half_cycles(@unmatched)
 }
 
 // ## What's guaranteed
 
-// **Blocks equal one pass.** However a record is cut into blocks, a Counter that's given their
-// summaries finds each cycle, ticks and all, exactly as often as one pass over the record does.
-// Nothing calls this. It states the rule, in the calls that a report makes.
-pub fn count_from_summaries(blocks: [List<Sample>]) -> List<Cycle> {
-  claim every cycle: Cycle {
-    result.count_of(cycle) == times_counted([], joined(blocks), cycle)
+// All the cycles of a record, found with no blocks and no summaries.
+pub spec fn one_pass(record: [Sample]) -> [Cycle] {
+  completed_in(record) + halves_of(unmatched_in(record))
+}
+
+// **Blocks equal one pass.** A Counter that's given a block's summary finds each cycle, ticks and
+// all, exactly as often as one pass that went on through the block.
+pub proof fn summary_is_counted(
+  before: Counter,
+  after: Counter,
+  record: [Sample],
+  found: [Cycle],
+  block: [Sample],
+  settled: [Cycle],
+) {
+  require before.has_counted(record, found) and after.follows(before, unmatched_in(block), settled)
+
+  claim after.has_counted(record + block, found + completed_in(block) + settled)
+
+  spec points = unmatched_in(record)
+  spec dropped = points[..points.size - before.unmatched.size]
+  spec later = left_by_all(before.unmatched, block)
+  pass_splits([], record, block)
+  summary_stands_in(before.unmatched, block)
+  spec more = later[..later.size - after.unmatched.size]
+  prove points == dropped + before.unmatched
+  if dropped.size > 0 { pass_stops_at_gap(dropped, before.unmatched, block) }
+  prove unmatched_in(record + block) == dropped + later
+  prove completed_in(record + block)
+    == completed_in(record) + closed_by_all(before.unmatched, block)
+  if dropped.size > 0 and more.size > 0 { halves_stop_at_gap(dropped, more) }
+  prove halves_of(dropped + more) == halves_of(dropped) + halves_of(more)
+  prove (dropped + later)[..dropped.size + later.size - after.unmatched.size] == dropped + more
+  prove after.is_end_of(dropped + later)
+  prove every cycle: Cycle {
+    (found + completed_in(block) + settled).count_of(cycle)
+      == (completed_in(record + block) + halves_of(dropped + more)).count_of(cycle)
   }
+}
 
-  var counter = Counter(), cycles = List<Cycle>()
-  for at, block in blocks {
-    invariant every cycle: Cycle {
-      cycles.count_of(cycle) + times_counted(counter.unmatched, joined(blocks[at..]), cycle)
-        == times_counted([], joined(blocks), cycle)
-    }
+// However long a gap is, one `none` is its summary.
+pub proof fn gap_is_summarized(gap: [Sample]) {
+  require gap.size > 0 and every sample in gap { sample is none }
 
-    spec stack = counter.unmatched
-    summary = summarize(block)
-    settled = counter.feed(summary.unmatched)
-    spec rest = joined(blocks[at + 1..])
-    prove every cycle: Cycle {
-      times_counted(stack, block + rest, cycle)
-        == summary.cycles.count_of(cycle)
-          + settled.count_of(cycle)
-          + times_counted(counter.unmatched, rest, cycle)
-    } by {
-      block_stands_in(stack, block, rest, cycle)
-      feed_loses_nothing(
-        stack,
-        summary.unmatched,
-        left_by_all(stack, summary.unmatched).size - counter.unmatched.size,
-        rest,
-        cycle,
-      )
-    }
+  claim unmatched_in(gap) == [none] and completed_in(gap) == []
 
-    cycles.extend(summary.cycles)
-    cycles.extend(settled)
-  }
+  if gap.size > 1 { gap_is_summarized(gap[..gap.size - 1]) }
+}
 
-  cycles + counter.finish()
+// With its leftovers, a Counter has found all the cycles. It needn't be told of a gap at the end.
+pub proof fn count_is_complete(counter: Counter, record: [Sample], found: [Cycle], gap: [Sample]) {
+  require counter.has_counted(record, found) and every sample in gap { sample is none }
+
+  claim is_permutation(found + counter.leftovers(), one_pass(record + gap))
+
+  spec points = unmatched_in(record)
+  spec dropped = points[..points.size - counter.unmatched.size]
+  if dropped.size > 0 { halves_stop_at_gap(dropped, counter.unmatched) }
+  prove points == dropped + counter.unmatched
+  final_gap_adds_nothing(record, gap)
 }
 
 // **Gaps.** Both ends of each cycle are readings from the same side of any gap.
 pub proof fn no_cycle_crosses_a_gap(before: [Sample], after: [Sample], cycle: Cycle) {
-  require times_counted([], before + [none] + after, cycle) > 0
+  require one_pass(before + [none] + after).count_of(cycle) > 0
 
   claim joins(before, cycle) or joins(after, cycle)
 
   count_splits_at_gap(before, after, cycle)
   count_invents_nothing([], before, cycle)
   count_invents_nothing([none], after, cycle)
-}
-
-spec fn joined(blocks: [List<Sample>]) -> [Sample] {
-  if blocks.is_empty() { [] } else { blocks[0] + joined(blocks[1..]) }
 }
 
 spec fn joins(samples: [Sample], cycle: Cycle) -> Bool {

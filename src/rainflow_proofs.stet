@@ -129,37 +129,41 @@ proof fn enclosed_cycle_is_found(stack: [Sample], b: Sample, c: Sample, d: Sampl
 
 // ## A summary stands for its samples
 
-proof fn step_can_be_early(stack: [Sample], points: [Sample], next: Sample, cycle: Cycle) {
+proof fn step_can_be_early(stack: [Sample], points: [Sample], next: Sample) {
   spec before = left_by_all(stack, points)
   claim left_by_all(stack, left_by(points, next)) == left_by(before, next)
-  claim closed_by_all(stack, left_by(points, next)).count_of(cycle)
-      + closed_by(points, next).count_of(cycle)
-    == closed_by_all(stack, points).count_of(cycle) + closed_by(before, next).count_of(cycle)
+  claim every cycle: Cycle {
+    closed_by_all(stack, left_by(points, next)).count_of(cycle)
+        + closed_by(points, next).count_of(cycle)
+      == closed_by_all(stack, points).count_of(cycle) + closed_by(before, next).count_of(cycle)
+  }
 
   if extends(points, next) {
     spec rest = points[..points.size - 1]
-    step_can_be_early(stack, rest, next, cycle)
+    step_can_be_early(stack, rest, next)
     passing_point_is_ignored(left_by_all(stack, rest), points[points.size - 1], next)
   } else if completed(points, next) is some(found) {
     spec rest = points[..points.size - 2]
     spec b = points[points.size - 2]
     spec c = points[points.size - 1]
-    step_can_be_early(stack, rest, next, cycle)
+    step_can_be_early(stack, rest, next)
     prove left_by_all(stack, rest).last() == some(points[points.size - 3])
     enclosed_cycle_is_found(left_by_all(stack, rest), b, c, next, found)
   }
 }
 
-proof fn summary_stands_in(stack: [Sample], samples: [Sample], cycle: Cycle) {
+proof fn summary_stands_in(stack: [Sample], samples: [Sample]) {
   spec points = left_by_all([], samples)
   claim left_by_all(stack, points) == left_by_all(stack, samples)
-  claim closed_by_all([], samples).count_of(cycle) + closed_by_all(stack, points).count_of(cycle)
-    == closed_by_all(stack, samples).count_of(cycle)
+  claim every cycle: Cycle {
+    closed_by_all([], samples).count_of(cycle) + closed_by_all(stack, points).count_of(cycle)
+      == closed_by_all(stack, samples).count_of(cycle)
+  }
 
   if samples.last() is some(last) {
     spec earlier = samples[..samples.size - 1]
-    summary_stands_in(stack, earlier, cycle)
-    step_can_be_early(stack, left_by_all([], earlier), last, cycle)
+    summary_stands_in(stack, earlier)
+    step_can_be_early(stack, left_by_all([], earlier), last)
   }
 }
 
@@ -263,34 +267,16 @@ proof fn count_splits_at_gap(before: [Sample], after: [Sample], cycle: Cycle) {
   settled_before_gap(settled, [none], after, cycle)
 }
 
-proof fn block_stands_in(stack: [Sample], block: [Sample], rest: [Sample], cycle: Cycle) {
-  claim times_counted(stack, block + rest, cycle)
-    == closed_by_all([], block).count_of(cycle)
-      + times_counted(stack, left_by_all([], block) + rest, cycle)
+proof fn final_gap_adds_nothing(record: [Sample], gap: [Sample]) {
+  require every sample in gap { sample is none }
 
-  summary_stands_in(stack, block, cycle)
-  pass_splits(stack, block, rest)
-  pass_splits(stack, left_by_all([], block), rest)
-}
+  claim one_pass(record + gap) == one_pass(record)
 
-proof fn feed_loses_nothing(
-  stack: [Sample],
-  samples: [Sample],
-  dropped: Int,
-  rest: [Sample],
-  cycle: Cycle,
-) {
-  spec points = left_by_all(stack, samples)
-
-  require dropped == 0 or (0 < dropped < points.size and points[dropped] is none)
-
-  claim times_counted(stack, samples + rest, cycle)
-    == closed_by_all(stack, samples).count_of(cycle)
-      + halves_of(points[..dropped]).count_of(cycle)
-      + times_counted(points[dropped..], rest, cycle)
-
-  pass_splits(stack, samples, rest)
-  if dropped > 0 {
-    settled_before_gap(points[..dropped], points[dropped..], rest, cycle)
+  if gap.size > 0 {
+    spec earlier = record + gap[..gap.size - 1]
+    final_gap_adds_nothing(record, gap[..gap.size - 1])
+    prove record + gap == earlier + [none]
+    prove closed_by(unmatched_in(earlier), none) == []
+    prove halves_of(left_by(unmatched_in(earlier), none)) == halves_of(unmatched_in(earlier))
   }
 }

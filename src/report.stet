@@ -1,13 +1,15 @@
 // Assembles a period's cycle counts and its most damaging events from its blocks.
 part report_proofs
 
-import ./corrections { effect_at }
+import ./corrections { effect_at, Plan }
 import ./damage { DamageTable }
 import ./period { Period, Tick }
-import ./rainflow { completed_in, Counter, Cycle, Sample }
+import ./rainflow {
+  completed_in, Counter, Cycle, one_pass, Sample, summary_is_counted, unmatched_in,
+}
 import ./rejection { Rejection }
 import ./session { View }
-import ./state { State }
+import ./state { BlockKey, State }
 import ./stretch { corrected_sample, Stretch }
 import ./summaries {
   are_counts_of, are_largest_of, BlockSummary, comes_before, counted_in_bin, max_events, RangeCount,
@@ -35,7 +37,8 @@ pub type Report {
   pub readonly masked: Int = 0,
   pub readonly half_cycles: List<Int>,  // for each of the table's bins
   pub readonly events: List<Event> = [],
-  found: ProofOnly<List<Cycle>> = proof_only([]),  // all the cycles so far
+  record: ProofOnly<List<Sample>> = proof_only([]),  // the samples so far
+  found: ProofOnly<List<Cycle>> = proof_only([]),    // the cycles so far
 }
 
 // ## What a report means
@@ -56,12 +59,16 @@ pub spec fn Report.describes(self, cycles: [Cycle]) -> Bool {
 }
 
 spec fn are_bins_of(half_cycles: [Int], table: DamageTable, cycles: [Cycle]) -> Bool {
-  half_cycles.size == table.bin_count()
+  half_cycles.size == table.rows.size + 1
     and every bin, halves in half_cycles { halves == halves_in_bin(cycles, table, bin) }
 }
 
+spec fn halves_in(cycle: Cycle) -> Int {
+  if cycle.is_whole { 2 } else { 1 }
+}
+
 spec fn halves_in_bin(cycles: [Cycle], table: DamageTable, bin: Int) -> Int {
-  cycles.sum(cycle => if table.is_in_bin(cycle.exact_range(), bin) { cycle.halves() } else { 0 })
+  cycles.sum(cycle => if table.is_in_bin(cycle.exact_range(), bin) { halves_in(cycle) } else { 0 })
 }
 
 // Each event is one of the cycles, and no cycle is left out that deserves a place.
@@ -111,37 +118,195 @@ pub fn Report.of(
   table: DamageTable,
   event_limit: EventLimit,
 ) -> Report {
+  spec record = record_of(state, view, period.from, period.to)
+
+  // **Blocks equal one pass.** The counts and events are those of one pass over the corrected
+  // readings, however they're cut into blocks, and whichever summaries are out of date.
+  claim if succeeds { result.table == table and result.event_limit == event_limit }
+  claim if succeeds and state.is_valid() { result.describes(one_pass(record)) }
+  claim if succeeds and state.is_valid() {
+    result.readings == state.readings_in(view.channel, period.from, period.to)
+      and result.readings - result.masked == record.count(sample => sample is not none)
+  }
+
+  // It's only refused if one pass would have too many points unmatched.
+  claim if fails and state.is_valid() {
+    any tick in period.from..period.to + 1 {
+      unmatched_in(record_of(state, view, period.from, tick)).size > max_unmatched
+    }
+  }
+
   var report = Report { table, event_limit, half_cycles: List.filled(table.bin_count(), 0) }
   plan = view.plan(state)
   var counter = Counter(), next_tick = period.from
+  spec var next_start = state.block_start(period.from)
+  proof if state.is_valid() { state.summaries_cover_the_record(view.channel) }
   for row in state.summaries_in(view.channel, period) {
-    span = state.block_span(row.key().1)
-
-    // A block that has no readings isn't stored.
-    if span.from > next_tick { report.add_cycles(counter.feed([none])) }
-    next_tick = span.to
-
-    part = span.shared_with(period)
-    summary = row.value()
-    if part == span and summary.plan == plan.within(span) {
-      report.add_summary(
-        edit counter,
-        summary,
-        proof_only(record_of(state, view, span.from, span.to)),
-      )
-    } else {
-      report.add_stretch(edit counter, Stretch.of(state.block(view.channel, span), part, plan))
+    invariant report.table == table and report.event_limit == event_limit
+    invariant if state.is_valid() { period.from <= next_tick <= period.to }
+    invariant if state.is_valid() {
+      next_tick == period.to or next_start == state.block_start(next_tick)
     }
 
+    invariant if state.is_valid() { next_tick == period.from or next_tick <= next_start }
+    invariant if state.is_valid() {
+      report.has_covered(counter, state, view, period.from, next_tick)
+    }
+
+    invariant if state.is_valid() {
+      every key: BlockKey {
+        _rest.rows_left().has(key)
+          == (state.summary_at(key) is not none
+            and key.0 == view.channel
+            and next_start <= key.1 < period.to)
+      }
+    }
+
+    span = state.block_span(row.key().1)
+    part = span.shared_with(period)
+    proof if state.is_valid() { state.ticks_of_span(span) }
+    prove if state.is_valid() { span.from == row.key().1 and next_tick <= part.from }
+    prove if state.is_valid() {
+      every start in next_start..span.from { state.summary_at((view.channel, start)) is none }
+    }
+
+    proof if state.is_valid() {
+      no_blocks_are_a_gap(state, view, next_tick, part.from, next_start, span.from)
+    }
+
+    proof if state.is_valid() {
+      record_splits(state, view, period.from, next_tick, part.from)
+    }
+
+    // A block that has no readings isn't stored.
+    if span.from > next_tick {
+      report.add_gap(edit counter, proof_only(record_of(state, view, next_tick, span.from)))
+    }
+
+    prove if state.is_valid() {
+      report.has_covered(counter, state, view, period.from, part.from)
+    }
+
+    report.add_block(edit counter, state, view, plan, span, part, row.value())
+    proof if state.is_valid() { record_splits(state, view, period.from, part.from, part.to) }
+    next_tick = part.to
+    spec next_start = span.to
     if counter.unmatched_count() > max_unmatched { fail Rejection.unmatched }
   }
 
+  proof if state.is_valid() {
+    no_blocks_are_a_gap(state, view, next_tick, period.to, next_start, period.to)
+  }
+
+  proof if state.is_valid() {
+    record_splits(state, view, period.from, next_tick, period.to)
+  }
+
+  proof if state.is_valid() {
+    rainflow.count_is_complete(
+      counter,
+      report.record,
+      report.found,
+      record_of(state, view, next_tick, period.to),
+    )
+  }
+
   report.add_cycles(counter.finish())
+  proof if state.is_valid() { order_is_ignored(report, report.found, one_pass(record)) }
   report
+}
+
+spec fn Report.has_covered(
+  self,
+  counter: Counter,
+  state: State,
+  view: View,
+  from: Tick,
+  to: Tick,
+) -> Bool {
+  @is_in_step(counter)
+    and @record == record_of(state, view, from, to)
+    and @readings == state.readings_in(view.channel, from, to)
+}
+
+// Adds the part of a block that's in the period, from its saved summary if that still holds.
+fn Report.add_block(
+  edit self,
+  edit counter: Counter,
+  state: State,
+  view: View,
+  plan: Plan,
+  span: Period,
+  part: Period,
+  summary: BlockSummary,
+) {
+  proved require plan.is_in_order()
+  proved require every tick: Tick { plan.effect_at(tick) == effect_at(view.named(state), tick) }
+  spec is_sound = state.is_valid()
+    and state.is_span(span)
+    and state.summary_at((view.channel, span.from)) == summary
+    and span.from <= part.from
+    and part.to <= span.to
+    and (old self).is_in_step(old counter)
+  claim if is_sound {
+    @is_in_step(counter)
+      and @record == old @record + record_of(state, view, part.from, part.to)
+      and @readings == old @readings + state.readings_in(view.channel, part.from, part.to)
+  }
+
+  if part == span and summary.plan == plan.within(span) {
+    proof if is_sound { state.summary_is_true(view.channel, span, summary) }
+    prove if is_sound {
+      record_of(state, view, span.from, span.to) == range_list(span.from, span.to).map(
+        tick => corrected_sample(
+          state.reading_at(view.channel, tick),
+          tick,
+          summary.plan.effect_at(tick),
+        )
+      )
+    }
+
+    @add_summary(edit counter, summary, proof_only(record_of(state, view, span.from, span.to)))
+  } else {
+    stretch = Stretch.of(state.block(view.channel, span), part, plan)
+    prove if is_sound {
+      stretch.samples == record_of(state, view, part.from, part.to)
+    }
+
+    prove if is_sound {
+      stretch.readings == state.readings_in(view.channel, part.from, part.to)
+    }
+
+    @add_stretch(edit counter, stretch)
+  }
 }
 
 pub fn Report.damage_halves(self, bin: Size) -> i128 {
   i128(@half_cycles[bin]) * @table.damage_in(bin)
+}
+
+// Whether this and the counter have between them just what one pass over `record` would have.
+spec fn Report.is_in_step(self, counter: Counter) -> Bool {
+  @describes(@found)
+    and counter.has_counted(@record, @found)
+    and @readings - @masked == @record.count(sample => sample is not none)
+}
+
+fn Report.add_gap(edit self, edit counter: Counter, samples: ProofOnly<List<Sample>>) {
+  spec is_sound = (old self).is_in_step(old counter)
+    and samples.size > 0
+    and samples.all(sample => sample is none)
+  claim @record == old @record + samples
+  claim if is_sound { @is_in_step(counter) }
+
+  settled = counter.feed([none])
+  proof if is_sound { rainflow.gap_is_summarized(samples) }
+  proof if is_sound {
+    summary_is_counted(old counter, counter, @record, @found, samples, settled)
+  }
+
+  @add_cycles(settled)
+  @record = proof_only(@record + samples)
 }
 
 // `samples` is what the summary stands for.
@@ -151,10 +316,40 @@ fn Report.add_summary(
   summary: BlockSummary,
   samples: ProofOnly<List<Sample>>,
 ) {
+  spec is_sound =
+    (old self).is_in_step(old counter) and summary.stands_for(samples, summary.readings)
+  claim @record == old @record + samples and @readings == old @readings + summary.readings
+  claim if is_sound { @is_in_step(counter) }
+
   @readings += summary.readings
   @masked += summary.masked
   @add_completed(summary, proof_only(completed_in(samples)))
-  @add_cycles(counter.feed(summary.unmatched))
+  settled = counter.feed(summary.unmatched)
+  proof if is_sound {
+    summary_is_counted(old counter, counter, @record, old @found, samples, settled)
+  }
+
+  @add_cycles(settled)
+  @record = proof_only(@record + samples)
+}
+
+fn Report.add_stretch(edit self, edit counter: Counter, stretch: Stretch) {
+  spec is_sound = (old self).is_in_step(old counter)
+    and stretch.readings - stretch.masked == stretch.samples.count(sample => sample is not none)
+  claim @record == old @record + stretch.samples and @readings == old @readings + stretch.readings
+  claim if is_sound { @is_in_step(counter) }
+
+  summary = rainflow.summarize(stretch.samples)
+  @readings += stretch.readings
+  @masked += stretch.masked
+  @add_cycles(summary.cycles)
+  settled = counter.feed(summary.unmatched)
+  proof if is_sound {
+    summary_is_counted(old counter, counter, @record, old @found, stretch.samples, settled)
+  }
+
+  @add_cycles(settled)
+  @record = proof_only(@record + stretch.samples)
 }
 
 // Adds a block's completed cycles, of which its summary has only the counts and the largest.
@@ -202,14 +397,6 @@ fn Report.add_completed(edit self, summary: BlockSummary, cycles: ProofOnly<List
   }
 
   @found = proof_only(old @found + cycles)
-}
-
-fn Report.add_stretch(edit self, edit counter: Counter, stretch: Stretch) {
-  summary = rainflow.summarize(stretch.samples)
-  @readings += stretch.readings
-  @masked += stretch.masked
-  @add_cycles(summary.cycles)
-  @add_cycles(counter.feed(summary.unmatched))
 }
 
 fn Report.add_cycles(edit self, cycles: [Cycle]) {

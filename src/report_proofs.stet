@@ -85,3 +85,40 @@ proof fn rest_are_outranked(
     order_is_kept(largest[offered - 1], cycle, table)
   }
 }
+
+proof fn record_splits(state: State, view: View, from: Tick, middle: Tick, to: Tick) {
+  require from <= middle <= to
+
+  claim record_of(state, view, from, to)
+    == record_of(state, view, from, middle) + record_of(state, view, middle, to)
+  claim state.readings_in(view.channel, from, to)
+    == state.readings_in(view.channel, from, middle) + state.readings_in(view.channel, middle, to)
+}
+
+proof fn no_blocks_are_a_gap(
+  state: State,
+  view: View,
+  from: Tick,
+  to: Tick,
+  first_start: Int,
+  end: Int,
+) {
+  require state.is_valid()
+    and (from == to or (from < to and first_start == state.block_start(from) and to <= end))
+  require every start in first_start..end { state.summary_at((view.channel, start)) is none }
+
+  claim record_of(state, view, from, to).all(sample => sample is none)
+  claim record_of(state, view, from, to).count(sample => sample is not none) == 0
+  claim state.readings_in(view.channel, from, to) == 0
+
+  state.summaries_cover_the_record(view.channel)
+  prove every tick in from..to { state.reading_at(view.channel, tick) is none } by {
+    state.block_starts_rise(from, tick)
+  }
+}
+
+proof fn order_is_ignored(report: Report, found: [Cycle], cycles: [Cycle]) {
+  require report.describes(found) and is_permutation(found, cycles)
+
+  claim report.describes(cycles)
+}

@@ -8,6 +8,7 @@ import ./corrections { Correction, Plan }
 import ./damage { DamageTable }
 import ./period { max_tick, Period, Tick }
 import ./rejection { Rejection }
+import ./stretch { corrected_sample, corrected_samples, readings_in }
 import ./summaries { BlockSummary }
 
 const max_tables = 10_000
@@ -156,7 +157,7 @@ pub fn State.channel(self, name: Str) -> Channel {
   @channels.get(name) else fail Rejection.no_channel
 }
 
-spec fn State.is_span(self, span: Period) -> Bool {
+pub spec fn State.is_span(self, span: Period) -> Bool {
   @block_size > 0
     and span.from % @block_size == 0
     and span.to == min(span.from + @block_size, max_tick)
@@ -164,7 +165,7 @@ spec fn State.is_span(self, span: Period) -> Bool {
 
 // Returns the ticks of the block that has this one.
 pub fn State.block_span(self, tick: Tick) -> Period {
-  claim if @block_size > 0 { @is_span(result) and result.from <= tick }
+  claim if @block_size > 0 { @is_span(result) and result.from == @block_start(tick) }
 
   from = tick - tick % @block_size
   Period { from, to: min(from + @block_size, max_tick) }
@@ -201,14 +202,72 @@ pub fn State.block(self, channel: Str, span: Period) -> Block {
 pub spec fn State.reading_at(self, channel: Text, tick: Tick) -> Reading? {
   opaque
 
-  if @block_size <= 0 { return none }
-  (try @blocks.row((channel, tick - tick % @block_size))).reading_at(tick)
+  (try @blocks.row((channel, @block_start(tick)))).reading_at(tick)
 }
 
-proof fn State.ticks_of_span(self, span: Period) {
+pub spec fn State.block_start(self, tick: Tick) -> Tick {
+  opaque
+
+  claim result <= tick
+
+  if @block_size > 0 { tick - tick % @block_size } else { 0 }
+}
+
+pub proof fn State.block_starts_rise(self, earlier: Tick, later: Tick) {
+  require earlier <= later
+
+  claim @block_start(earlier) <= @block_start(later)
+}
+
+pub spec fn State.summary_at(self, key: BlockKey) -> BlockSummary? { @summaries.row(key) }
+
+// A walk over the summaries misses no reading, and finds each at the start of its block.
+pub proof fn State.summaries_cover_the_record(self, channel: Text) {
+  require @is_valid()
+
+  claim every tick: Tick {
+    if @reading_at(channel, tick) is not none {
+      @summary_at((channel, @block_start(tick))) is not none
+    }
+  }
+
+  claim every start: Int {
+    if @summary_at((channel, start)) is not none {
+      0 <= start < max_tick and @block_start(start) == start
+    }
+  }
+}
+
+pub proof fn State.ticks_of_span(self, span: Period) {
   require @is_span(span)
 
-  claim every tick in 0..max_tick { (tick - tick % @block_size == span.from) == span.has(tick) }
+  claim every tick in 0..max_tick { (@block_start(tick) == span.from) == span.has(tick) }
+  claim every tick in span.to..max_tick { @block_start(tick) >= span.to }
+}
+
+pub proof fn State.summary_is_true(self, channel: Text, span: Period, summary: BlockSummary) {
+  require @is_valid() and @is_span(span) and @summary_at((channel, span.from)) == summary
+
+  claim summary.stands_for(
+    range_list(span.from, span.to).map(
+      tick => corrected_sample(@reading_at(channel, tick), tick, summary.plan.effect_at(tick))
+    ),
+    @readings_in(channel, span.from, span.to),
+  )
+
+  @ticks_of_span(span)
+  prove @is_valid_at((channel, span.from))
+  if @blocks.row((channel, span.from)) is some(block) {
+    prove every tick in span.from..span.to { block.reading_at(tick) == @reading_at(channel, tick) }
+    prove block.span() == span
+    prove corrected_samples(block, span, summary.plan) == range_list(span.from, span.to)
+      .map(tick => corrected_sample(@reading_at(channel, tick), tick, summary.plan.effect_at(tick)))
+    prove readings_in(block, span) == @readings_in(channel, span.from, span.to)
+  }
+}
+
+pub spec fn State.readings_in(self, channel: Text, from: Tick, to: Tick) -> Int {
+  range_list(from, to).count(tick => @reading_at(channel, tick) is not none)
 }
 
 // Stores readings for consecutive ticks, and returns how many of them are new.
