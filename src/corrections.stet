@@ -23,12 +23,24 @@ pub fn Drift.error_at(self, tick: Tick) -> Int {
     (2 * result - 1) * weight <= 2 * weighted < (2 * result + 1) * weight
   }
 
+  claim result == @line_at(tick)
   claim never panics
 
   if tick == @period.from { return @first }
   steps = i128(@period.size() - 1)
   rise = (i128(@last) - @first) * (tick - @period.from)
   @first + Int((2 * rise + steps).floor_div(2 * steps))
+}
+
+// The same in exact arithmetic, for other claims to use.
+pub spec fn Drift.line_at(self, tick: Tick) -> Int {
+  opaque
+
+  claim min(@first, @last) <= result <= max(@first, @last)
+
+  if tick <= @period.from or tick >= @period.to { return @first }
+  steps = @period.to - 1 - @period.from
+  @first + (2 * (Int(@last) - @first) * (tick - @period.from) + steps).floor_div(2 * steps)
 }
 
 // A channel's corrections are numbered from 1, in the order that they were published. A retraction
@@ -81,7 +93,7 @@ spec fn effect_of(masks: [Period], drifts: [Drift], tick: Tick) -> Effect {
 
   if masks.any(mask => mask.has(tick)) { return :masked }
   drift = drifts.first_where(drift => drift.period.has(tick)) else return :subtract(0)
-  :subtract(drift.error_at(tick))
+  :subtract(drift.line_at(tick))
 }
 
 pub spec fn effect_at(log: [Correction], tick: Tick) -> Effect {
@@ -212,7 +224,6 @@ fn merged(periods: [Period]) -> List<Period> {
   var apart = List<Period>()
   sorted = periods.sorted_by(period => period.from)
   for at, period in sorted {
-    invariant are_apart(apart)
     invariant every tick: Tick {
       apart.any(it => it.has(tick)) == sorted[..at].any(it => it.has(tick))
     }

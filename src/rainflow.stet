@@ -232,7 +232,6 @@ pub proof fn count_is_complete(counter: Counter, record: [Sample], found: [Cycle
   spec points = unmatched_in(record)
   spec dropped = points[..points.size - counter.unmatched.size]
   if dropped.size > 0 { halves_stop_at_gap(dropped, counter.unmatched) }
-  prove points == dropped + counter.unmatched
   final_gap_adds_nothing(record, gap)
 }
 

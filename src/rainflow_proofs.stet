@@ -147,7 +147,6 @@ proof fn step_can_be_early(stack: [Sample], points: [Sample], next: Sample) {
     spec b = points[points.size - 2]
     spec c = points[points.size - 1]
     step_can_be_early(stack, rest, next)
-    prove left_by_all(stack, rest).last() == some(points[points.size - 3])
     enclosed_cycle_is_found(left_by_all(stack, rest), b, c, next, found)
   }
 }
@@ -241,17 +240,10 @@ proof fn pass_invents_nothing(stack: [Sample], samples: [Sample]) {
   }
 }
 
-proof fn halves_invent_nothing(stack: [Sample]) {
-  claim every cycle in halves_of(stack) { joins(stack, cycle) }
-
-  if stack.size >= 2 { halves_invent_nothing(stack[..stack.size - 1]) }
-}
-
 proof fn count_invents_nothing(stack: [Sample], samples: [Sample], cycle: Cycle) {
   claim if times_counted(stack, samples, cycle) > 0 { joins(stack + samples, cycle) }
 
   pass_invents_nothing(stack, samples)
-  halves_invent_nothing(left_by_all(stack, samples))
 }
 
 proof fn count_splits_at_gap(before: [Sample], after: [Sample], cycle: Cycle) {
@@ -263,7 +255,6 @@ proof fn count_splits_at_gap(before: [Sample], after: [Sample], cycle: Cycle) {
   spec settled = with_gap[..with_gap.size - 1]
   pass_splits([], before + [none], after)
   prove closed_by(stack, none) == []
-  prove halves_of(settled) == halves_of(stack)
   settled_before_gap(settled, [none], after, cycle)
 }
 
@@ -272,11 +263,5 @@ proof fn final_gap_adds_nothing(record: [Sample], gap: [Sample]) {
 
   claim one_pass(record + gap) == one_pass(record)
 
-  if gap.size > 0 {
-    spec earlier = record + gap[..gap.size - 1]
-    final_gap_adds_nothing(record, gap[..gap.size - 1])
-    prove record + gap == earlier + [none]
-    prove closed_by(unmatched_in(earlier), none) == []
-    prove halves_of(left_by(unmatched_in(earlier), none)) == halves_of(unmatched_in(earlier))
-  }
+  if gap.size > 0 { final_gap_adds_nothing(record, gap[..gap.size - 1]) }
 }

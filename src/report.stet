@@ -10,7 +10,7 @@ import ./rainflow {
 import ./rejection { Rejection }
 import ./session { View }
 import ./state { BlockKey, State }
-import ./stretch { corrected_sample, Stretch }
+import ./stretch { Stretch }
 import ./summaries {
   are_counts_of, are_largest_of, BlockSummary, comes_before, counted_in_bin, max_events, RangeCount,
 }
@@ -43,14 +43,14 @@ pub type Report {
 
 // ## What a report means
 
-// A raw reading, after the corrections that the view names.
-pub spec fn sample_at(state: State, view: View, tick: Tick) -> Sample {
-  corrected_sample(state.reading_at(view.channel, tick), tick, effect_at(view.named(state), tick))
+// The record tick by tick, after the corrections that the view names.
+spec fn record_of(state: State, view: View, from: Tick, to: Tick) -> [Sample] {
+  range_list(from, to).map(tick => sample_at(state, view, tick))
 }
 
-// The record tick by tick, with no blocks and no summaries.
-pub spec fn record_of(state: State, view: View, from: Tick, to: Tick) -> [Sample] {
-  range_list(from, to).map(tick => sample_at(state, view, tick))
+// Written out in the closure above, this stops the prover from accepting a `proof_only` record.
+spec fn sample_at(state: State, view: View, tick: Tick) -> Sample {
+  state.sample_at(view.channel, view.named(state), tick)
 }
 
 // Whether this has the right count in each bin, and the right events, for these cycles.
@@ -143,39 +143,18 @@ pub fn Report.of(
   proof if state.is_valid() { state.summaries_cover_the_record(view.channel) }
   for row in state.summaries_in(view.channel, period) {
     invariant report.table == table and report.event_limit == event_limit
-    invariant if state.is_valid() { period.from <= next_tick <= period.to }
     invariant if state.is_valid() {
-      next_tick == period.to or next_start == state.block_start(next_tick)
-    }
-
-    invariant if state.is_valid() { next_tick == period.from or next_tick <= next_start }
-    invariant if state.is_valid() {
-      report.has_covered(counter, state, view, period.from, next_tick)
-    }
-
-    invariant if state.is_valid() {
-      every key: BlockKey {
-        _rest.rows_left().has(key)
-          == (state.summary_at(key) is not none
-            and key.0 == view.channel
-            and next_start <= key.1 < period.to)
-      }
+      is_position(state, period, next_tick, next_start)
+        and report.has_covered(counter, state, view, period.from, next_tick)
+        and every key: BlockKey {
+          _rest.rows_left().has(key) == is_ahead(state, view, period, next_start, key)
+        }
     }
 
     span = state.block_span(row.key().1)
     part = span.shared_with(period)
-    proof if state.is_valid() { state.ticks_of_span(span) }
-    prove if state.is_valid() { span.from == row.key().1 and next_tick <= part.from }
-    prove if state.is_valid() {
-      every start in next_start..span.from { state.summary_at((view.channel, start)) is none }
-    }
-
     proof if state.is_valid() {
-      no_blocks_are_a_gap(state, view, next_tick, part.from, next_start, span.from)
-    }
-
-    proof if state.is_valid() {
-      record_splits(state, view, period.from, next_tick, part.from)
+      walk_goes_on(state, view, period, next_tick, next_start, span)
     }
 
     // A block that has no readings isn't stored.
@@ -188,45 +167,18 @@ pub fn Report.of(
     }
 
     report.add_block(edit counter, state, view, plan, span, part, row.value())
-    proof if state.is_valid() { record_splits(state, view, period.from, part.from, part.to) }
     next_tick = part.to
     spec next_start = span.to
     if counter.unmatched_count() > max_unmatched { fail Rejection.unmatched }
   }
 
   proof if state.is_valid() {
-    no_blocks_are_a_gap(state, view, next_tick, period.to, next_start, period.to)
-  }
-
-  proof if state.is_valid() {
-    record_splits(state, view, period.from, next_tick, period.to)
-  }
-
-  proof if state.is_valid() {
-    rainflow.count_is_complete(
-      counter,
-      report.record,
-      report.found,
-      record_of(state, view, next_tick, period.to),
-    )
+    walk_ends(report, counter, state, view, period, next_tick, next_start)
   }
 
   report.add_cycles(counter.finish())
   proof if state.is_valid() { order_is_ignored(report, report.found, one_pass(record)) }
   report
-}
-
-spec fn Report.has_covered(
-  self,
-  counter: Counter,
-  state: State,
-  view: View,
-  from: Tick,
-  to: Tick,
-) -> Bool {
-  @is_in_step(counter)
-    and @record == record_of(state, view, from, to)
-    and @readings == state.readings_in(view.channel, from, to)
 }
 
 // Adds the part of a block that's in the period, from its saved summary if that still holds.
@@ -255,15 +207,8 @@ fn Report.add_block(
   }
 
   if part == span and summary.plan == plan.within(span) {
-    proof if is_sound { state.summary_is_true(view.channel, span, summary) }
-    prove if is_sound {
-      record_of(state, view, span.from, span.to) == range_list(span.from, span.to).map(
-        tick => corrected_sample(
-          state.reading_at(view.channel, tick),
-          tick,
-          summary.plan.effect_at(tick),
-        )
-      )
+    proof if is_sound {
+      state.summary_is_true(view.channel, view.named(state), span, summary)
     }
 
     @add_summary(edit counter, summary, proof_only(record_of(state, view, span.from, span.to)))
@@ -273,23 +218,12 @@ fn Report.add_block(
       stretch.samples == record_of(state, view, part.from, part.to)
     }
 
-    prove if is_sound {
-      stretch.readings == state.readings_in(view.channel, part.from, part.to)
-    }
-
     @add_stretch(edit counter, stretch)
   }
 }
 
 pub fn Report.damage_halves(self, bin: Size) -> i128 {
   i128(@half_cycles[bin]) * @table.damage_in(bin)
-}
-
-// Whether this and the counter have between them just what one pass over `record` would have.
-spec fn Report.is_in_step(self, counter: Counter) -> Bool {
-  @describes(@found)
-    and counter.has_counted(@record, @found)
-    and @readings - @masked == @record.count(sample => sample is not none)
 }
 
 fn Report.add_gap(edit self, edit counter: Counter, samples: ProofOnly<List<Sample>>) {
@@ -362,14 +296,7 @@ fn Report.add_completed(edit self, summary: BlockSummary, cycles: ProofOnly<List
     @describes(@found)
   }
 
-  for at, count in summary.counts {
-    invariant @half_cycles.size == old @half_cycles.size
-    invariant every bin, halves in @half_cycles {
-      halves == (old @half_cycles)[bin] + 2 * counted_in_bin(summary.counts[..at], @table, bin)
-    }
-
-    @count(count.range, 2 * count.cycles)
-  }
+  for count in summary.counts { @count(count.range, 2 * count.cycles) }
 
   spec is_sound = (old self).describes(old @found)
     and are_counts_of(summary.counts, cycles)
@@ -403,10 +330,7 @@ fn Report.add_cycles(edit self, cycles: [Cycle]) {
   claim @found == old @found + cycles
   claim if (old self).describes(old @found) { @describes(@found) }
 
-  for at, cycle in cycles {
-    invariant @found == old @found + cycles[..at]
-    invariant if (old self).describes(old @found) { @describes(@found) }
-
+  for cycle in cycles {
     @count(cycle.range(), cycle.halves())
     _ = @offer_event(cycle)
   }

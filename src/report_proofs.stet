@@ -1,5 +1,27 @@
-// Proves that a summary can stand in for its block's cycles.
+// Proves that a summary can stand in for its block's cycles, and that a report misses no block.
 part of report
+
+// Whether this and the counter have between them just what one pass over `record` would have.
+spec fn Report.is_in_step(self, counter: Counter) -> Bool {
+  @describes(@found)
+    and counter.has_counted(@record, @found)
+    and @readings - @masked == @record.count(sample => sample is not none)
+}
+
+spec fn Report.has_covered(
+  self,
+  counter: Counter,
+  state: State,
+  view: View,
+  from: Tick,
+  to: Tick,
+) -> Bool {
+  @is_in_step(counter)
+    and @record == record_of(state, view, from, to)
+    and @readings == state.readings_in(view.channel, from, to)
+}
+
+// ## Summaries
 
 proof fn counts_stand_in(
   before: [Int],
@@ -26,6 +48,7 @@ proof fn order_is_kept(a: Cycle, b: Cycle, table: DamageTable) {
 
   claim not is_worse(b, a, table)
 
+  // This is why a table's damage may not fall as the range grows.
   table.larger_does_more(b.exact_range(), a.exact_range())
 }
 
@@ -35,17 +58,6 @@ proof fn largest_are_worst(largest: [Cycle], cycles: [Cycle], table: DamageTable
   claim every cycle in largest { cycle.is_whole }
   claim every j in 0..largest.size {
     every i in 0..j { not is_worse(largest[j], largest[i], table) }
-  }
-
-  prove every cycle in largest { cycle.is_whole } by {
-    prove largest.count_of(cycle) > 0
-    prove cycles.count_of(cycle) > 0
-  }
-
-  prove every j in 0..largest.size {
-    every i in 0..j { not is_worse(largest[j], largest[i], table) }
-  } by {
-    order_is_kept(largest[i], largest[j], table)
   }
 }
 
@@ -71,28 +83,100 @@ proof fn rest_are_outranked(
   claim are_worst_of(events, limit, table, found + cycles)
 
   largest_are_worst(largest, cycles, table)
-  prove every cycle: Cycle { largest[..offered].count_of(cycle) <= cycles.count_of(cycle) }
   prove every cycle: Cycle {
     if largest[..offered].count_of(cycle) < cycles.count_of(cycle) {
       is_outranked(cycle, events, limit, table)
     }
   } by {
-    prove cycle.is_whole
-    prove largest.count_of(cycle)
-      == largest[..offered].count_of(cycle) + largest[offered..].count_of(cycle)
-    prove offered > 0
-    prove not comes_before(cycle, largest[offered - 1])
     order_is_kept(largest[offered - 1], cycle, table)
   }
+}
+
+// ## The walk over a period's blocks
+
+// The period is counted up to `tick`, and the block that has that tick begins at `start`.
+spec fn is_position(state: State, period: Period, tick: Tick, start: Int) -> Bool {
+  period.from <= tick <= period.to
+    and (tick == period.to or start == state.block_start(tick))
+    and (tick == period.from or tick <= start)
+}
+
+spec fn is_ahead(state: State, view: View, period: Period, start: Int, key: BlockKey) -> Bool {
+  state.summary_at(key) is not none and key.0 == view.channel and start <= key.1 < period.to
+}
+
+// Only a gap lies before the next stored block.
+proof fn walk_goes_on(
+  state: State,
+  view: View,
+  period: Period,
+  tick: Tick,
+  start: Int,
+  span: Period,
+) {
+  require state.is_valid() and is_position(state, period, tick, start) and state.is_span(span)
+  require is_ahead(state, view, period, start, (view.channel, span.from))
+  require every skipped in start..span.from { state.summary_at((view.channel, skipped)) is none }
+
+  spec from = max(span.from, period.from)
+  spec to = min(span.to, period.to)
+  claim tick <= from <= to and is_position(state, period, to, span.to)
+  claim is_gap(state, view, tick, from)
+  claim splits_at(state, view, period.from, tick, from)
+    and splits_at(state, view, period.from, from, to)
+
+  state.ticks_of_span(span)
+  no_blocks_are_a_gap(state, view, tick, from, start, span.from)
+  record_splits(state, view, period.from, tick, from)
+  record_splits(state, view, period.from, from, to)
+}
+
+// Only a gap lies after the last one.
+proof fn walk_ends(
+  report: Report,
+  counter: Counter,
+  state: State,
+  view: View,
+  period: Period,
+  tick: Tick,
+  start: Int,
+) {
+  require state.is_valid() and is_position(state, period, tick, start)
+  require report.has_covered(counter, state, view, period.from, tick)
+  require every skipped in start..period.to { state.summary_at((view.channel, skipped)) is none }
+
+  spec record = record_of(state, view, period.from, period.to)
+  claim is_permutation(report.found + counter.leftovers(), one_pass(record))
+  claim report.readings == state.readings_in(view.channel, period.from, period.to)
+  claim report.readings - report.masked == record.count(sample => sample is not none)
+
+  no_blocks_are_a_gap(state, view, tick, period.to, start, period.to)
+  record_splits(state, view, period.from, tick, period.to)
+  rainflow.count_is_complete(
+    counter,
+    report.record,
+    report.found,
+    record_of(state, view, tick, period.to),
+  )
+}
+
+spec fn splits_at(state: State, view: View, from: Tick, middle: Tick, to: Tick) -> Bool {
+  record_of(state, view, from, to)
+      == record_of(state, view, from, middle) + record_of(state, view, middle, to)
+    and state.readings_in(view.channel, from, to)
+      == state.readings_in(view.channel, from, middle) + state.readings_in(view.channel, middle, to)
+}
+
+spec fn is_gap(state: State, view: View, from: Tick, to: Tick) -> Bool {
+  record_of(state, view, from, to).all(sample => sample is none)
+    and record_of(state, view, from, to).count(sample => sample is not none) == 0
+    and state.readings_in(view.channel, from, to) == 0
 }
 
 proof fn record_splits(state: State, view: View, from: Tick, middle: Tick, to: Tick) {
   require from <= middle <= to
 
-  claim record_of(state, view, from, to)
-    == record_of(state, view, from, middle) + record_of(state, view, middle, to)
-  claim state.readings_in(view.channel, from, to)
-    == state.readings_in(view.channel, from, middle) + state.readings_in(view.channel, middle, to)
+  claim splits_at(state, view, from, middle, to)
 }
 
 proof fn no_blocks_are_a_gap(
@@ -107,14 +191,9 @@ proof fn no_blocks_are_a_gap(
     and (from == to or (from < to and first_start == state.block_start(from) and to <= end))
   require every start in first_start..end { state.summary_at((view.channel, start)) is none }
 
-  claim record_of(state, view, from, to).all(sample => sample is none)
-  claim record_of(state, view, from, to).count(sample => sample is not none) == 0
-  claim state.readings_in(view.channel, from, to) == 0
+  claim is_gap(state, view, from, to)
 
-  state.summaries_cover_the_record(view.channel)
-  prove every tick in from..to { state.reading_at(view.channel, tick) is none } by {
-    state.block_starts_rise(from, tick)
-  }
+  prove every tick in from..to { state.reading_at(view.channel, tick) is none }
 }
 
 proof fn order_is_ignored(report: Report, found: [Cycle], cycles: [Cycle]) {

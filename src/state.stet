@@ -1,12 +1,15 @@
 // The stored data, and the rules that every change to it has to follow.
+part state_proofs
+
 import server/marks
 import server/rules
 import server/saved_state
 import server/store
 import ./blocks { Block, Reading }
-import ./corrections { Correction, Plan }
+import ./corrections { Correction, effect_at, Plan }
 import ./damage { DamageTable }
 import ./period { max_tick, Period, Tick }
+import ./rainflow { Sample }
 import ./rejection { Rejection }
 import ./stretch { corrected_sample, corrected_samples, readings_in }
 import ./summaries { BlockSummary }
@@ -153,14 +156,39 @@ pub fn State.save_table(edit self, name: Str, table: DamageTable) {
 
 // ## Readings
 
-pub fn State.channel(self, name: Str) -> Channel {
-  @channels.get(name) else fail Rejection.no_channel
+// The raw record, whichever blocks it's kept in.
+pub spec fn State.reading_at(self, channel: Text, tick: Tick) -> Reading? {
+  opaque
+
+  (try @blocks.row((channel, @block_start(tick)))).reading_at(tick)
 }
 
+pub spec fn State.readings_in(self, channel: Text, from: Tick, to: Tick) -> Int {
+  range_list(from, to).count(tick => @reading_at(channel, tick) is not none)
+}
+
+// What's counted at one tick, after these corrections.
+pub spec fn State.sample_at(self, channel: Text, log: [Correction], tick: Tick) -> Sample {
+  corrected_sample(@reading_at(channel, tick), tick, effect_at(log, tick))
+}
+
+pub spec fn State.block_start(self, tick: Tick) -> Tick {
+  opaque
+
+  claim result <= tick
+
+  if @block_size > 0 { tick - tick % @block_size } else { 0 }
+}
+
+// Whether these are the ticks of one block.
 pub spec fn State.is_span(self, span: Period) -> Bool {
   @block_size > 0
     and span.from % @block_size == 0
     and span.to == min(span.from + @block_size, max_tick)
+}
+
+pub fn State.channel(self, name: Str) -> Channel {
+  @channels.get(name) else fail Rejection.no_channel
 }
 
 // Returns the ticks of the block that has this one.
@@ -198,76 +226,18 @@ pub fn State.block(self, channel: Str, span: Period) -> Block {
   @blocks.get((channel, span.from)) else Block.empty(span)
 }
 
-// The raw record.
-pub spec fn State.reading_at(self, channel: Text, tick: Tick) -> Reading? {
-  opaque
-
-  (try @blocks.row((channel, @block_start(tick)))).reading_at(tick)
-}
-
-pub spec fn State.block_start(self, tick: Tick) -> Tick {
-  opaque
-
-  claim result <= tick
-
-  if @block_size > 0 { tick - tick % @block_size } else { 0 }
-}
-
-pub proof fn State.block_starts_rise(self, earlier: Tick, later: Tick) {
-  require earlier <= later
-
-  claim @block_start(earlier) <= @block_start(later)
-}
-
-pub spec fn State.summary_at(self, key: BlockKey) -> BlockSummary? { @summaries.row(key) }
-
-// A walk over the summaries misses no reading, and finds each at the start of its block.
-pub proof fn State.summaries_cover_the_record(self, channel: Text) {
-  require @is_valid()
-
-  claim every tick: Tick {
-    if @reading_at(channel, tick) is not none {
-      @summary_at((channel, @block_start(tick))) is not none
+// Whether these readings have been stored, and every other tick of every channel is as it was.
+spec fn State.has_loaded(self, before: State, name: Text, start: Tick, values: [Reading]) -> Bool {
+  every channel: Text {
+    every tick: Tick {
+      @reading_at(channel, tick)
+        == if channel == name and start <= tick < start + values.size {
+          some(values[tick - start])
+        } else {
+          before.reading_at(channel, tick)
+        }
     }
   }
-
-  claim every start: Int {
-    if @summary_at((channel, start)) is not none {
-      0 <= start < max_tick and @block_start(start) == start
-    }
-  }
-}
-
-pub proof fn State.ticks_of_span(self, span: Period) {
-  require @is_span(span)
-
-  claim every tick in 0..max_tick { (@block_start(tick) == span.from) == span.has(tick) }
-  claim every tick in span.to..max_tick { @block_start(tick) >= span.to }
-}
-
-pub proof fn State.summary_is_true(self, channel: Text, span: Period, summary: BlockSummary) {
-  require @is_valid() and @is_span(span) and @summary_at((channel, span.from)) == summary
-
-  claim summary.stands_for(
-    range_list(span.from, span.to).map(
-      tick => corrected_sample(@reading_at(channel, tick), tick, summary.plan.effect_at(tick))
-    ),
-    @readings_in(channel, span.from, span.to),
-  )
-
-  @ticks_of_span(span)
-  prove @is_valid_at((channel, span.from))
-  if @blocks.row((channel, span.from)) is some(block) {
-    prove every tick in span.from..span.to { block.reading_at(tick) == @reading_at(channel, tick) }
-    prove block.span() == span
-    prove corrected_samples(block, span, summary.plan) == range_list(span.from, span.to)
-      .map(tick => corrected_sample(@reading_at(channel, tick), tick, summary.plan.effect_at(tick)))
-    prove readings_in(block, span) == @readings_in(channel, span.from, span.to)
-  }
-}
-
-pub spec fn State.readings_in(self, channel: Text, from: Tick, to: Tick) -> Int {
-  range_list(from, to).count(tick => @reading_at(channel, tick) is not none)
 }
 
 // Stores readings for consecutive ticks, and returns how many of them are new.
@@ -276,19 +246,7 @@ pub fn State.load(edit self, name: Str, start: Tick, values: [Reading]) -> Int {
 
   // **Loads.** A load stores just what it was given. It's only refused if it contradicts a reading,
   // or there's no room for its channel.
-  claim if (old self).is_valid() and succeeds {
-    every channel: Text {
-      every tick: Tick {
-        @reading_at(channel, tick)
-          == if channel == name and start <= tick < start + values.size {
-            some(values[tick - start])
-          } else {
-            (old self).reading_at(channel, tick)
-          }
-      }
-    }
-  }
-
+  claim if (old self).is_valid() and succeeds { @has_loaded(old self, name, start, values) }
   claim if (old self).is_valid() and fails {
     (old @channels).size() >= max_channels or any i, value in values {
       (old self).reading_at(name, start + i) is some(raw) and raw != value
@@ -301,18 +259,9 @@ pub fn State.load(edit self, name: Str, start: Tick, values: [Reading]) -> Int {
   plan = @latest_plan(name)
   var added = 0, tick = start
   while tick < period.to {
-    invariant if (old self).is_valid() { @is_valid() }
+    invariant start <= tick <= period.to
     invariant if (old self).is_valid() {
-      every channel: Text {
-        every other: Tick {
-          @reading_at(channel, other)
-            == if channel == name and start <= other < tick {
-              some(values[other - start])
-            } else {
-              (old self).reading_at(channel, other)
-            }
-        }
-      }
+      @is_valid() and @has_loaded(old self, name, start, values[..tick - start])
     }
 
     span = @block_span(tick)
@@ -356,28 +305,6 @@ pub spec fn State.published(self, channel: Text, revision: Int) -> [Correction] 
   } else {
     earlier
   }
-}
-
-proof fn State.nothing_is_published(self, channel: Text, after: Int, through: Int) {
-  require 0 <= after <= through
-  require every number in after + 1..through + 1 { @commits.row((channel, number)) is none }
-  decreases through
-
-  claim @published(channel, through) == @published(channel, after)
-
-  if through > after { @nothing_is_published(channel, after, through - 1) }
-}
-
-proof fn State.same_commits_publish_the_same(self, other: State, channel: Text, revision: Int) {
-  decreases revision
-
-  claim if every number in 1..revision + 1 {
-    @commits.row((channel, number)) == other.commits.row((channel, number))
-  } {
-    @published(channel, revision) == other.published(channel, revision)
-  }
-
-  if revision > 0 { @same_commits_publish_the_same(other, channel, revision - 1) }
 }
 
 // Returns a revision's corrections, in the order that they were published.
@@ -436,15 +363,6 @@ pub fn State.publish(edit self, channel: Str, base: Int, commit: Commit) -> Int 
   if log.size > max_corrections { fail Rejection.quota }
   corrections.check_log(log)
   @commits.insert((channel, base + 1), commit)
-  prove every other: Text {
-    every revision: Int {
-      if other != channel or revision <= base {
-        @published(other, revision) == (old self).published(other, revision)
-      }
-    }
-  } by {
-    @same_commits_publish_the_same(old self, other, revision)
-  }
 
   var stale = @stale.get(channel) else commit.corrections[0].period(log)
   for correction in commit.corrections { stale = stale.joined_with(correction.period(log)) }
@@ -470,7 +388,8 @@ pub fn State.refresh_summaries(edit self, limit: Int) {
 
     span = @block_span(key.1)
     if summary.plan != plan.within(span) {
-      @summaries.put(key, BlockSummary.of(@block(channel, span), plan))
+      block = @blocks.get(key) else panic("each summary has a block")
+      @summaries.put(key, BlockSummary.of(block, plan))
     }
 
     done_to = span.to

@@ -50,7 +50,6 @@ pub fn Stretch.of(block: Block, part: Period, plan: Plan) -> Stretch {
 
   local = plan.within(part)
   for done, drift in local.drifts {
-    invariant samples.size == raw.size
     invariant every i in 0..raw.size {
       samples[i] == corrected_sample(
         raw[i],
@@ -62,11 +61,10 @@ pub fn Stretch.of(block: Block, part: Period, plan: Plan) -> Stretch {
     ticks = drift.period.shared_with(part)
     spec before = samples
     for tick in ticks.from..ticks.to {
-      invariant samples.size == raw.size
       invariant every i in 0..raw.size {
         samples[i]
           == if ticks.from <= part.from + i < tick {
-            corrected_sample(raw[i], part.from + i, :subtract(drift.error_at(part.from + i)))
+            corrected_sample(raw[i], part.from + i, :subtract(drift.line_at(part.from + i)))
           } else {
             before[i]
           }
@@ -78,7 +76,6 @@ pub fn Stretch.of(block: Block, part: Period, plan: Plan) -> Stretch {
 
   spec unmasked = samples
   for done, mask in local.masks {
-    invariant samples.size == raw.size
     invariant every i in 0..raw.size {
       samples[i]
         == if local.masks[..done].any(it => it.has(part.from + i)) { none } else { unmasked[i] }
