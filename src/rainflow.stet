@@ -235,6 +235,14 @@ pub proof fn count_is_complete(counter: Counter, record: [Sample], found: [Cycle
   final_gap_adds_nothing(record, gap)
 }
 
+pub proof fn no_reading_is_invented(record: [Sample], cycle: Cycle) {
+  require one_pass(record).count_of(cycle) > 0
+
+  claim joins(record, cycle)
+
+  count_invents_nothing([], record, cycle)
+}
+
 // **Gaps.** Both ends of each cycle are readings from the same side of any gap.
 pub proof fn no_cycle_crosses_a_gap(before: [Sample], after: [Sample], cycle: Cycle) {
   require one_pass(before + [none] + after).count_of(cycle) > 0

@@ -109,6 +109,40 @@ spec fn damage_by(cycle: Cycle, table: DamageTable) -> Int {
   if cycle.is_whole { 2 * damage } else { damage }
 }
 
+// Both ends are corrected readings of the period, and so is every tick between them.
+spec fn is_real(cycle: Cycle, state: State, view: View, period: Period) -> Bool {
+  period.has(cycle.from.tick)
+    and period.has(cycle.to.tick)
+    and sample_at(state, view, cycle.from.tick) == cycle.from
+    and sample_at(state, view, cycle.to.tick) == cycle.to
+    and every tick in min(cycle.from.tick, cycle.to.tick)..max(cycle.from.tick, cycle.to.tick) {
+      state.reading_at(view.channel, tick) is not none
+        and effect_at(view.named(state), tick) is not :masked
+    }
+}
+
+// **Gaps.** No cycle that a report counts runs across a tick that's masked or has no reading.
+pub proof fn every_cycle_is_real(state: State, view: View, period: Period, cycle: Cycle) {
+  spec record = record_of(state, view, period.from, period.to)
+
+  require one_pass(record).count_of(cycle) > 0
+
+  claim is_real(cycle, state, view, period)
+
+  rainflow.no_reading_is_invented(record, cycle)
+  prove record.has(some(cycle.from)) and record.has(some(cycle.to))
+  prove period.has(cycle.from.tick) and period.has(cycle.to.tick)
+  prove every tick in min(cycle.from.tick, cycle.to.tick)..max(cycle.from.tick, cycle.to.tick) {
+    sample_at(state, view, tick) is not none
+  } by {
+    spec at = tick - period.from
+    if record[at] is none {
+      prove record == record[..at] + [none] + record[at + 1..]
+      rainflow.no_cycle_crosses_a_gap(record[..at], record[at + 1..], cycle)
+    }
+  }
+}
+
 // ## Making one
 
 pub fn Report.of(
@@ -127,6 +161,10 @@ pub fn Report.of(
   claim if succeeds and state.is_valid() {
     result.readings == state.readings_in(view.channel, period.from, period.to)
       and result.readings - result.masked == record.count(sample => sample is not none)
+  }
+
+  claim if succeeds and state.is_valid() {
+    every event in result.events { is_real(event.cycle, state, view, period) }
   }
 
   // It's only refused if one pass would have too many points unmatched.
@@ -178,6 +216,7 @@ pub fn Report.of(
 
   report.add_cycles(counter.finish())
   proof if state.is_valid() { order_is_ignored(report, report.found, one_pass(record)) }
+  proof if state.is_valid() { events_are_real(report, state, view, period) }
   report
 }
 

@@ -201,3 +201,12 @@ proof fn order_is_ignored(report: Report, found: [Cycle], cycles: [Cycle]) {
 
   claim report.describes(cycles)
 }
+
+proof fn events_are_real(report: Report, state: State, view: View, period: Period) {
+  require report.describes(one_pass(record_of(state, view, period.from, period.to)))
+
+  claim every event in report.events { is_real(event.cycle, state, view, period) } by {
+    prove times_listed(report.events, event.cycle) > 0
+    every_cycle_is_real(state, view, period, event.cycle)
+  }
+}
