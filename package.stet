@@ -5,4 +5,7 @@ limits src/main.stet
   may listen on $--listen
   may read $BACKUP_SENT
   may edit $--data, data
+  // Every write goes one way, and none skips the proofs of the store's rules.
+  only src/state may use saved_state.Database.change
+  only src/commands, src/refresh may use src/state.change
   nobody may use saved_state.Tx.skip_proof

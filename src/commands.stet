@@ -1,24 +1,38 @@
 // Carries out each request. A write gets its reply only once it's on disk, and a read sees only
 // what's on disk.
 import server/marks
+import server/saved_state
 import server/store
+import ./blocks { Reading }
+import ./damage { DamageTable }
+import ./period { Tick }
 import ./protocol { Request }
 import ./queries
 import ./rejection { Rejection }
-import ./session { Session }
+import ./session { Session, View }
 import ./state { change, database, State }
 
 // Returns the reply, without its last newline.
-pub fn run(edit session: Session, request: Request) -> Text {
+pub fn run(edit session: Session, request: Request) -> Text
+    uses Log, Random, saved_state.Store, store.DiskReads, tasks {
+  // **Drafts are private.** Connections share nothing but the store. Only a COMMIT writes anything
+  // from the session to it, and the other writes are given just what the request says.
+  claim never uses saved_state.Store except [save_table, load, publish, saved_state.Database.state]
+  claim before publish(_, _) { request is :commit(_) }
+  claim before load(channel, start, values) {
+    request is :load(a, b, c) and a == channel and b == start and c == values
+  }
+
+  claim before save_table(name, table) { request is :save_table(a, b) and a == name and b == table }
+
+  // A request that's refused leaves the draft and the revision as they were.
+  claim if fails { session == old session }
+
   match request {
-    :save_table(name, table) => {
-      change((state, _) => state.save_table(name, table))
-      "OK"
-    }
+    :save_table(name, table) => save_table(name, table)
     :list_tables => queries.list_tables(database.state())
     :show_table(name) => "OK {database.state().damage_table(name).text()}"
-    :load(channel, start, values) =>
-      "OK added={change((state, _) => state.load(channel, start, values))}"
+    :load(channel, start, values) => load(channel, start, values)
     :list_channels => queries.list_channels(database.state())
     :open(channel, revision) =>
       edit_session(edit session, it => it.open(database.state(), channel, revision))
@@ -28,7 +42,7 @@ pub fn run(edit session: Session, request: Request) -> Text {
     :discard => edit_session(edit session, it => it.discard())
     :rebase => edit_session(edit session, it => it.rebase(database.state()))
     :commit(note) => {
-      published = change((state, now) => session.publish(edit state, now, note))
+      published = publish(session, note)
       edit_session(edit session, it => it.switch_to(published))
     }
     :list_history => ask(state => queries.list_history(state, session.view().channel))
@@ -37,6 +51,19 @@ pub fn run(edit session: Session, request: Request) -> Text {
     :count(period, table, events) =>
       ask(state => queries.count(state, session.view(), period, table, events))
   }
+}
+
+fn save_table(name: Str, table: DamageTable) -> Text {
+  change((state, _) => state.save_table(name, table))
+  "OK"
+}
+
+fn load(channel: Str, start: Tick, values: [Reading]) -> Text {
+  "OK added={change((state, _) => state.load(channel, start, values))}"
+}
+
+fn publish(session: Session, note: Str) -> View {
+  change((state, now) => session.publish(edit state, now, note))
 }
 
 fn edit_session(edit session: Session, make_edit: fn(edit Session) fails Rejection) -> Text {

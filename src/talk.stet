@@ -5,6 +5,9 @@ import tasks
 import server/auth_throttle
 import server/config
 import server/listener
+import server/rate
+import server/saved_state
+import server/store
 import ./commands
 import ./protocol
 import ./rejection { Rejection }
@@ -22,7 +25,12 @@ pub const options: listener.Options = listener.Options {
   limits: tasks.Limits { cpu: :per_slice(10s), memory: 512 << 20 },
 }
 
-pub fn handle_connection(edit connection: listener.Connection, tokens: config.Tokens) {
+pub fn handle_connection(edit connection: listener.Connection, tokens: config.Tokens)
+    uses Clock, Log, Random, network.io, rate.Rates, saved_state.Store, store.DiskReads, tasks {
+  // The session stays here. A port that connections shared would have to be added to the list
+  // above.
+  claim never uses saved_state.Store except [commands.run]
+
   engineer = sign_in(edit connection, tokens) else return
   connection.idle_timeout = 8h
   var session = Session(engineer)
