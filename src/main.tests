@@ -1,9 +1,12 @@
 // These tests run the real main on a simulated network, disk and clock.
+import random
 import tasks
 import server/scenarios {
   becomes_true, checkpoint, close, power_loss, send_sigterm, set_disk_fault, start, write_bytes,
   wait,
 }
+
+import ./model { Model }
 
 with scenarios
 
@@ -451,5 +454,88 @@ test "results are exact while summaries can't be refreshed, and the refresh resu
     accept("later", ["AUTH bob-0123456789abcdef", "OPEN deck"])
     expect becomes_true(5s, () => column(send("later", "CHANNELS"), "summaries") == "current")
     expect damage_seen_by("later") == "2"
+  })
+}
+
+// ## Against a plain model
+
+// Each connection's name, and its engineer's. Ann has two.
+const desks: List<(Text, Text)> = [("office", "ann"), ("laptop", "ann"), ("site", "bob")]
+
+fn connect_all(edit model: Model) {
+  for (connection, engineer) in desks {
+    accept(connection, ["AUTH {engineer}-0123456789abcdef"])
+    model.connect(connection, engineer)
+  }
+}
+
+fn without_times(reply: Str) -> Text {
+  reply.lines()
+    .map(line => line.words().list().filter(word => not word.starts_with("time=")).join(" "))
+    .join("\n")
+}
+
+fn check_reply(edit model: Model, connection: Str, request: Str) {
+  reply = without_times(send(connection, request))
+  expect (connection, request, reply) == (connection, request, model.reply(connection, request))
+}
+
+// Returns a tick near the end of the first block, or sometimes near the start of the fourth.
+fn random_tick(edit rng: random.Rng) -> Int {
+  (if rng.below(6) == 0 { 24_576 } else { 8_186 }) + rng.below(12)
+}
+
+// Some periods take in whole blocks, so that saved summaries are used.
+fn random_period(edit rng: random.Rng) -> Text {
+  from = random_tick(edit rng)
+  match rng.below(5) {
+    0 => "0 32768"
+    1 => "{from} 32768"
+    else => "{from} {from + 1 + rng.below(6)}"
+  }
+}
+
+fn random_request(edit rng: random.Rng) -> Text {
+  channel = if rng.below(4) == 0 { "deck2" } else { "deck" }
+  match rng.below(24) {
+    0 => "TABLE {["steel", "iron"][rng.below(2)]} 2:1 {3 + rng.below(2)}:7"
+    1..=3 => "LOAD {channel} {random_tick(edit rng)}{List.filled_by(1 + rng.below(4), _ => " {rng.below(9)}").join("")}"
+    4 | 5 => "OPEN {channel}"
+    6 => "OPEN {channel} {rng.below(3)}"
+    7..=9 => "MASK {random_period(edit rng)}"
+    10..=12 => "DRIFT {random_period(edit rng)} {rng.below(9) - 4} {rng.below(9) - 4}"
+    13 | 14 => "RETRACT {1 + rng.below(4)}"
+    15 => ["UNDO", "DISCARD"][rng.below(2)]
+    16 | 17 => "REBASE"
+    18..=20 => "COMMIT"
+    21 => ["CHANNELS", "HISTORY", "DRAFT"][rng.below(3)]
+    22 => "READ {random_period(edit rng)}"
+    else => "COUNT {random_period(edit rng)} {["steel", "iron"][rng.below(2)]} 0"
+  }
+}
+
+// Whole replies are compared, refusals included. So anything that depends on someone else's draft
+// is caught, and so is a result that names other corrections than it used.
+test "every reply is a plain model's, which keeps each draft private" (seed: u64) {
+  set_time_limit(120s)
+  with_server(() => {
+    var rng = random.new(seed), model = Model()
+    connect_all(edit model)
+    check_reply(edit model, "office", "TABLE steel 2:1 4:7")
+    check_reply(edit model, "office", "LOAD deck 8188 0 8 3 5 1 7 2")
+    for (connection, _) in desks { check_reply(edit model, connection, "OPEN deck") }
+
+    for _ in 0..60 {
+      if rng.below(60) == 0 {
+        power_loss()
+        for (connection, _) in desks { close(connection) }
+        start([])
+        connect_all(edit model)
+      }
+
+      check_reply(edit model, desks[rng.below(desks.size)].0, random_request(edit rng))
+      look = ["COUNT 0 32768 steel 0", "READ 0 32768", "CHANNELS", "HISTORY", "DRAFT"][rng.below(5)]
+      check_reply(edit model, desks[rng.below(desks.size)].0, look)
+    }
   })
 }
