@@ -1,4 +1,4 @@
-// These tests break each rule in `State.rules` on purpose, which the commands never do.
+// Most of these tests break a rule in `State.rules` on purpose, which the commands never do.
 import ./damage { Row }
 
 fn masking_commit() -> Commit {
@@ -71,4 +71,20 @@ test "a damage table can't be changed or removed" {
   }))
 
   expect not is_allowed(state => state.tables.remove("steel"))
+}
+
+// ## Quotas
+
+test "a full server refuses a new table or channel, but not one that it has" {
+  table = DamageTable { rows: [Row { range: 1, damage: 1 }] }
+  var state = State.with_block_size(2)
+  for number in 0..10_000 {
+    state.save_table("table{number}", table)
+    _ = state.load("gauge{number}", 0, [7])
+  }
+
+  expect state.save_table("another", table) fails :quota
+  expect state.load("another", 0, [7]) fails :quota
+  expect state.save_table("table0", table) succeeds
+  expect state.load("gauge0", 1, [8]) == 1
 }
