@@ -137,6 +137,7 @@ pub proof fn every_cycle_is_real(state: State, view: View, period: Period, cycle
   } by {
     spec at = tick - period.from
     if record[at] is none {
+      // The cycle would then lie on one side of this tick, though it has an end on each.
       prove record == record[..at] + [none] + record[at + 1..]
       rainflow.no_cycle_crosses_a_gap(record[..at], record[at + 1..], cycle)
     }

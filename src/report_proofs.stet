@@ -125,10 +125,8 @@ proof fn walk_goes_on(
   claim splits_at(state, view, period.from, tick, from)
     and splits_at(state, view, period.from, from, to)
 
-  state.ticks_of_span(span)
   no_blocks_are_a_gap(state, view, tick, from, start, span.from)
   record_splits(state, view, period.from, tick, from)
-  record_splits(state, view, period.from, from, to)
 }
 
 // Only a gap lies after the last one.
@@ -206,7 +204,6 @@ proof fn events_are_real(report: Report, state: State, view: View, period: Perio
   require report.describes(one_pass(record_of(state, view, period.from, period.to)))
 
   claim every event in report.events { is_real(event.cycle, state, view, period) } by {
-    prove times_listed(report.events, event.cycle) > 0
     every_cycle_is_real(state, view, period, event.cycle)
   }
 }

@@ -222,7 +222,6 @@ pub fn State.block(self, channel: Str, span: Period) -> Block {
       and every tick in span.from..span.to { result.reading_at(tick) == @reading_at(channel, tick) }
   }
 
-  proof if @is_span(span) { @ticks_of_span(span) }
   @blocks.get((channel, span.from)) else Block.empty(span)
 }
 
@@ -384,8 +383,6 @@ pub fn State.refresh_summaries(edit self, limit: Int) {
   batch = @summaries_in(channel, stale).limit(limit).to_list()
   var done_to = stale.from
   for (key, summary) in batch {
-    invariant if (old self).is_valid() { @is_valid() }
-
     span = @block_span(key.1)
     if summary.plan != plan.within(span) {
       block = @blocks.get(key) else panic("each summary has a block")

@@ -59,17 +59,7 @@ pub fn Stretch.of(block: Block, part: Period, plan: Plan) -> Stretch {
     }
 
     ticks = drift.period.shared_with(part)
-    spec before = samples
     for tick in ticks.from..ticks.to {
-      invariant every i in 0..raw.size {
-        samples[i]
-          == if ticks.from <= part.from + i < tick {
-            corrected_sample(raw[i], part.from + i, :subtract(drift.line_at(part.from + i)))
-          } else {
-            before[i]
-          }
-      }
-
       if edit samples[tick - part.from] is some(point) { point.value -= drift.error_at(tick) }
     }
   }
