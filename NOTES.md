@@ -13,6 +13,7 @@
 4. A raw reading is never changed or lost, whatever is corrected or loaded later.
 5. Every result names the corrections and the damage table that produced it, and those names never come to mean something else.
 6. A load or a commit that was confirmed survives a crash, and one that wasn't is saved whole or not at all.
+7. Each block has a summary, which is true to its readings under the corrections that it records. A count uses it only if the session has the same ones for that block.
 
 ## Other rules
 - A draft belongs to one connection, and is lost when that closes, or after 8 idle hours.

@@ -66,15 +66,25 @@ The limits are 1 MiB a line, 100 events a COUNT, 100,000 ticks a READ, 4,096 row
 
 ## What's proved, and what isn't
 **Proved,** for every input:
-- However corrected readings are cut into blocks, merging the blocks' summaries finds the same cycles as one pass, down to their ticks.
-- Both ends of each cycle are readings from the same side of any gap. Within a block, a tick that has no reading stays a gap, whatever the corrections say.
-- Putting readings in a block stores just those, and is refused exactly when one contradicts a reading that's there.
-- A drift starts at `first`, ends at `last` if it's longer than one tick, and stays between them.
-- A range is matched with the right row of a damage table.
+- **Counts.** The report behind a COUNT has the cycles in each row, the most damaging events in order, and the `readings` and `masked` totals of one pass over the period's corrected readings. That holds wherever blocks begin and end, whichever are missing, and whichever summaries are out of date. It's only refused if one pass would have over a million turning points and gaps unmatched.
+- **Gaps.** Both ends of each of those cycles are corrected readings of the period, and no tick between them is masked or lacks a reading.
+- **Corrections.** Those readings are the raw ones after the commits up to the session's revision and then its draft, leaving out whatever is retracted. A masked reading is a gap, and any other has its drift subtracted. A drift is the straight line from `first` to `last`, rounded to the nearest integer and upward from a half.
+- **Loads.** A load that succeeds stores just what it was given. One is only refused if it contradicts a reading, or the server has its limit of channels.
+- **Commits.** A commit publishes the whole draft as the next revision, and alters no earlier one. It's refused exactly when the draft is empty or behind, the channel would have too many corrections, a retraction is invalid or two drifts overlap.
+- **Every write,** including any that's added later, leaves the raw readings, revisions and damage tables that it found unchanged, and adds a revision only after its channel's latest. It leaves each block with a summary that's true to its readings.
+- **Drafts.** Only a COMMIT saves anything from a session, and a request that's refused leaves the session as it was. The compiler checks that a connection's code reaches no shared state but the store, the sign-in throttle and the log.
 
-**Checked on every write,** which isn't saved otherwise: no raw reading, revision or damage table is changed or removed.
+**Where the proofs stop:**
+- They begin at a parsed request, and end before its reply is written as text. They cover calls that return, and not a panic or running out of memory.
+- Those of counts and loads take the saved blocks and summaries to be right. That's proved of a new server and kept by every write, but nothing checks it of the files that a server starts with.
+- They take the store's word for how its tables behave, and say nothing of crashes or of how long a reply takes.
+- The one pass of the proofs shares with the code its tests for a turning point and for an enclosed cycle.
+
+**Also checked as the server runs:** a write isn't saved if it changes a raw reading, a revision, a damage table or the size of a block, or adds a revision out of turn. Nor is it if it leaves a block or a summary without the other, or the two disagree on how many readings there are. Drifts that overlap are never applied.
 
 **Only tested:**
-- That one pass is rainflow counting as ASTM E1049 defines it. It's compared with plain versions of that standard's method.
-- The rest of a COUNT: applying masks and drifts, marking the gaps between blocks, choosing when a saved summary still holds, shrinking its cycles to a count for each range, ranking events and adding up damage. Together these are compared with one pass over generated records, and over 2 million readings in the built server.
-- That drafts are private, that results name their corrections and table, that only one of two racing commits succeeds, and that confirmed writes survive crashes, power loss and a full disk.
+- That one pass is rainflow counting as ASTM E1049 defines it. It's compared with plain versions of that standard's method, over generated records and over 2 million readings in the built server.
+- Parsing, signing in, multiplying a row's cycles by its damage and adding those up, and the text of each reply, including the names of a result's corrections and table.
+- How READ finds its blocks, what CHANNELS and HISTORY list, and how OPEN, REBASE and the draft's commands change a session.
+- That no reply depends on another session's draft. Three sessions make generated requests, through power losses, and each whole reply is compared with that of a plain model in which drafts are private.
+- That a refused write saves nothing, that a refresh catches up, that only one of two racing commits succeeds, and that confirmed writes survive crashes, power loss and a full disk.
