@@ -309,6 +309,15 @@ test "a draft can be undone or discarded, but isn't lost by opening a channel" {
   })
 }
 
+test "a load that's too long doesn't cost the draft" {
+  with_server(() => {
+    open_spiky_record()
+    accept("ann", ["MASK 3 4"])
+    expect refusal("ann", "LOAD deck 7{" 1000".repeat(250_000)}") == "too_long"
+    expect send("ann", "DRAFT") == "draft kind=mask from=3 to=4\nOK channel=deck revision=0 draft=1"
+  })
+}
+
 // ## Revisions
 
 test "a commit publishes a revision, and the raw readings and older results remain" {
