@@ -318,6 +318,33 @@ test "a load that's too long doesn't cost the draft" {
   })
 }
 
+// Returns a line that no command accepts, since its last word isn't text. It may be padded to about
+// the longest that's allowed, or far beyond it.
+fn bad_line(junk: [u8], edit rng: random.Rng) -> List<u8> {
+  line = concat([random_request(edit rng), " ", junk.filter(byte => byte != '\n')])
+  size = [0, (1 << 20) - 1 + rng.below(3), 3 << 20][rng.below(3)]
+  concat([line, " ".repeat(max(size - line.size - 1, 1)), [u8(0xff)]])
+}
+
+test "whatever is wrong with a line, it gets one refusal, and the session goes on as it was" (
+  junk: List<u8>,
+  seed: u64,
+) {
+  set_time_limit(120s)
+  with_server(() => {
+    var rng = random.new(seed)
+    open_spiky_record()
+    accept("ann", ["MASK 3 4"])
+    before = send("ann", "DRAFT")
+
+    line = bad_line(junk, edit rng)
+    reply = write_bytes("ann", concat([line, "\nDRAFT\n"]), 10s).bytes().utf8_lossy()
+    (first, rest) = reply.trim_end().cut('\n')
+    expect first.starts_with(if line.size > 1 << 20 { "ERR too_long " } else { "ERR unknown " })
+    expect rest == some(before)
+  })
+}
+
 // ## Revisions
 
 test "a commit publishes a revision, and the raw readings and older results remain" {
