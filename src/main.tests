@@ -57,12 +57,20 @@ test "nothing runs without a valid token" {
   })
 }
 
-test "a mistyped command leaves the connection open, and an overlong line closes it" {
+test "a mistyped command or an overlong line leaves the connection open" {
   with_server(() => {
     sign_in("ann")
     expect refusal("ann", "TABEL steel") == "unknown"
     expect refusal("ann", "TABLE") == "args"
     expect refusal("ann", "TABLE {"x".repeat(1 << 20)}") == "too_long"
+    expect send("ann", "TABLES") == "OK"
+  })
+}
+
+test "an overlong line closes a connection that hasn't signed in" {
+  with_server(() => {
+    reply = write_bytes("stranger", "AUTH {"x".repeat(1_024)}\n", 1s)
+    expect reply.bytes().starts_with("ERR too_long ") and reply.is_closed()
   })
 }
 

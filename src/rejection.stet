@@ -1,6 +1,7 @@
 // Why a request was rejected. A rejected request changes nothing.
 pub table Rejection | message: Str {
   unknown           | "there's no such command"
+  too_long          | "the line is too long"
   args              | "the command has the wrong number of arguments"
   bad_name          | "a name is 1 to 64 letters, digits, dots, dashes or underscores"
   bad_number        | "a number is malformed or out of range"
@@ -22,3 +23,5 @@ pub table Rejection | message: Str {
   unmatched         | "over 1000000 turning points in a row are unmatched, so count a shorter period"
   quota             | "that would go over one of the server's quotas"
 }
+
+pub fn Rejection.reply(self) -> Text { "ERR {@name} {@message}" }

@@ -36,10 +36,15 @@ pub fn handle_connection(edit connection: listener.Connection, tokens: config.To
   var session = Session(engineer)
   loop {
     connection.mark_idle()  // A shutdown doesn't wait for a connection that is between requests.
-    line = connection.read_line(max_line_size)
+    line = connection.read_line(max_line_size) catch :too_long {
+      connection.skip_line()
+      connection.send("{Rejection.too_long.reply()}\n")
+      continue
+    }
+
     reply = commands.run(edit session, protocol.parse(line)) catch e {
       match e {
-        Rejection(reason) => "ERR {reason.name} {reason.message}"
+        Rejection(reason) => reason.reply()
         error.Error(failure) => describe_failure(failure)
       }
     }
@@ -78,7 +83,7 @@ fn describe_failure(failure: error.Error) -> Text {
 pub fn send_goodbye(socket: net.Conn, reason: listener.EndReason) {
   match reason {
     :full => _ = Net.write(socket, "ERR busy try again later\n")
-    :too_long => _ = Net.write(socket, "ERR too_long the line is too long\n")
+    :too_long => _ = Net.write(socket, "{Rejection.too_long.reply()}\n")
     :draining | :idle | :stopped(_) | :closed | :aborted => {}
   }
 }
