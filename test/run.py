@@ -6,51 +6,12 @@ The test runner sets PROGRAM and PORT, and starts this in an empty folder.
 import collections
 import itertools
 import math
-import os
 import random
-import socket
-import subprocess
 import time
 
-PORT = int(os.environ["PORT"])
-TOKEN = "0123456789abcdef0123"
+from harness import Client, start_server
+
 MAX_LINE = 1 << 20
-
-
-def start_server():
-    server = subprocess.Popen(
-        [os.environ["PROGRAM"], "--listen", f"127.0.0.1:{PORT}"],
-        env={**os.environ, "TOKENS": f"ann:{TOKEN}"},
-        stdout=subprocess.PIPE,
-    )
-    assert server.stdout.readline().startswith(b"listening")
-    return server
-
-
-class Client:
-    def __init__(self):
-        self.socket = socket.create_connection(("127.0.0.1", PORT), timeout=60)
-        self.replies = self.socket.makefile()
-        self.ask(f"AUTH {TOKEN}")
-
-    def ask(self, request, expected="OK"):
-        """Returns the reply's lines."""
-        self.socket.sendall(f"{request}\n".encode())
-        lines = []
-        while not lines or not lines[-1].startswith(("OK", "ERR")):
-            lines.append(self.replies.readline())
-            assert lines[-1], f"no reply to {request[:40]}"
-        assert lines[-1].startswith(expected), f"{request[:40]} gave {lines[-1]}"
-        return lines
-
-    def load(self, channel, values):
-        for start in range(0, len(values), 100_000):
-            self.ask(f"LOAD {channel} {start} " + " ".join(map(str, values[start:start + 100_000])))
-
-    def cycles_by_range(self, start, end):
-        lines = self.ask(f"COUNT {start} {end} cubic 100")
-        bins = [dict(word.split("=") for word in line.split()[1:]) for line in lines if line.startswith("bin ")]
-        return {int(row["range"]): float(row["cycles"]) for row in bins}
 
 
 def astm_cycles_by_range(record):
