@@ -3,6 +3,8 @@
 
 The test runner sets PROGRAM and PORT, and starts this in an empty folder.
 """
+import itertools
+
 from harness import Client, start_server
 
 DRAFT = ["draft kind=mask from=0 to=1\n", "OK channel=deck revision=0 draft=1\n"]
@@ -22,6 +24,36 @@ def check_a_count_that_does_not_fit():
     client.ask("COUNT 0 1000 steel")
 
 
+def fill_memory(client):
+    """Saves damage tables, which are kept in memory, until there's no room for another."""
+    rows = " ".join(f"{size}:{size}" for size in range(1, 4_097))
+    for number in itertools.count():
+        [reply] = client.ask(f"TABLE filler{number} {rows}", expected=("OK", "ERR down"))
+        if reply.startswith("ERR"):
+            return
+
+
+def check_requests_of_every_size():
+    """With memory full, a request gets its usual reply or a refusal that changes nothing."""
+    client = start_a_draft()
+    sizes = [10, 1_000, 5_000, 10_000, 20_000, 40_000, 70_000, 100_000]
+    reads = ["CHANNELS", "HISTORY"]
+    reads += [f"READ 0 {size}" for size in sizes] + [f"COUNT 0 {size} steel" for size in sizes]
+    usual = {request: client.ask(request) for request in reads}
+
+    fill_memory(Client())
+    for request in reads:
+        reply = client.ask(request, expected=("OK", "ERR busy"))
+        assert reply == usual[request] or reply == ["ERR busy try again later\n"], request
+        assert client.ask("DRAFT") == DRAFT
+
+    for size in sizes:
+        [reply] = client.ask(f"LOAD pier{size} 0" + " 1 2 3 4 5" * size, ("OK", "ERR busy", "ERR down"))
+        is_saved = any(f"name=pier{size} " in line for line in client.ask("CHANNELS"))
+        assert is_saved == (reply == f"OK added={5 * size}\n"), reply
+        assert client.ask("DRAFT") == DRAFT
+
+
 server = start_server(STET_MEMORY="80MB")
 try:
     loader = Client()
@@ -30,5 +62,6 @@ try:
     # Each swing is larger than the last, so a count has to hold them all.
     loader.load("deck", [tick if tick % 2 else -tick for tick in range(1_000_000)])
     check_a_count_that_does_not_fit()
+    check_requests_of_every_size()
 finally:
     server.kill()
