@@ -27,5 +27,5 @@
 - Events are ranked by damage, then by range, and then earliest first. A cycle that does no damage isn't an event.
 - A COUNT is refused if it finds over a million turning points in a row unmatched at the end of a block, which takes a swing that grows or shrinks for that long.
 - After a commit, CHANNELS says `summaries=refreshing` until the summaries have caught up. Counts are slower meanwhile, but the same.
-- A first line that doesn't sign in closes the connection. After that a mistyped command or an overlong line doesn't, so that it can't cost a draft.
+- A first line that doesn't sign in closes the connection. After that a mistyped command, an overlong line or a request that runs out of memory doesn't, so that it can't cost a draft.
 - Nothing that was loaded can be deleted. A wrong load can only be masked, or loaded again under another channel's name.

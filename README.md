@@ -9,7 +9,7 @@ Readings are kept in blocks of 8,192 ticks, each with a summary of its completed
     stet build
     TOKENS=ann:replace-with-a-random-token tmp/main --listen 127.0.0.1:7400 --data data
 
-TOKENS is a list of `name:token` pairs, with commas between them. Every engineer may do everything. The connection isn't encrypted, so reach it from other machines through a tunnel.
+TOKENS is a list of `name:token` pairs, with commas between them. Every engineer may do everything. The connection isn't encrypted, so reach it from other machines through a tunnel. Give it at least 256 MB of memory, or a connection may be dropped, with its draft, for want of room for one line or reply.
 
 Connect with any line-based client, such as `nc 127.0.0.1 7400`, and type what follows each `>`:
 
@@ -60,7 +60,7 @@ A *channel* is one gauge's record. Time is in *ticks*, from 0 to 10^18, with one
 
 A result names its revision and table, neither of which ever changes, and lists its draft in full. Readings can only be added, so the same request gives the same result as long as `readings` is the same.
 
-After `ERR unsure` or no reply, a write may or may not have been saved. A LOAD or a TABLE can just be sent again, and HISTORY shows whether a COMMIT went through. Any other error changes nothing.
+After `ERR unsure` or no reply, a write may or may not have been saved. A LOAD or a TABLE can just be sent again, and HISTORY shows whether a COMMIT went through. Any other error changes nothing. `ERR busy` means that the server is short of memory or connections.
 
 The limits are 1 MiB a line, 100 events a COUNT, 100,000 ticks a READ, 4,096 rows a table, 10,000 corrections a draft and 100,000 a channel, and 10,000 each of channels and tables.
 

@@ -22,6 +22,7 @@ pub table Rejection | message: Str {
   not_in_force      | "no published mask or drift with that number is in force"
   unmatched         | "over 1000000 turning points in a row are unmatched, so count a shorter period"
   quota             | "that would go over one of the server's quotas"
+  busy              | "try again later"
 }
 
 pub fn Rejection.reply(self) -> Text { "ERR {@name} {@message}" }

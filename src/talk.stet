@@ -42,14 +42,31 @@ pub fn handle_connection(edit connection: listener.Connection, tokens: config.To
       continue
     }
 
-    reply = commands.run(edit session, protocol.parse(line)) catch e {
-      match e {
-        Rejection(reason) => reason.reply()
-        error.Error(failure) => describe_failure(failure)
-      }
-    }
+    connection.send(answer(edit session, line))
+  }
+}
 
-    connection.send("{reply}\n")
+// Runs a request in a task of its own, on a copy of the session. So if it runs out of memory or
+// panics, the connection and its draft go on as they were.
+fn answer(edit session: Session, line: [u8]) -> Text {
+  (after, reply) = tasks.isolated(() => {
+    var edited = copy session
+    text = reply_to(edit edited, line)
+    (edited, "{text}\n")
+  }) catch stop {
+    return "{describe_stop(stop)}\n"
+  }
+
+  session = after
+  reply
+}
+
+fn reply_to(edit session: Session, line: [u8]) -> Text {
+  commands.run(edit session, protocol.parse(line)) catch e {
+    match e {
+      Rejection(reason) => reason.reply()
+      error.Error(failure) => describe_failure(failure)
+    }
   }
 }
 
@@ -67,7 +84,7 @@ fn sign_in(edit connection: listener.Connection, tokens: config.Tokens) -> Text?
       return engineer
     }
     :invalid => connection.send("ERR auth that token isn't valid\n")
-    :try_later => connection.send("ERR busy try again later\n")
+    :try_later => connection.send("{Rejection.busy.reply()}\n")
   }
 
   none
@@ -79,10 +96,20 @@ fn describe_failure(failure: error.Error) -> Text {
   "ERR unsure the store failed, and a write may or may not have been saved"
 }
 
+// The runtime has already logged where it stopped.
+fn describe_stop(stop: tasks.StopReport) -> Text {
+  if stop.had_side_effect {
+    return "ERR unsure the request was cut short, and a write may or may not have been saved"
+  }
+
+  if stop.reason is :panic { return "ERR down the request failed, and nothing was saved" }
+  Rejection.busy.reply()
+}
+
 // The listener calls this whenever a connection ends, unless handle_connection returned normally.
 pub fn send_goodbye(socket: net.Conn, reason: listener.EndReason) {
   match reason {
-    :full => _ = Net.write(socket, "ERR busy try again later\n")
+    :full => _ = Net.write(socket, "{Rejection.busy.reply()}\n")
     :too_long => _ = Net.write(socket, "{Rejection.too_long.reply()}\n")
     :draining | :idle | :stopped(_) | :closed | :aborted => {}
   }

@@ -54,14 +54,14 @@ def check_requests_of_every_size():
         assert client.ask("DRAFT") == DRAFT
 
 
-server = start_server(STET_MEMORY="80MB")
+server = start_server(STET_MEMORY="256MB")
 try:
     loader = Client()
     loader.ask("TABLE steel 1:1")
 
     # Each swing is larger than the last, so a count has to hold them all.
     loader.load("deck", [tick if tick % 2 else -tick for tick in range(1_000_000)])
-    check_a_count_that_does_not_fit()
     check_requests_of_every_size()
+    check_a_count_that_does_not_fit()
 finally:
     server.kill()
