@@ -2,8 +2,8 @@
 import random
 import tasks
 import server/scenarios {
-  becomes_true, checkpoint, close, power_loss, send_sigterm, set_disk_fault, start, write_bytes,
-  wait,
+  becomes_true, checkpoint, close, count_writes_containing, power_loss, send_sigterm,
+  set_disk_fault, start, write_bytes, wait,
 }
 
 import ./model { Model }
@@ -498,6 +498,19 @@ test "results are exact while summaries can't be refreshed, and the refresh resu
     accept("later", ["AUTH bob-0123456789abcdef", "OPEN deck"])
     expect becomes_true(5s, () => column(send("later", "CHANNELS"), "summaries") == "current")
     expect damage_seen_by("later") == "2"
+  })
+}
+
+// A rewrite would end the snapshots of long counts, and costs more as the history grows.
+test "the store isn't rewritten just because time has passed" {
+  with_server(() => {
+    sign_in("ann")
+    accept("ann", ["LOAD untouched 0 1"])
+    wait(1h)
+    accept("ann", ["LOAD deck 0 1"])
+    writes = count_writes_containing("untouched")
+    wait(48h)
+    expect count_writes_containing("untouched") == writes
   })
 }
 
