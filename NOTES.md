@@ -26,6 +26,7 @@
 - Of two equal readings the later counts as higher. So a flat peak is at its last tick and a flat valley at its first, and a cycle that only just closes may be listed as two halves, with the same totals.
 - Events are ranked by damage, then by range, and then earliest first. A cycle that does no damage isn't an event.
 - A COUNT is refused if it finds over a million turning points in a row unmatched at the end of a block, which takes a swing that grows or shrinks for that long.
+- A result shows the readings of one moment. If the store compacts itself during a long COUNT, as it does a minute after starting, the count begins again, once. A COUNT runs to its end even if its client has left.
 - After a commit, CHANNELS says `summaries=refreshing` until the summaries have caught up. Counts are slower meanwhile, but the same.
 - A first line that doesn't sign in closes the connection. After that a mistyped command, an overlong line or a request that runs out of memory doesn't, so that it can't cost a draft.
 - Nothing that was loaded can be deleted. A wrong load can only be masked, or loaded again under another channel's name.

@@ -1,5 +1,5 @@
 #!/usr/bin/env python3
-"""Keeps the built server counting for about two minutes, while readings go on being loaded.
+"""Keeps the built server counting for a few minutes, while readings go on being loaded.
 
 That takes in the store's first compaction, about a minute after it starts, which ends the snapshots
 that are still being read. The gate doesn't run this. After `stet build`:
@@ -52,11 +52,21 @@ def check_long_counts():
     assert all(count.result() == alone for count in counts)
 
 
+def check_a_shutdown_in_the_middle(server):
+    with concurrent.futures.ThreadPoolExecutor(10) as pool:
+        for _ in range(10):
+            pool.submit(count_under_a_drift)  # These are cut short.
+        time.sleep(1)
+        server.terminate()
+        assert server.wait(6) == 0, "the server didn't stop cleanly"
+
+
 with tempfile.TemporaryDirectory() as folder:
     os.chdir(folder)
     server = start_server()
     try:
         check_long_counts()
+        check_a_shutdown_in_the_middle(server)
     finally:
         server.kill()
         server.wait()

@@ -1,5 +1,7 @@
 // Carries out each request. A write gets its reply only once it's on disk, and a read sees only
 // what's on disk.
+import error
+import tasks
 import server/marks
 import server/saved_state
 import server/store
@@ -73,5 +75,10 @@ fn edit_session(edit session: Session, make_edit: fn(edit Session) fails Rejecti
 
 // Runs a query on one snapshot of the store, while other connections carry on.
 fn ask(query: pure fn(State) -> Text fails Rejection allowing marks.Rows) -> Text {
-  store.read_state(database.state(), state => query(state))
+  store.read_state(database.state(), state => query(state)) catch error.Error(failure) {
+    if failure.status != 503 or tasks.is_canceled() { fail failure }
+
+    // A compaction ends the snapshots of long queries. They're rare, so one more try is enough.
+    store.read_state(database.state(), state => query(state))
+  }
 }

@@ -46,10 +46,21 @@ test "a query gets its usual reply, even if the store ends its snapshot" {
         _ = send(edit session, line)
       }
 
+      snapshot = ended_snapshot()
       usual = send(edit session, query)
-      with Stale = Waiting { snapshot: ended_snapshot() } {
+      with Stale = Waiting { snapshot } {
         with saved_state.Store = StaleAtFirst {} { expect send(edit session, query) == usual }
       }
     })
+  }
+}
+
+test "a query whose rows can never be read gives up" {
+  var opened = saved_state_disk.open_in(database, "data")
+  opened.fail_reads("deck")
+  with saved_state.Store = edit opened {
+    var session = Session("ann")
+    session.switch_to(View { channel: "deck" })
+    expect send(edit session, "READ 0 9") fails error.Error { status: 503, .. }
   }
 }

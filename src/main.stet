@@ -20,6 +20,9 @@ data Options is cli.Cli {
   data: cli.File?,      // the folder that holds the history (data by default)
 }
 
+// Nothing is ever deleted, so the store needn't rewrite itself three times a day to erase it.
+const store_options: saved_state.Options = saved_state.Options { erase_within: forever }
+
 fn serve(address: net.Address, tokens: config.Tokens) {
   has_listened = listener.serve(
     address.host,
@@ -38,7 +41,7 @@ fn main() {
   options = cli.read<Options>("fatigue")
   tokens = config.tokens_from_env("TOKENS")
   data: Path = options.data?.path() else "data"
-  with saved_state.Store = saved_state_disk.open_in(database, data, saved_state.Options {}) {
+  with saved_state.Store = saved_state_disk.open_in(database, data, store_options) {
     database.upkeep().run(() => serve(options.listen, tokens))
   }
 }
