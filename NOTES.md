@@ -3,6 +3,7 @@
 ## Open questions about the spec
 - **Is a masked reading a gap?** Here it is, since nobody knows what the bridge did at that tick. So a mask in the middle of a load cycle breaks it into half cycles, which may do less damage than the whole one. Joining the readings on either side would keep that cycle, but could invent one.
 - **What becomes of turning points that are never matched?** At a gap, and at each end of the period, they count as half cycles, as in ASTM E1049. So the counts of two adjoining periods needn't add up to the count of both together.
+- **Is a swing that returns exactly to where it began one event, or two?** Here the later of two equal readings counts as higher, so it depends on the direction. In `1000 0 900 0` the 900 is two half cycles, each ranked below the half cycle of 1000. In `-1000 0 -900 0` it's one whole cycle, and ranks first, as ASTM E1049 has it in both. Totals are the same either way, but a record with a steady baseline has many such ties. Joining those halves would change the events that old revisions give.
 - **What if two engineers correct the same channel at once?** The second to commit is refused, and has to move their draft onto the new revision first. Nothing is published on top of corrections that its author never had in force.
 - **Does damage depend on a cycle's mean strain?** Here it depends on the range alone, and can't fall as the range grows.
 
@@ -23,7 +24,7 @@
 - A drift is rounded to the nearest integer, and upward from a half. One that covers a single tick subtracts `first`.
 - Only a published mask or drift can be retracted, and only once. A retraction counts toward the limit on corrections.
 - A half cycle does half the damage of a whole one. A swing whose range is 0 isn't counted.
-- Of two equal readings the later counts as higher. So a flat peak is at its last tick and a flat valley at its first, and a cycle that only just closes may be listed as two halves, with the same totals.
+- Of two equal readings the later counts as higher. So a flat peak is at its last tick and a flat valley at its first.
 - Events are ranked by damage, then by range, and then earliest first. A cycle that does no damage isn't an event.
 - A COUNT is refused if it finds over a million turning points in a row unmatched at the end of a block, which takes a swing that grows or shrinks for that long.
 - A result shows the readings of one moment. If the store compacts itself during a long COUNT, as it does a minute after starting, the count begins again, once. A COUNT runs to its end even if its client has left.

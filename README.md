@@ -83,7 +83,7 @@ The limits are 1 MiB a line, 100 events a COUNT, 100,000 ticks a READ, 4,096 row
 **Also checked as the server runs:** a write isn't saved if it changes a raw reading, a revision, a damage table or the size of a block, or adds a revision out of turn. Nor is it if it leaves a block or a summary without the other, or the two disagree on how many readings there are. Drifts that overlap are never applied.
 
 **Only tested:**
-- That one pass is rainflow counting as ASTM E1049 defines it. It's compared with plain versions of that standard's method, over generated records and over 2 million readings in the built server.
+- That one pass gives as many cycles of each range as ASTM E1049 does. It's compared with plain versions of that standard's method, over generated records and over 2 million readings in the built server. The events are the standard's too where no two readings are equal. Elsewhere one may be a whole cycle here and two halves there, or the other way round.
 - Parsing, signing in, multiplying a row's cycles by its damage and adding those up, and the text of each reply, including the names of a result's corrections and table.
 - How READ finds its blocks, what CHANNELS and HISTORY list, and how OPEN, REBASE and the draft's commands change a session.
 - That no reply depends on another session's draft. Three sessions make generated requests, through power losses, and each whole reply is compared with that of a plain model in which drafts are private.

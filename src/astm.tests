@@ -1,19 +1,28 @@
 // A plain model of rainflow counting, for other tests to compare with. It follows the words of ASTM
 // E1049, section 5.4.4, which is a different method from the server's.
 
-// Returns the range of each half cycle, in rising order. A whole cycle is listed twice.
-pub fn half_cycle_ranges(record: [Int?]) -> List<Int> {
-  var ranges = List<Int>(), run = List<Int>()
+// A cycle, by the values of its two turning points.
+pub data Swing { from: Int, to: Int, is_whole: Bool }
+
+pub fn swings(record: [Int?]) -> List<Swing> {
+  var found = List<Swing>(), run = List<Int>()
   for reading in record {
     if reading is some(value) {
       run.push(value)
     } else {
-      ranges.append(count_run(run))
+      found.append(count_run(run))
       run.clear()
     }
   }
 
-  (ranges + count_run(run)).sorted()
+  found + count_run(run)
+}
+
+// Returns the range of each half cycle, in rising order. A whole cycle is listed twice.
+pub fn half_cycle_ranges(record: [Int?]) -> List<Int> {
+  swings(record)
+    .flat_map(it => List.filled(if it.is_whole { 2 } else { 1 }, (it.to - it.from).abs()))
+    .sorted()
 }
 
 fn peaks_and_valleys(run: [Int]) -> List<Int> {
@@ -27,8 +36,8 @@ fn peaks_and_valleys(run: [Int]) -> List<Int> {
   turns
 }
 
-fn count_run(run: [Int]) -> List<Int> {
-  var ranges = List<Int>(), points = List<Int>()
+fn count_run(run: [Int]) -> List<Swing> {
+  var found = List<Swing>(), points = List<Int>()
   for point in peaks_and_valleys(run) {
     points.push(point)
     while points.size >= 3 {
@@ -37,18 +46,20 @@ fn count_run(run: [Int]) -> List<Int> {
       y = (points[n - 2] - points[n - 3]).abs()
       if x < y { break }
       if n == 3 {  // Range Y contains the starting point.
-        ranges.push(y)
+        found.push(Swing { from: points[0], to: points[1], is_whole: false })
         _ = points.remove(0)
       } else {
-        ranges.extend([y, y])
+        found.push(Swing { from: points[n - 3], to: points[n - 2], is_whole: true })
         points.remove_range(n - 3, n - 1)
       }
     }
   }
 
-  for i in 1..points.size { ranges.push((points[i] - points[i - 1]).abs()) }
+  for i in 1..points.size {
+    found.push(Swing { from: points[i - 1], to: points[i], is_whole: false })
+  }
 
-  ranges
+  found
 }
 
 // This is the standard's own example.

@@ -85,3 +85,21 @@ test "long records are counted as the standard says" (seed: u64) {
 
   check_record(record, 1 + rng.below(90))
 }
+
+// The totals above can't tell one whole cycle from two halves, or which points were paired.
+test "where no two readings are equal, each cycle is just the one that the standard finds" (
+  seed: u64,
+) {
+  var rng = random.new(seed), levels = List.filled_by(200, level => level)
+  rng.shuffle(edit levels)
+  record: List<Int?> = levels.map(level => if rng.below(60) == 0 { none } else { level })
+  found = count_in_blocks(record, 1 + rng.below(50))
+    .map(it => astm.Swing { from: it.from.value, to: it.to.value, is_whole: it.is_whole })
+  expect found.sorted_by(it => it.from) == astm.swings(record).sorted_by(it => it.from)
+}
+
+// NOTES.md asks the owner about this. The standard finds a whole cycle in both.
+test "a swing that returns exactly to its start is whole from a peak, but not from a valley" {
+  expect count_at_once([-1_000, 0, -900, 0]).map(cycle => cycle.is_whole) == [false, true]
+  expect count_at_once([1_000, 0, 900, 0]).map(cycle => cycle.is_whole) == [false, false, false]
+}
