@@ -69,7 +69,7 @@ The limits are 1 MiB a line, 100 events a COUNT, 100,000 ticks a READ, 4,096 row
 - **Counts.** The report behind a COUNT has the cycles in each row, the most damaging events in order, and the `readings` and `masked` totals of one pass over the period's corrected readings. That holds wherever blocks begin and end, whichever are missing, and whichever summaries are out of date. It's only refused if one pass would have over a million turning points and gaps unmatched.
 - **Gaps.** Both ends of each of those cycles are corrected readings of the period, and no tick between them is masked or lacks a reading.
 - **Corrections.** Those readings are the raw ones after the commits up to the session's revision and then its draft, leaving out whatever is retracted. A masked reading is a gap, and any other has its drift subtracted. A drift is the straight line from `first` to `last`, rounded to the nearest integer and upward from a half.
-- **Loads.** A load that succeeds stores just what it was given. One is only refused if it contradicts a reading, or the server has its limit of channels.
+- **Loads.** A load that succeeds stores just what it was given. One is only refused if it contradicts a reading, or is for a new channel when the server has its limit of them. Saving a table, committing and refreshing summaries never add a reading, and a load adds no revision or table.
 - **Commits.** A commit publishes the whole draft as the next revision, and alters no earlier one. It's refused exactly when the draft is empty or behind, the channel would have too many corrections, a retraction is invalid or two drifts overlap.
 - **Every write,** including any that's added later, leaves the raw readings, revisions and damage tables that it found unchanged, and adds a revision only after its channel's latest. It leaves each block with a summary that's true to its readings.
 - **Drafts.** Only a COMMIT saves anything from a session, and a request that's refused leaves the session as it was. The compiler checks that a connection's code reaches no shared state but the store, the sign-in throttle and the log.

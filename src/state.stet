@@ -145,6 +145,8 @@ pub fn State.damage_table(self, name: Str) -> DamageTable {
 
 // Saving the same table again does nothing, so a client can safely retry.
 pub fn State.save_table(edit self, name: Str, table: DamageTable) {
+  claim identical(self, State { ..old self, tables: @tables })
+
   if @tables.get(name) is some(saved) {
     if saved != table { fail Rejection.exists }
     return
@@ -247,10 +249,13 @@ pub fn State.load(edit self, name: Str, start: Tick, values: [Reading]) -> Int {
   // or there's no room for its channel.
   claim if (old self).is_valid() and succeeds { @has_loaded(old self, name, start, values) }
   claim if (old self).is_valid() and fails {
-    (old @channels).size() >= max_channels or any i, value in values {
-      (old self).reading_at(name, start + i) is some(raw) and raw != value
-    }
+    ((old @channels).row(name) is none and (old @channels).size() >= max_channels)
+      or any i, value in values {
+        (old self).reading_at(name, start + i) is some(raw) and raw != value
+      }
   }
+
+  claim identical(@commits, old @commits) and identical(@tables, old @tables)
 
   period = Period { from: start, to: start + values.size }
   if not @channels.has(name) and @channels.size() >= max_channels { fail Rejection.quota }
@@ -355,6 +360,9 @@ pub fn State.publish(edit self, channel: Str, base: Int, commit: Commit) -> Int 
       and drafted.size <= max_corrections
       and corrections.is_consistent(drafted))
 
+  // The rules let any write add a reading, which would fill a gap with what nobody measured.
+  claim identical(self, State { ..old self, commits: @commits, stale: @stale })
+
   if commit.corrections.is_empty() { fail Rejection.no_draft }
   if base != @latest_revision(channel) { fail Rejection.behind }
 
@@ -377,6 +385,7 @@ pub fn State.has_stale_summaries(self) -> Bool { @stale.size() > 0 }
 // Makes up to `limit` summaries match their channel's latest revision.
 pub fn State.refresh_summaries(edit self, limit: Int) {
   claim if (old self).is_valid() { @is_valid() }
+  claim identical(self, State { ..old self, summaries: @summaries, stale: @stale })
 
   [(channel, stale)] = @stale.all().limit(1).to_list()[..] else return
   plan = @latest_plan(channel)
