@@ -76,7 +76,7 @@ The limits are 1 MiB a line, 100 events a COUNT, 100,000 ticks a READ, 4,096 row
 
 **Where the proofs stop:**
 - They begin at a parsed request, and end before its reply is written as text. They cover calls that return, and not a panic or running out of memory.
-- Those of counts and loads take the saved blocks and summaries to be right. That's proved of a new server and kept by every write, but nothing checks it of the files that a server starts with.
+- Those of counts and loads take the saved blocks and summaries to be right. That's proved of a new server and kept by every write, but it isn't checked of the files that a server starts with. The store refuses to read a damaged file, and a test notices if a new build would summarize one sample block differently.
 - They take the store's word for how its tables behave, and say nothing of crashes or of how long a reply takes.
 - The one pass of the proofs shares with the code its tests for a turning point and for an enclosed cycle.
 
