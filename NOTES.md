@@ -6,6 +6,9 @@
 - **Is a swing that returns exactly to where it began one event, or two?** Here the later of two equal readings counts as higher, so it depends on the direction. In `1000 0 900 0` the 900 is two half cycles, each ranked below the half cycle of 1000. In `-1000 0 -900 0` it's one whole cycle, and ranks first, as ASTM E1049 has it in both. Totals are the same either way, but a record with a steady baseline has many such ties. Joining those halves would change the events that old revisions give.
 - **What if two engineers correct the same channel at once?** The second to commit is refused, and has to move their draft onto the new revision first. Nothing is published on top of corrections that its author never had in force.
 - **Does damage depend on a cycle's mean strain?** Here it depends on the range alone, and can't fall as the range grows.
+- **Should a draft outlive its connection?** Here it's lost with a dropped link or a restart, unless the client kept what DRAFT lists. Saving drafts would mean naming them, and keeping them private in the store.
+- **Are 100,000 corrections enough for a channel's whole life?** Here a retraction counts toward that, so at the limit a wrong mask can't be canceled. A higher limit would slow each load and count, which go through them all.
+- **Does "any period" include a swing that grows or shrinks for a million turns?** Here such a COUNT is refused, to bound its memory. A real gauge is unlikely to give one.
 
 ## Rules that must always hold
 1. The counts for a period are exactly those of one pass over its corrected readings, wherever the blocks begin and end.

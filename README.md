@@ -87,4 +87,5 @@ The limits are 1 MiB a line, 100 events a COUNT, 100,000 ticks a READ, 4,096 row
 - Parsing, signing in, multiplying a row's cycles by its damage and adding those up, and the text of each reply, including the names of a result's corrections and table.
 - How READ finds its blocks, what CHANNELS and HISTORY list, and how OPEN, REBASE and the draft's commands change a session.
 - That no reply depends on another session's draft. Three sessions make generated requests, through power losses, and each whole reply is compared with that of a plain model in which drafts are private.
+- That a draft outlives an overlong line or a request that runs out of memory, and that a query outlives the store's compaction. slow/long_counts.py tries the last on the built server, and isn't part of the gate.
 - That a refused write saves nothing, that a refresh catches up, that only one of two racing commits succeeds, and that confirmed writes survive crashes, power loss and a full disk.

@@ -317,6 +317,17 @@ test "a draft can be undone or discarded, but isn't lost by opening a channel" {
   })
 }
 
+test "a draft outlasts a working day's silence, but no longer" {
+  with_server(() => {
+    open_spiky_record()
+    accept("ann", ["MASK 3 4"])
+    wait(7h + 50m)
+    expect column(send("ann", "DRAFT"), "draft") == "1"
+    wait(8h + 10m)
+    expect write_bytes("ann", "", 1s).is_closed()
+  })
+}
+
 test "a load that's too long doesn't cost the draft" {
   with_server(() => {
     open_spiky_record()
