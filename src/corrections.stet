@@ -1,5 +1,6 @@
 // Corrections, which say how to read a record. They never touch its raw readings.
 import ./blocks { Reading }
+import ./despikes { Despike, max_reach }
 import ./period { Period, Tick }
 import ./rejection { Rejection }
 
@@ -44,15 +45,16 @@ pub spec fn Drift.line_at(self, tick: Tick) -> Int {
 }
 
 // A channel's corrections are numbered from 1, in the order that they were published. A retraction
-// cancels an earlier mask or drift.
-pub type Correction = mask(Period) | drift(Drift) | retract(number: Int)
+// cancels an earlier mask, drift or despike.
+pub type Correction = mask(Period) | drift(Drift) | despike(Despike) | retract(number: Int)
 
-// Returns the ticks that this affects. `log` has the corrections that came before it.
+// Returns the ticks that this covers. `log` has the corrections that came before it.
 pub fn Correction.period(self, log: [Correction]) -> Period {
   target = if self is :retract(number) { log[number - 1] } else { self }
   match target {
     :mask(period) => period
     :drift(drift) => drift.period
+    :despike(despike) => despike.period
     :retract(_) => panic("check_log lets no retraction be retracted")
   }
 }
@@ -61,6 +63,8 @@ pub fn Correction.text(self) -> Text {
   match self {
     :mask(period) => "kind=mask {period.text()}"
     :drift(drift) => "kind=drift {drift.period.text()} first={drift.first} last={drift.last}"
+    :despike(Despike { period, threshold, reach }) =>
+      "kind=despike {period.text()} threshold={threshold} reach={reach}"
     :retract(number) => "kind=retract target={number}"
   }
 }
@@ -84,7 +88,11 @@ spec fn drifts_in(log: [Correction]) -> [Drift] {
   log.filter_map(it => if it is :drift(drift) { drift } else { none })
 }
 
-// What corrections do to the reading at one tick.
+spec fn despikes_in(log: [Correction]) -> [Despike] {
+  log.filter_map(it => if it is :despike(despike) { despike } else { none })
+}
+
+// What masks and drifts do to the reading at one tick.
 pub spec type Effect = masked | subtract(Int)
 
 // A mask hides a reading, whatever drift covers it too.
@@ -104,7 +112,13 @@ pub spec fn effect_at(log: [Correction], tick: Tick) -> Effect {
   effect_of(masks_in(standing(log)), drifts_in(standing(log)), tick)
 }
 
-// Each retraction cancels an earlier mask or drift, which no other one has canceled.
+pub spec fn despike_at(log: [Correction], tick: Tick) -> Despike? {
+  opaque
+
+  despikes_in(standing(log)).first_where(despike => despike.period.has(tick))
+}
+
+// Each retraction cancels an earlier correction of another kind, which no other one has canceled.
 spec fn has_valid_retractions(log: [Correction]) -> Bool {
   every at, correction in log {
     if correction is :retract(number) {
@@ -115,16 +129,18 @@ spec fn has_valid_retractions(log: [Correction]) -> Bool {
   }
 }
 
-spec fn never_overlap(drifts: [Drift]) -> Bool {
-  every j in 0..drifts.size {
-    every i in 0..j { not drifts[i].period.overlaps(drifts[j].period) }
+spec fn never_overlap(periods: [Period]) -> Bool {
+  every j in 0..periods.size {
+    every i in 0..j { not periods[i].overlaps(periods[j]) }
   }
 }
 
 pub spec fn is_consistent(log: [Correction]) -> Bool {
   opaque
 
-  has_valid_retractions(log) and never_overlap(drifts_in(standing(log)))
+  has_valid_retractions(log)
+    and never_overlap(drifts_in(standing(log)).map(drift => drift.period))
+    and never_overlap(despikes_in(standing(log)).map(despike => despike.period))
 }
 
 // ## Checking a log
@@ -139,20 +155,25 @@ pub fn check_log(log: [Correction]) {
     invariant every number: Int { retracted.has(number) == is_retracted(log[..at], number) }
 
     :retract(number) = correction else continue
-    if not (log[..at].get(number - 1) is some(:mask(_) | :drift(_)) and retracted.add(number)) {
+    if not (log[..at].get(number - 1) is some(:mask(_) | :drift(_) | :despike(_))
+        and retracted.add(number)) {
       fail Rejection.not_in_force
     }
   }
 
   // Two engineers who notice the same drift mustn't both subtract it.
-  if have_overlap(sorted_drifts(in_force(log))) { fail Rejection.overlap }
+  kept = in_force(log)
+  if have_overlap(sorted_drifts(kept), sorted_despikes(kept)) { fail Rejection.overlap }
 }
 
-// The drifts have to be sorted by their first ticks.
-fn have_overlap(drifts: [Drift]) -> Bool {
-  claim result == not are_apart(drifts.map(drift => drift.period))
+// Whether two drifts overlap, or two despikes do. Each list has to be sorted by its first ticks.
+fn have_overlap(drifts: [Drift], despikes: [Despike]) -> Bool {
+  claim result
+    == not (are_apart(drifts.map(drift => drift.period))
+      and are_apart(despikes.map(despike => despike.period)))
 
   any i in 1..drifts.size { drifts[i].period.from < drifts[i - 1].period.to }
+    or any i in 1..despikes.size { despikes[i].period.from < despikes[i - 1].period.to }
 }
 
 fn in_force(log: [Correction]) -> List<Correction> {
@@ -172,21 +193,34 @@ fn in_force(log: [Correction]) -> List<Correction> {
 
 fn sorted_drifts(log: [Correction]) -> List<Drift> {
   claim is_permutation(result, drifts_in(log))
-  claim never_overlap(drifts_in(log)) == are_apart(result.map(drift => drift.period))
+  claim never_overlap(drifts_in(log).map(drift => drift.period))
+    == are_apart(result.map(drift => drift.period))
 
   log
     .filter_map(it => if it is :drift(drift) { drift } else { none })
     .sorted_by(drift => drift.period.from)
 }
 
+fn sorted_despikes(log: [Correction]) -> List<Despike> {
+  claim is_permutation(result, despikes_in(log))
+  claim never_overlap(despikes_in(log).map(despike => despike.period))
+    == are_apart(result.map(despike => despike.period))
+
+  log
+    .filter_map(it => if it is :despike(despike) { despike } else { none })
+    .sorted_by(despike => despike.period.from)
+}
+
 // ## Plans
 
 // The effect of a list of corrections.
-pub data Plan { masks: List<Period> = [], drifts: List<Drift> = [] }
+pub data Plan { masks: List<Period> = [], drifts: List<Drift> = [], despikes: List<Despike> = [] }
 
 // Each list is in order of time, and has no overlaps.
 pub spec fn Plan.is_in_order(self) -> Bool {
-  are_apart(@masks) and are_apart(@drifts.map(drift => drift.period))
+  are_apart(@masks)
+    and are_apart(@drifts.map(drift => drift.period))
+    and are_apart(@despikes.map(despike => despike.period))
 }
 
 spec fn are_apart(periods: [Period]) -> Bool {
@@ -203,16 +237,24 @@ pub spec fn Plan.effect_at(self, tick: Tick) -> Effect {
   effect_of(@masks, @drifts, tick)
 }
 
+pub spec fn Plan.despike_at(self, tick: Tick) -> Despike? {
+  opaque
+
+  @despikes.first_where(despike => despike.period.has(tick))
+}
+
 // The log must have passed `check_log`.
 pub fn Plan.of(log: [Correction]) -> Plan {
   claim every tick: Tick { result.effect_at(tick) == effect_at(log, tick) }
+  claim every tick: Tick { result.despike_at(tick) == despike_at(log, tick) }
   claim result.is_in_order()
 
   kept = in_force(log)
   masks = kept.filter_map(it => if it is :mask(period) { period } else { none })
   drifts = sorted_drifts(kept)
-  if have_overlap(drifts) { panic("check_log lets no drifts overlap") }
-  Plan { masks: merged(masks), drifts }
+  despikes = sorted_despikes(kept)
+  if have_overlap(drifts, despikes) { panic("check_log lets no drifts or despikes overlap") }
+  Plan { masks: merged(masks), drifts, despikes }
 }
 
 fn merged(periods: [Period]) -> List<Period> {
@@ -240,7 +282,26 @@ fn merged(periods: [Period]) -> List<Period> {
   apart
 }
 
-// Returns the part that affects a period. Masks are cut to fit it, so that one which grows
+// Returns the ticks that a period's corrected readings may depend on.
+pub fn Plan.context_of(self, period: Period) -> Period {
+  if @despikes.is_empty() { period } else { period.widened(max_reach) }
+}
+
+// Returns the part that affects a period. Under a despike, that takes in the masks and drifts that
+// are just outside it.
+pub fn Plan.affecting(self, period: Period) -> Plan {
+  proved require @is_in_order()
+  claim result.is_in_order()
+  claim every tick in period.from..period.to { result.despike_at(tick) == @despike_at(tick) }
+  claim every tick: Tick {
+    if result.context_of(period).has(tick) { result.effect_at(tick) == @effect_at(tick) }
+  }
+
+  despiking = Plan { despikes: copy overlapping(@despikes, period, despike => despike.period) }
+  Plan { ..@within(despiking.context_of(period)), despikes: despiking.despikes }
+}
+
+// Returns just the masks and drifts of a period. Masks are cut to fit it, so that one which grows
 // elsewhere gives the same answer.
 pub fn Plan.within(self, period: Period) -> Plan {
   proved require @is_in_order()
@@ -252,6 +313,7 @@ pub fn Plan.within(self, period: Period) -> Plan {
   Plan {
     masks: overlapping(@masks, period, mask => mask).map(mask => mask.shared_with(period)),
     drifts: copy overlapping(@drifts, period, drift => drift.period),
+    despikes: [],
   }
 }
 

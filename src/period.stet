@@ -24,4 +24,9 @@ pub fn Period.joined_with(self, other: Period) -> Period {
   Period { from: min(@from, other.from), to: max(@to, other.to) }
 }
 
+// Takes in this many more ticks on each side, as far as there are any.
+pub fn Period.widened(self, margin: Size) -> Period {
+  Period { from: max(@from - margin, 0), to: min(@to + margin, max_tick) }
+}
+
 pub fn Period.text(self) -> Text { "from={@from} to={@to}" }

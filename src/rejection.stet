@@ -13,13 +13,13 @@ pub table Rejection | message: Str {
   no_channel        | "there's no such channel"
   not_open          | "OPEN a channel first"
   differs           | "one of those ticks already has a different reading"
-  overlap           | "a drift correction already covers some of those ticks"
+  overlap           | "a correction of that kind already covers some of those ticks"
   unsaved           | "COMMIT or DISCARD your draft first"
   no_draft          | "your draft is empty"
   no_revision       | "there's no such revision"
   bad_note          | "a note is at most 200 bytes of printable text"
   behind            | "the channel has a newer revision, so REBASE and check your results first"
-  not_in_force      | "no published mask or drift with that number is in force"
+  not_in_force      | "no published mask, drift or despike with that number is in force"
   unmatched         | "over 1000000 turning points in a row are unmatched, so count a shorter period"
   quota             | "that would go over one of the server's quotas"
   busy              | "try again later"

@@ -101,7 +101,7 @@ fn corrected(raw: [Int?], log: [Correction]) -> List<Int?> {
     for tick in 0..record.size {
       value = record[tick] else continue
       match correction {
-        :retract(_) => {}
+        :despike(_) | :retract(_) => {}
         :mask(period) => if period.from <= tick < period.to { record[tick] = none }
         :drift(Drift { period, first, last }) => if period.from <= tick < period.to {
           climb = F64((Int(last) - first) * (tick - period.from))
