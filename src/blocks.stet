@@ -16,6 +16,10 @@ pub fn Block.span(self) -> Period { Period { from: @start, to: @start + @reading
 // A tick outside the block has none.
 pub spec fn Block.reading_at(self, tick: Int) -> Reading? { try @readings.get(tick - @start) }
 
+pub fn Block.readings_for(self, part: Period) -> [Reading?] {
+  @readings[part.from - @start..part.to - @start]
+}
+
 // Stores readings from this offset on, and returns how many of them are new. Loading the same
 // reading again does nothing, so a client can safely retry.
 pub fn Block.fill(edit self, offset: Size, values: [Reading]) -> Int {

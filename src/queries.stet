@@ -3,7 +3,6 @@ import ./period { Period }
 import ./report { Event, EventLimit, Report }
 import ./session { View }
 import ./state { State }
-import ./stretch { Stretch }
 
 pub fn list_tables(state: State) -> Text {
   state.tables.all().map(row => "table name={row.key()}\n").join("") + "OK"
@@ -27,7 +26,7 @@ pub fn list_readings(state: State, view: View, period: Period) -> Text {
   for row in state.blocks_in(view.channel, period) {
     block = row.value()
     part = block.span().shared_with(period)
-    for at, sample in Stretch.of(block, part, plan).samples {
+    for at, sample in state.stretch(view.channel, part, plan).samples {
       tick = part.from + at
       raw = block.readings[tick - block.start] else continue
       corrected = if sample is some(point) { "{point.value}" } else { "masked" }

@@ -35,6 +35,7 @@ pub type Report {
   event_limit: EventLimit,
   pub readonly readings: Int = 0,
   pub readonly masked: Int = 0,
+  pub readonly repaired: Int = 0,
   pub readonly half_cycles: List<Int>,  // for each of the table's bins
   pub readonly events: List<Event> = [],
   record: ProofOnly<List<Sample>> = proof_only([]),  // the samples so far
@@ -246,14 +247,14 @@ fn Report.add_block(
       and @readings == old @readings + state.readings_in(view.channel, part.from, part.to)
   }
 
-  if part == span and summary.plan == plan.within(span) {
+  if part == span and summary.plan == plan.affecting(span) {
     proof if is_sound {
       state.summary_is_true(view.channel, view.named(state), span, summary)
     }
 
     @add_summary(edit counter, summary, proof_only(record_of(state, view, span.from, span.to)))
   } else {
-    stretch = Stretch.of(state.block(view.channel, span), part, plan)
+    stretch = state.stretch(view.channel, part, plan)
     prove if is_sound {
       stretch.samples == record_of(state, view, part.from, part.to)
     }
@@ -297,6 +298,7 @@ fn Report.add_summary(
 
   @readings += summary.readings
   @masked += summary.masked
+  @repaired += summary.repaired
   @add_completed(summary, proof_only(completed_in(samples)))
   settled = counter.feed(summary.unmatched)
   proof if is_sound {
@@ -316,6 +318,7 @@ fn Report.add_stretch(edit self, edit counter: Counter, stretch: Stretch) {
   summary = rainflow.summarize(stretch.samples)
   @readings += stretch.readings
   @masked += stretch.masked
+  @repaired += stretch.repairs.size
   @add_cycles(summary.cycles)
   settled = counter.feed(summary.unmatched)
   proof if is_sound {

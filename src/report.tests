@@ -3,6 +3,7 @@ import ./astm
 import ./blocks { Reading }
 import ./corrections { Correction, Drift, Plan }
 import ./damage { Row }
+import ./despikes { Despike }
 import ./rainflow { Point }
 import ./state { Commit }
 
@@ -67,9 +68,14 @@ fn random_period(size: Int, edit rng: random.Rng) -> Period {
 
 fn random_correction(size: Int, edit rng: random.Rng) -> Correction {
   from = rng.below(size)
-  match rng.below(3) {
+  match rng.below(4) {
     0 => :mask(Period { from, to: from + 1 + rng.below(12) })
     1 => :retract(1 + rng.below(4))
+    2 => :despike(Despike {
+      period: random_period(size, edit rng),
+      threshold: 1 + rng.below(8),
+      reach: 1 + rng.below(if rng.below(4) == 0 { 50 } else { 4 }),
+    })
     else => :drift(Drift {
       period: Period { from, to: from + 1 + rng.below(size / 2) },
       first: i32(rng.below(21) - 10),
@@ -93,8 +99,8 @@ fn random_corrections(size: Int, edit rng: random.Rng) -> List<Correction> {
   log
 }
 
-// Applies each correction that's in force to the whole record, in the order given.
-fn corrected(raw: [Int?], log: [Correction]) -> List<Int?> {
+// Applies each mask and drift that's in force to the whole record, in the order given.
+fn adjusted(raw: [Int?], log: [Correction]) -> List<Int?> {
   var record = copy raw
   for at, correction in log {
     if log.has(:retract(at + 1)) { continue }
@@ -115,6 +121,29 @@ fn corrected(raw: [Int?], log: [Correction]) -> List<Int?> {
   record
 }
 
+// Sorts the window of each reading that a despike covers.
+fn plain_repairs(raw: [Int?], log: [Correction], period: Period) -> List<Point> {
+  record = adjusted(raw, log)
+  var repairs = List<Point>()
+  for tick in period.from..period.to {
+    value = record[tick] else continue
+    for at, correction in log {
+      :despike(despike) = correction else continue
+      if log.has(:retract(at + 1)) or not (despike.period.from <= tick < despike.period.to) {
+        continue
+      }
+
+      window =
+        List.filled_by(2 * despike.reach + 1, i => record.get(tick - despike.reach + i) else none)
+      if window.has(none) { continue }
+      median = window.filter_map(it => it).sorted()[despike.reach]
+      if (value - median).abs() > despike.threshold { repairs.push(Point { tick, value: median }) }
+    }
+  }
+
+  repairs
+}
+
 // Ranks every cycle of one pass, with no blocks and no summaries.
 fn plain_events(record: [Int?], period: Period, limit: Int) -> List<Event> {
   var counter = Counter(), cycles = List<Cycle>(), events = List<Event>()
@@ -132,7 +161,11 @@ fn plain_events(record: [Int?], period: Period, limit: Int) -> List<Event> {
 }
 
 fn check_report(report: Report, raw: [Int?], log: [Correction], period: Period) {
-  record = corrected(raw, log)
+  var record = adjusted(raw, log)
+  repairs = plain_repairs(raw, log, period)
+  for point in repairs { record[point.tick] = point.value }
+
+  expect report.repaired == repairs.size
   expect report.readings == raw[period.from..period.to].count(reading => reading is not none)
   expect report.readings - report.masked
     == record[period.from..period.to].count(reading => reading is not none)
@@ -195,9 +228,51 @@ test "refreshing ends with every summary fit for the latest revision" (seed: u64
 
   period = Period { from: 0, to: 120 }
   for row in state.summaries_in("deck", period) {
-    expect row.value().plan == Plan.of(log).within(state.block_span(row.key().1))
+    expect row.value().plan == Plan.of(log).affecting(state.block_span(row.key().1))
   }
 
   view = View { channel: "deck", revision: log.size }
   check_report(Report.of(state, view, period, table, max_events), record, log, period)
+}
+
+fn publish(edit state: State, correction: Correction) {
+  commit = Commit { author: "ann", time: Moment.epoch(), note: "", corrections: [correction] }
+  _ = state.publish("deck", state.latest_revision("deck"), commit)
+}
+
+// The first block ends in a spike that's one reading short of a window, and has a current summary.
+fn with_a_spike_at_the_edge() -> State {
+  var state = State.with_block_size(4)
+  _ = state.load("deck", 0, [0, 0, 0, 9])
+  publish(edit state, :despike(Despike {
+    period: Period { from: 0, to: 8 },
+    threshold: 1,
+    reach: 1,
+  }))
+
+  state.refresh_summaries(9)
+  state
+}
+
+fn repaired_in_first_block(state: State, revision: Int) -> Int {
+  Report.of(state, View { channel: "deck", revision }, state.block_span(0), table, 0).repaired
+}
+
+test "a load completes a window for an older revision, whose summary hasn't been replaced yet" {
+  var state = with_a_spike_at_the_edge()
+  expect repaired_in_first_block(state, 1) == 0
+  publish(edit state, :retract(1))
+  _ = state.load("deck", 4, [0])
+  expect repaired_in_first_block(state, 1) == 1
+  expect repaired_in_first_block(state, 2) == 0
+}
+
+test "a mask in the next block undoes a repair, before a refresh and after it" {
+  var state = with_a_spike_at_the_edge()
+  _ = state.load("deck", 4, [0])
+  publish(edit state, :mask(Period { from: 4, to: 5 }))
+  expect repaired_in_first_block(state, 2) == 0
+  state.refresh_summaries(9)
+  expect state.summaries_in("deck", state.block_span(0)).map(row => row.value().repaired) == [0]
+  expect repaired_in_first_block(state, 1) == 1
 }

@@ -6,12 +6,13 @@ import server/rules
 import server/saved_state
 import server/store
 import ./blocks { Block, Reading }
-import ./corrections { Correction, effect_at, Plan }
+import ./corrections { Correction, despike_at, effect_at, Plan }
 import ./damage { DamageTable }
+import ./despikes { max_reach }
 import ./period { max_tick, Period, Tick }
-import ./rainflow { Sample }
+import ./rainflow { Point, Sample }
 import ./rejection { Rejection }
-import ./stretch { corrected_sample, corrected_samples, readings_in }
+import ./stretch { adjusted_sample, corrected_samples, readings_in, Stretch }
 import ./summaries { BlockSummary }
 
 const max_tables = 10_000
@@ -92,7 +93,7 @@ pub State is saved_state.Stored {
 }
 
 // **Saved summaries.** Each block is where a report looks for it, and has a summary that's true to
-// its readings. There are no other summaries.
+// its readings, and to any beside it that its despikes draw on. There are no other summaries.
 pub spec fn State.is_valid(self) -> Bool {
   @block_size > 0 and every key: BlockKey { @is_valid_at(key) }
 }
@@ -104,7 +105,18 @@ spec fn State.is_valid_at(self, key: BlockKey) -> Bool {
     and block.start % @block_size == 0
     and block.readings.size == min(@block_size, max_tick - block.start)
     and @summaries.row(key) is some(summary)
-    and summary.is_true_to(block)
+    and @bears_out(key.0, block.span(), summary)
+}
+
+spec fn State.bears_out(self, channel: Text, span: Period, summary: BlockSummary) -> Bool {
+  any excerpt: Block {
+    @agrees_with(channel, excerpt, summary.plan.context_of(span))
+      and summary.is_true_to(excerpt, span)
+  }
+}
+
+spec fn State.agrees_with(self, channel: Text, excerpt: Block, period: Period) -> Bool {
+  every tick in period.from..period.to { excerpt.reading_at(tick) == @reading_at(channel, tick) }
 }
 
 pub proof fn new_state_is_valid() { claim State {}.is_valid() }
@@ -169,9 +181,24 @@ pub spec fn State.readings_in(self, channel: Text, from: Tick, to: Tick) -> Int 
   range_list(from, to).count(tick => @reading_at(channel, tick) is not none)
 }
 
+// A reading as the masks and drifts leave it. Outside the range of ticks there's only a gap.
+pub spec fn State.adjusted_at(self, channel: Text, log: [Correction], tick: Int) -> Sample {
+  if not (0 <= tick < max_tick) { return none }
+  adjusted_sample(@reading_at(channel, tick), tick, effect_at(log, tick))
+}
+
+// What a despike changes that to, if anything.
+pub spec fn State.repair_at(self, channel: Text, log: [Correction], tick: Tick) -> Point? {
+  opaque
+
+  despike = try despike_at(log, tick)
+  ticks = range_list(tick - despike.reach, tick + despike.reach + 1)
+  despike.repair_of(ticks.map(other => @adjusted_at(channel, log, other)))
+}
+
 // What's counted at one tick, after these corrections.
 pub spec fn State.sample_at(self, channel: Text, log: [Correction], tick: Tick) -> Sample {
-  corrected_sample(@reading_at(channel, tick), tick, effect_at(log, tick))
+  @repair_at(channel, log, tick) else @adjusted_at(channel, log, tick)
 }
 
 pub spec fn State.block_start(self, tick: Tick) -> Tick {
@@ -227,6 +254,27 @@ pub fn State.block(self, channel: Str, span: Period) -> Block {
   @blocks.get((channel, span.from)) else Block.empty(span)
 }
 
+// Returns a period's readings, whichever blocks they're in.
+pub fn State.excerpt(self, channel: Str, period: Period) -> Block {
+  var readings = List<Reading?>(), tick = period.from
+  while tick < period.to {
+    span = @block_span(tick)
+    part = span.shared_with(period)
+    readings.extend(@block(channel, span).readings_for(part))
+    tick = part.to
+  }
+
+  Block { start: period.from, readings }
+}
+
+// Corrects part of a block.
+pub fn State.stretch(self, channel: Str, part: Period, plan: Plan) -> Stretch {
+  proved require plan.is_in_order()
+
+  local = plan.affecting(part)
+  Stretch.of(@excerpt(channel, local.context_of(part)), part, local)
+}
+
 // Whether these readings have been stored, and every other tick of every channel is as it was.
 spec fn State.has_loaded(self, before: State, name: Text, start: Tick, values: [Reading]) -> Bool {
   every channel: Text {
@@ -260,8 +308,8 @@ pub fn State.load(edit self, name: Str, start: Tick, values: [Reading]) -> Int {
   period = Period { from: start, to: start + values.size }
   if not @channels.has(name) and @channels.size() >= max_channels { fail Rejection.quota }
 
-  plan = @latest_plan(name)
   var added = 0, tick = start
+  var changed: Period? = none
   while tick < period.to {
     invariant start <= tick <= period.to
     invariant if (old self).is_valid() {
@@ -275,8 +323,8 @@ pub fn State.load(edit self, name: Str, start: Tick, values: [Reading]) -> Int {
     added_here = block.fill(tick - span.from, values[tick - start..end - start])
     spec filled = block
     if added_here > 0 {
-      @summaries.put((name, span.from), BlockSummary.of(block, plan))
       @blocks.put((name, span.from), block)
+      changed = Period { from: changed?.from else tick, to: end }
     }
 
     prove if (old self).is_valid() {
@@ -286,6 +334,8 @@ pub fn State.load(edit self, name: Str, start: Tick, values: [Reading]) -> Int {
     added += added_here
     tick = end
   }
+
+  if changed is some(loaded) { @summarize_load(name, loaded) }
 
   var channel = @channels.get(name) else Channel { span: period, readings: 0 }
   channel.span = channel.span.joined_with(period)
@@ -372,13 +422,43 @@ pub fn State.publish(edit self, channel: Str, base: Int, commit: Commit) -> Int 
   @commits.insert((channel, base + 1), commit)
 
   var stale = @stale.get(channel) else commit.corrections[0].period(log)
-  for correction in commit.corrections { stale = stale.joined_with(correction.period(log)) }
+  for correction in commit.corrections {
+    // A mask or a drift is also in the windows of the readings beside it.
+    stale = stale.joined_with(correction.period(log).widened(max_reach))
+  }
 
   @stale.put(channel, stale)
   base + 1
 }
 
 // ## Keeping summaries up to date
+
+fn State.summarize(edit self, channel: Str, span: Period, plan: Plan) {
+  proved require plan.is_in_order()
+
+  local = plan.affecting(span)
+  excerpt = @excerpt(channel, local.context_of(span))
+  @summaries.put((channel, span.from), BlockSummary.of(excerpt, span, local))
+}
+
+// Summarizes the blocks that were loaded, and any beside them whose windows may now be complete.
+fn State.summarize_load(edit self, channel: Str, loaded: Period) {
+  plan = @latest_plan(channel)
+  near = loaded.widened(max_reach)
+  var tick = near.from
+  while tick < near.to {
+    span = @block_span(tick)
+
+    // A summary's own plan decides, since one that's out of date still serves an older revision.
+    if span.overlaps(loaded)
+        or (@summaries.get((channel, span.from)) is some(summary)
+          and summary.plan.context_of(span).overlaps(loaded)) {
+      @summarize(channel, span, plan)
+    }
+
+    tick = span.to
+  }
+}
 
 pub fn State.has_stale_summaries(self) -> Bool { @stale.size() > 0 }
 
@@ -393,11 +473,7 @@ pub fn State.refresh_summaries(edit self, limit: Int) {
   var done_to = stale.from
   for (key, summary) in batch {
     span = @block_span(key.1)
-    if summary.plan != plan.within(span) {
-      block = @blocks.get(key) else panic("each summary has a block")
-      @summaries.put(key, BlockSummary.of(block, plan))
-    }
-
+    if summary.plan != plan.affecting(span) { @summarize(channel, span, plan) }
     done_to = span.to
   }
 

@@ -27,7 +27,7 @@ fn set_in_block(edit state: State, tick: Int, reading: Reading?) {
 fn set_reading(edit state: State, tick: Int, reading: Reading?) {
   set_in_block(edit state, tick, reading)
   block = state.block("deck", state.block_span(0))
-  state.summaries.put(("deck", 0), BlockSummary.of(block, Plan {}))
+  state.summaries.put(("deck", 0), BlockSummary.of(block, block.span(), Plan {}))
 }
 
 test "a raw reading can be added, but not changed or removed" {
@@ -40,7 +40,9 @@ test "a raw reading can be added, but not changed or removed" {
 test "a block can't be saved without its summary, nor a summary without its block" {
   block = Block { start: 4, readings: [1, 2, 3, 4] }
   expect not is_allowed(state => state.blocks.put(("deck", 4), block))
-  expect not is_allowed(state => state.summaries.put(("deck", 4), BlockSummary.of(block, Plan {})))
+  expect not is_allowed(
+    state => state.summaries.put(("deck", 4), BlockSummary.of(block, block.span(), Plan {}))
+  )
   expect not is_allowed(state => state.summaries.remove(("deck", 0)))
   expect not is_allowed(state => set_in_block(edit state, 2, 8))
   expect is_allowed(state => state.refresh_summaries(1))

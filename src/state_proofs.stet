@@ -36,7 +36,15 @@ pub proof fn State.summary_is_true(
   summary: BlockSummary,
 ) {
   require @is_valid() and @is_span(span) and @summary_at((channel, span.from)) == summary
-  require every tick in span.from..span.to { summary.plan.effect_at(tick) == effect_at(log, tick) }
+  require every tick in span.from..span.to {
+    summary.plan.despike_at(tick) == despike_at(log, tick)
+  }
+
+  require every tick: Tick {
+    if summary.plan.context_of(span).has(tick) {
+      summary.plan.effect_at(tick) == effect_at(log, tick)
+    }
+  }
 
   spec samples = range_list(span.from, span.to).map(tick => @sample_at(channel, log, tick))
   claim summary.stands_for(samples, @readings_in(channel, span.from, span.to))

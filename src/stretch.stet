@@ -1,7 +1,7 @@
 // Applies corrections to raw readings.
 import ./blocks { Block, Reading }
 import ./corrections { Effect, Plan }
-import ./period { Period, Tick }
+import ./period { max_tick, Period, Tick }
 import ./rainflow { Point, Sample }
 
 // Part of a block, corrected and ready to be counted.
@@ -9,30 +9,52 @@ pub data Stretch {
   samples: List<Sample>,  // one for each tick
   readings: Int,          // how many raw readings it has
   masked: Int,            // how many of those became gaps
+  repairs: List<Point>,   // those that a despike changed, in order
 }
 
 // A reading less its drift, or a gap if it's masked or there isn't one.
-pub spec fn corrected_sample(raw: Reading?, tick: Tick, effect: Effect) -> Sample {
+pub spec fn adjusted_sample(raw: Reading?, tick: Tick, effect: Effect) -> Sample {
   value = try raw
   :subtract(error) = effect else return none
   Point { tick, value: value - error }
 }
 
+spec fn adjusted_at(block: Block, plan: Plan, tick: Int) -> Sample {
+  if not (0 <= tick < max_tick) { return none }
+  adjusted_sample(block.reading_at(tick), tick, plan.effect_at(tick))
+}
+
+pub spec fn repair_at(block: Block, plan: Plan, tick: Tick) -> Point? {
+  opaque
+
+  despike = try plan.despike_at(tick)
+  ticks = range_list(tick - despike.reach, tick + despike.reach + 1)
+  despike.repair_of(ticks.map(other => adjusted_at(block, plan, other)))
+}
+
+pub spec fn repairs_in(block: Block, plan: Plan, from: Tick, to: Tick) -> [Point] {
+  range_list(from, to).filter_map(tick => repair_at(block, plan, tick))
+}
+
 // What's counted for each tick of a period.
 pub spec fn corrected_samples(block: Block, part: Period, plan: Plan) -> [Sample] {
   range_list(part.from, part.to)
-    .map(tick => corrected_sample(block.reading_at(tick), tick, plan.effect_at(tick)))
+    .map(tick => repair_at(block, plan, tick) else adjusted_at(block, plan, tick))
 }
 
 pub spec fn readings_in(block: Block, part: Period) -> Int {
   range_list(part.from, part.to).count(tick => block.reading_at(tick) is not none)
 }
 
+// The block has to have the ticks of `plan.context_of(part)`, and each of the plan's despikes has
+// to overlap the part.
 pub fn Stretch.of(block: Block, part: Period, plan: Plan) -> Stretch {
   proved require plan.is_in_order()
 
-  // **Corrections.** A reading is kept unless it's masked, and its drift is subtracted once.
+  // **Corrections.** A reading is kept unless it's masked, and its drift is subtracted once. It's
+  // then repaired if its window calls for that.
   claim result.samples == corrected_samples(block, part, plan)
+  claim result.repairs == repairs_in(block, plan, part.from, part.to)
   claim result.readings == readings_in(block, part)
   claim result.readings - result.masked == result.samples.count(sample => sample is not none)
 
@@ -44,14 +66,46 @@ pub fn Stretch.of(block: Block, part: Period, plan: Plan) -> Stretch {
     }
   }
 
-  raw = block.readings[part.from - block.start..part.to - block.start]
+  var samples = adjusted_samples(block, part, plan)
+  repairs = find_repairs(block, part, plan)
+  for point in repairs { samples[point.tick - part.from] = point }
+
+  readings = block.readings_for(part).count(reading => reading is not none)
+  masked = readings - samples.count(sample => sample is not none)
+  Stretch { samples, readings, masked, repairs }
+}
+
+fn find_repairs(block: Block, part: Period, plan: Plan) -> List<Point> {
+  proved require plan.is_in_order()
+  claim result == repairs_in(block, plan, part.from, part.to)
+
+  var found = List<Point>()
+  for despike in plan.despikes {
+    ticks = despike.period.shared_with(part)
+    around = ticks.widened(despike.reach)
+    repairs = despike.repairs(adjusted_samples(block, around, plan))
+    for tick in ticks.from..ticks.to {
+      if repairs[tick - around.from] is some(point) { found.push(point) }
+    }
+  }
+
+  found
+}
+
+// Applies the masks and drifts.
+fn adjusted_samples(block: Block, part: Period, plan: Plan) -> List<Sample> {
+  proved require plan.is_in_order()
+  claim result.size == part.size()
+  claim every i, sample in result { sample == adjusted_at(block, plan, part.from + i) }
+
+  raw = block.readings_for(part)
   var samples =
     List.filled_by(raw.size, i => raw[i].map(value => Point { tick: part.from + i, value }))
 
   local = plan.within(part)
   for done, drift in local.drifts {
     invariant every i in 0..raw.size {
-      samples[i] == corrected_sample(
+      samples[i] == adjusted_sample(
         raw[i],
         part.from + i,
         Plan { drifts: local.drifts[..done] }.effect_at(part.from + i),
@@ -74,6 +128,5 @@ pub fn Stretch.of(block: Block, part: Period, plan: Plan) -> Stretch {
     for tick in mask.from..mask.to { samples[tick - part.from] = none }
   }
 
-  readings = raw.count(reading => reading is not none)
-  Stretch { samples, readings, masked: readings - samples.count(sample => sample is not none) }
+  samples
 }

@@ -2,9 +2,9 @@
 import ./blocks { Block }
 import ./corrections { Plan }
 import ./damage { DamageTable }
-import ./period { max_tick }
+import ./period { Period }
 import ./rainflow { completed_in, Cycle, Sample, unmatched_in }
-import ./stretch { corrected_samples, readings_in, Stretch }
+import ./stretch { corrected_samples, readings_in, repairs_in, Stretch }
 
 // The most events that a report can list.
 pub const max_events = 100
@@ -17,22 +17,21 @@ pub data BlockSummary {
   plan: Plan,  // It holds only while these are the corrections that affect its block.
   readings: Int,
   masked: Int,
+  repaired: Int = 0,
   counts: List<RangeCount>,  // the completed cycles of each range
   largest: List<Cycle>,      // those that could be among a report's events
   unmatched: List<Sample>,
 }
 
-// Whether this is the summary of the block's readings, under its own plan.
-pub spec fn BlockSummary.is_true_to(self, block: Block) -> Bool {
+// Whether this is the summary of a block's span, under its own plan. The excerpt has those
+// readings, and any beside them that the plan draws on.
+pub spec fn BlockSummary.is_true_to(self, excerpt: Block, span: Period) -> Bool {
   opaque
 
-  claim if result {
-    @readings == block.readings.count(reading => reading is not none)
-  }
+  claim if result { @readings == readings_in(excerpt, span) }
 
-  block.start + block.readings.size <= max_tick
-    and not block.readings.is_empty()
-    and @stands_for(corrected_samples(block, block.span(), @plan), readings_in(block, block.span()))
+  @stands_for(corrected_samples(excerpt, span, @plan), readings_in(excerpt, span))
+    and @repaired == repairs_in(excerpt, @plan, span.from, span.to).size
 }
 
 pub spec fn BlockSummary.stands_for(self, samples: [Sample], readings: Int) -> Bool {
@@ -79,19 +78,18 @@ pub spec fn comes_before(a: Cycle, b: Cycle) -> Bool {
     or (a.exact_range() == b.exact_range() and a.from.tick < b.from.tick)
 }
 
-pub fn BlockSummary.of(block: Block, plan: Plan) -> BlockSummary {
+// The plan is just the part that affects this span.
+pub fn BlockSummary.of(excerpt: Block, span: Period, plan: Plan) -> BlockSummary {
   proved require plan.is_in_order()
 
   // **Summaries.** A summary loses nothing that a report needs.
-  claim result.is_true_to(block)
+  claim result.plan == plan and result.is_true_to(excerpt, span)
 
-  stretch = Stretch.of(block, block.span(), plan)
+  stretch = Stretch.of(excerpt, span, plan)
   summary = rainflow.summarize(stretch.samples)
 
   // Cycles of one range are in the order that a report ranks them.
   cycles = summary.cycles.sorted_by(cycle => (-cycle.range(), cycle.from.tick))
-  local = plan.within(block.span())
-  prove corrected_samples(block, block.span(), local) == stretch.samples
   prove are_largest_of(cycles.first_items(max_events), completed_in(stretch.samples)) by {
     prove every j in 0..cycles.size {
       every i in 0..j { not comes_before(cycles[j], cycles[i]) }
@@ -103,9 +101,10 @@ pub fn BlockSummary.of(block: Block, plan: Plan) -> BlockSummary {
   counts = counts_by_range(cycles)
   prove are_counts_of(counts, completed_in(stretch.samples))
   BlockSummary {
-    plan: local,
+    plan,
     readings: stretch.readings,
     masked: stretch.masked,
+    repaired: stretch.repairs.size,
     counts,
     largest: copy cycles.first_items(max_events),
     unmatched: summary.unmatched,
