@@ -227,7 +227,7 @@ test "the standard's example is counted, and its events are ranked by damage" {
       event range=4 cycles=1 damage=15 start=8192:-1 turn=8193:3
       event range=9 cycles=0.5 damage=12.5 start=8191:5 turn=8194:-4
       event range=8 cycles=0.5 damage=12.5 start=8190:-3 turn=8191:5
-      OK channel=deck revision=0 draft=0 table=steel from=0 to=20000 readings=9 masked=0 cycles=4 damage=67.5
+      OK channel=deck revision=0 draft=0 table=steel from=0 to=20000 readings=9 masked=0 repaired=0 cycles=4 damage=67.5
       """
     expect refusal("ann", "COUNT 0 20000 iron") == "no_table"
     expect refusal("ann", "COUNT 0 20000 steel 101") == "bad_number"
@@ -273,7 +273,7 @@ test "a draft changes only its own session's results, which spell it out" {
     expect send("ann", "COUNT 0 8192 steel 0") == """
       draft kind=mask from=3 to=4
       bin range=5 cycles=2 damage=2
-      OK channel=deck revision=0 draft=1 table=steel from=0 to=8192 readings=7 masked=1 cycles=2 damage=2
+      OK channel=deck revision=0 draft=1 table=steel from=0 to=8192 readings=7 masked=1 repaired=0 cycles=2 damage=2
       """
     expect damage_seen_by("bob") == "1002"
 
@@ -381,7 +381,7 @@ test "a commit publishes a revision, and the raw readings and older results rema
     start([])
     accept("later", ["AUTH bob-0123456789abcdef", "OPEN deck"])
     expect send("later", "COUNT 0 8192 steel 0").ends_with(
-      "OK channel=deck revision=1 draft=0 table=steel from=0 to=8192 readings=7 masked=1 cycles=2 damage=1"
+      "OK channel=deck revision=1 draft=0 table=steel from=0 to=8192 readings=7 masked=1 repaired=0 cycles=2 damage=1"
     )
     expect column(send("later", "READ 0 9"), "raw") == "0 10 0 900 0 10 0"
 
@@ -525,6 +525,113 @@ test "the store isn't rewritten just because time has passed" {
   })
 }
 
+// ## Despikes
+
+fn open_record(channel: Str, start_and_readings: Str) {
+  sign_in("ann")
+  accept("ann", [
+    "TABLE steel 5:1 100:1000",
+    "LOAD {channel} {start_and_readings}",
+    "OPEN {channel}",
+  ])
+}
+
+fn wait_for_summaries(connection: Str) {
+  expect becomes_true(5s, () => column(send(connection, "CHANNELS"), "summaries") == "current")
+}
+
+test "a spike on a truck's rise is repaired in private, and the truck's cycle is kept" {
+  with_server(() => {
+    open_record("truck", "0 0 10 20 900 40 50 40 30 20 10 0")
+    expect send("ann", "DESPIKE 0 11 100 1") == "OK channel=truck revision=0 draft=1"
+    expect send("ann", "COUNT 0 11 steel 1") == """
+      draft kind=despike from=0 to=11 threshold=100 reach=1
+      bin range=5 cycles=1 damage=1
+      event range=50 cycles=0.5 damage=0.5 start=0:0 turn=5:50
+      OK channel=truck revision=0 draft=1 table=steel from=0 to=11 readings=11 masked=0 repaired=1 cycles=1 damage=1
+      """
+    expect send("ann", "READ 3 4").contains("\nreading tick=3 raw=900 corrected=40\n")
+
+    sign_in("bob")
+    accept("bob", ["OPEN truck"])
+    expect column(send("bob", "COUNT 0 11 steel"), "repaired") == "0"
+  })
+}
+
+test "a later load completes a window, and a published despike can be replaced" {
+  with_server(() => {
+    open_record("edge", "8189 0 10 900")
+    accept("ann", ["DESPIKE 0 1000000 100 1", "COMMIT"])
+    wait_for_summaries("ann")
+    count = "COUNT 0 16384 steel 0"
+    expect send("ann", count).ends_with(" readings=3 masked=0 repaired=0 cycles=0.5 damage=500")
+    accept("ann", ["LOAD edge 8192 20 0"])
+    repaired = send("ann", count)
+    expect repaired.ends_with(" readings=5 masked=0 repaired=1 cycles=1 damage=1")
+
+    power_loss()
+    start([])
+    sign_in("bob")
+    accept("bob", ["OPEN edge"])
+    expect send("bob", count) == repaired
+    expect send("bob", "HISTORY")
+      .contains("\ncorrection number=1 kind=despike from=0 to=1000000 threshold=100 reach=1\n")
+
+    expect refusal("bob", "DESPIKE 999999 2000000 50 2") == "overlap"
+    accept("bob", ["RETRACT 1", "DESPIKE 0 1000000 1000 1", "COMMIT"])
+    expect send("bob", count).ends_with(" readings=5 masked=0 repaired=0 cycles=1 damage=1000")
+    accept("bob", ["OPEN edge 1"])
+    expect send("bob", count) == repaired
+  })
+}
+
+test "loads on both sides of a block's edge may race with the commit of a despike" {
+  with_server(() => {
+    open_record("edge", "8191 900")
+    accept("ann", ["DESPIKE 0 1000000 100 2"])
+    for connection in ["early", "late"] { accept(connection, ["AUTH bob-0123456789abcdef"]) }
+    _ = simulate(
+      only: [],
+      () => tasks.all(
+        () => accept("ann", ["COMMIT"]),
+        () => accept("early", ["LOAD edge 8189 0 10"]),
+        () => accept("late", ["LOAD edge 8192 20 0"]),
+      ),
+    )
+
+    wait_for_summaries("ann")
+    expect send("ann", "COUNT 0 16384 steel 0").ends_with(" repaired=1 cycles=1 damage=1")
+  })
+}
+
+test "a despike works at the ends of the ranges of ticks and readings" {
+  with_server(() => {
+    open_record("deck", "999999999999999997 -2147483648 2147483647 -2147483648")
+    accept("ann", ["LOAD deck 0 2147483647 -2147483648 2147483647"])
+    accept("ann", ["DESPIKE 0 1000000000000000000 2147483647 1", "COMMIT"])
+    wait_for_summaries("ann")
+    expect column(send("ann", "READ 0 9"), "corrected") == "2147483647 2147483647 2147483647"
+    expect send("ann", "COUNT 0 1000000000000000000 steel")
+      .ends_with(" repaired=2 cycles=0 damage=0")
+  })
+}
+
+test "a mistaken despike leaves the draft as it was" {
+  with_server(() => {
+    sign_in("bob")
+    expect refusal("bob", "DESPIKE 0 9 100 1") == "not_open"
+
+    open_record("deck", "0 0")
+    for numbers in ["0 1", "2147483648 1", "100 0", "100 51", "1.5 1"] {
+      expect refusal("ann", "DESPIKE 0 9 {numbers}") == "bad_number"
+    }
+
+    expect refusal("ann", "DESPIKE 9 9 100 1") == "bad_period"
+    expect refusal("ann", "DESPIKE 0 9 100") == "args"
+    expect send("ann", "DRAFT") == "OK channel=deck revision=0 draft=0"
+  })
+}
+
 // ## Against a plain model
 
 // Each connection's name, and its engineer's. Ann has two.
@@ -565,7 +672,7 @@ fn random_period(edit rng: random.Rng) -> Text {
 
 fn random_request(edit rng: random.Rng) -> Text {
   channel = if rng.below(4) == 0 { "deck2" } else { "deck" }
-  match rng.below(24) {
+  match rng.below(27) {
     0 => "TABLE {["steel", "iron"][rng.below(2)]} 2:1 {3 + rng.below(2)}:7"
     1..=3 => "LOAD {channel} {random_tick(edit rng)}{List.filled_by(1 + rng.below(4), _ => " {rng.below(9)}").join("")}"
     4 | 5 => "OPEN {channel}"
@@ -578,6 +685,7 @@ fn random_request(edit rng: random.Rng) -> Text {
     18..=20 => "COMMIT"
     21 => ["CHANNELS", "HISTORY", "DRAFT"][rng.below(3)]
     22 => "READ {random_period(edit rng)}"
+    23..=25 => "DESPIKE {random_period(edit rng)} {1 + rng.below(3)} {1 + rng.below(2)}"
     else => "COUNT {random_period(edit rng)} {["steel", "iron"][rng.below(2)]} 0"
   }
 }

@@ -6,6 +6,7 @@ import ./rejection { Rejection }
 type Fix =
   | mask(from: Int, to: Int)
   | drift(from: Int, to: Int, first: Int, last: Int)
+  | despike(from: Int, to: Int, threshold: Int, reach: Int)
   | retract(Int)
 
 data Revision { author: Text, fixes: List<Fix> }
@@ -68,6 +69,8 @@ fn Model.run(edit self, edit desk: Desk, words: [Str]) -> Text fails Rejection {
     ["MASK", from, to] => desk.draft.push(:mask(number(from), number(to)))
     ["DRIFT", from, to, first, last] =>
       desk.draft.push(:drift(number(from), number(to), number(first), number(last)))
+    ["DESPIKE", from, to, threshold, reach] =>
+      desk.draft.push(:despike(number(from), number(to), number(threshold), number(reach)))
     ["RETRACT", target] => {
       if number(target) > gauge.published(desk.revision).size { fail Rejection.not_in_force }
       desk.draft.push(:retract(number(target)))
@@ -127,6 +130,8 @@ fn Fix.text(self) -> Text {
   match self {
     :mask(from, to) => "kind=mask from={from} to={to}"
     :drift(from, to, first, last) => "kind=drift from={from} to={to} first={first} last={last}"
+    :despike(from, to, threshold, reach) =>
+      "kind=despike from={from} to={to} threshold={threshold} reach={reach}"
     :retract(target) => "kind=retract target={target}"
   }
 }
@@ -161,16 +166,44 @@ fn check_fixes(fixes: [Fix]) fails Rejection {
     }
   }
 
-  var drifting = List<(Int, Int)>()
+  var covered = List<(Text, Int, Int)>()
   for at, fix in fixes {
-    :drift(from, to, _, _) = fix else continue
+    (kind, from, to) = match fix {
+      :drift(from, to, _, _) => ("drift", from, to)
+      :despike(from, to, _, _) => ("despike", from, to)
+      :mask(_, _) | :retract(_) => continue
+    }
+
     if fixes.has(:retract(at + 1)) { continue }
-    if drifting.any(other => max(from, other.0) < min(to, other.1)) { fail Rejection.overlap }
-    drifting.push((from, to))
+    if covered.any(other => other.0 == kind and max(from, other.1) < min(to, other.2)) {
+      fail Rejection.overlap
+    }
+
+    covered.push((kind, from, to))
   }
 }
 
 fn Gauge.corrected(self, desk: Desk, tick: Int) -> Int? {
+  @repair(desk, tick) else @adjusted(desk, tick)
+}
+
+fn Gauge.repair(self, desk: Desk, tick: Int) -> Int? {
+  fixes = @published(desk.revision) + desk.draft
+  for at, fix in fixes {
+    :despike(from, to, threshold, reach) = fix else continue
+    if fixes.has(:retract(at + 1)) or tick < from or tick >= to { continue }
+    var window = List<Int>()
+    for other in tick - reach..=tick + reach { window.push(try @adjusted(desk, other)) }
+
+    median = window.sorted()[reach]
+    if (window[reach] - median).abs() > threshold { return median }
+  }
+
+  none
+}
+
+// A reading as the masks and drifts leave it.
+fn Gauge.adjusted(self, desk: Desk, tick: Int) -> Int? {
   var value = try @readings.get(tick)
   fixes = @published(desk.revision) + desk.draft
   for at, fix in fixes {
@@ -223,6 +256,7 @@ fn Gauge.count(self, desk: Desk, from: Int, to: Int, name: Str, rows: [(Int, Int
   }
 
   masked = ticks.count(tick => @corrected(desk, tick) is none)
+  repaired = ticks.count(tick => @repair(desk, tick) is not none)
   reply.add("OK {desk.text()} table={name} from={from} to={to} readings={ticks.size}")
-  reply + " masked={masked} cycles={F64(ranges.size) / 2.0} damage={total}"
+  reply + " masked={masked} repaired={repaired} cycles={F64(ranges.size) / 2.0} damage={total}"
 }

@@ -2,6 +2,7 @@
 import ./blocks { Reading }
 import ./corrections { Correction, Drift }
 import ./damage { DamageTable, Row }
+import ./despikes { Despike, max_reach }
 import ./period { max_tick, Period, Tick }
 import ./rejection { Rejection }
 import ./report { EventLimit }
@@ -61,6 +62,11 @@ pub fn parse(line: [u8]) -> Request {
       first: parse_reading(first),
       last: parse_reading(last),
     }))
+    ["DESPIKE", from, to, threshold, reach] => :correct(:despike(Despike {
+      period: parse_period(from, to),
+      threshold: parse_number(threshold, 1, i32.max_value()),
+      reach: parse_number(reach, 1, max_reach),
+    }))
     ["RETRACT", number] => :correct(:retract(parse_number(number, 1)))
     ["UNDO"] => :undo
     ["DISCARD"] => :discard
@@ -75,7 +81,7 @@ pub fn parse(line: [u8]) -> Request {
 
 fn is_command(word: Str) -> Bool {
   word is "TABLES" | "TABLE" | "LOAD" | "CHANNELS" | "OPEN" | "READ" | "COUNT" | "MASK" | "DRIFT"
-    | "UNDO" | "DISCARD" | "DRAFT" | "REBASE" | "COMMIT" | "HISTORY" | "RETRACT"
+    | "UNDO" | "DISCARD" | "DRAFT" | "REBASE" | "COMMIT" | "HISTORY" | "RETRACT" | "DESPIKE"
 }
 
 fn parse_name(word: Str) -> Text {

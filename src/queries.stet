@@ -50,7 +50,7 @@ pub fn count(state: State, view: View, period: Period, table: Str, events: Event
   for event in report.events { reply.add("event {event_text(event)}\n") }
 
   reply.add("OK {view.text()} table={table} {period.text()}")
-  reply.add(" readings={report.readings} masked={report.masked}")
+  reply.add(" readings={report.readings} masked={report.masked} repaired={report.repaired}")
   reply + " cycles={halved(report.half_cycles.sum())} damage={halved(damage_halves)}"
 }
 
