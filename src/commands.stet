@@ -50,6 +50,7 @@ pub fn run(edit session: Session, request: Request) -> Text
     :list_history => ask(state => queries.list_history(state, session.view().channel))
     :show_draft => queries.show_draft(session.view())
     :list_readings(period) => ask(state => queries.list_readings(state, session.view(), period))
+    :list_repairs(period) => ask(state => queries.list_repairs(state, session.view(), period))
     :count(period, table, events) =>
       ask(state => queries.count(state, session.view(), period, table, events))
   }

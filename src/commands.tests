@@ -38,7 +38,7 @@ StaleAtFirst is saved_state.Store<State> {
 }
 
 test "a query gets its usual reply, even if the store ends its snapshot" {
-  query = each("COUNT 0 8192 steel", "COUNT 1 4 steel", "READ 0 9", "HISTORY")
+  query = each("COUNT 0 8192 steel", "COUNT 1 4 steel", "READ 0 9", "REPAIRS 0 9", "HISTORY")
   with saved_state.Store = saved_state_disk.open_in(database, "data") {
     database.upkeep().run(() => {
       var session = Session("ann")

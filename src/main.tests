@@ -550,11 +550,75 @@ test "a spike on a truck's rise is repaired in private, and the truck's cycle is
       event range=50 cycles=0.5 damage=0.5 start=0:0 turn=5:50
       OK channel=truck revision=0 draft=1 table=steel from=0 to=11 readings=11 masked=0 repaired=1 cycles=1 damage=1
       """
+    expect send("ann", "REPAIRS 0 11") == """
+      draft kind=despike from=0 to=11 threshold=100 reach=1
+      repair tick=3 raw=900 corrected=40
+      OK channel=truck revision=0 draft=1 from=0 to=11 repaired=1
+      """
     expect send("ann", "READ 3 4").contains("\nreading tick=3 raw=900 corrected=40\n")
 
     sign_in("bob")
     accept("bob", ["OPEN truck"])
     expect column(send("bob", "COUNT 0 11 steel"), "repaired") == "0"
+    expect send("bob", "REPAIRS 0 11")
+      == "OK channel=truck revision=0 draft=0 from=0 to=11 repaired=0"
+  })
+}
+
+// Returns the ticks that are repaired with just this despike in the draft, and their new values.
+fn repairs_under(despike: Str) -> (Text, Text) {
+  accept("ann", ["DISCARD", "DESPIKE {despike}"])
+  reply = send("ann", "REPAIRS 0 14")
+  (column(reply, "tick"), column(reply, "corrected"))
+}
+
+test "a despike goes by its reach, its threshold and its period" {
+  with_server(() => {
+    open_record("burst", "0 0 0 0 900 900 0 0 0 100 0 0 -101 0 0")
+    expect repairs_under("0 14 100 1") == ("11", "0")
+    expect repairs_under("0 14 100 2") == ("3 4 11", "0 0 0")
+    expect repairs_under("4 11 100 2") == ("4", "0")
+  })
+}
+
+test "repairs don't feed each other" {
+  with_server(() => {
+    open_record("comb", "0 0 0 900 0 900 0 0")
+    expect repairs_under("0 7 100 1") == ("2 3 4", "0 900 0")
+    expect repairs_under("0 7 100 2") == ("2 4", "0 0")
+  })
+}
+
+fn repair_lines(request: Str) -> List<Text> {
+  send("ann", request).lines().filter(line => line.starts_with("repair ")).map(line => "{line}")
+}
+
+test "drifts and masks come before a despike, even if they're added after it" {
+  with_server(() => {
+    open_record("step", "0 0 0 900 510 500 500")
+    accept("ann", ["DESPIKE 0 6 100 1"])
+    expect repair_lines("REPAIRS 0 6") == ["repair tick=2 raw=900 corrected=510"]
+    accept("ann", ["DRIFT 3 6 500 500"])
+    expect repair_lines("REPAIRS 0 6") == ["repair tick=2 raw=900 corrected=10"]
+    accept("ann", ["MASK 3 4"])
+    expect send("ann", "COUNT 0 6 steel 0")
+      .ends_with(" readings=6 masked=1 repaired=0 cycles=0.5 damage=500")
+  })
+}
+
+test "the first thousand repairs are listed and all are counted, with summaries or without" {
+  with_server(() => {
+    open_record("many", "0{" 0 900 0".repeat(1_500)}")
+    accept("ann", ["DESPIKE 0 4500 100 1"])
+    everything = "REPAIRS 0 1000000000000000000"
+    listed = List.filled_by(1_000, i => "repair tick={3 * i + 1} raw=900 corrected=0")
+    expect repair_lines(everything) == listed
+    expect send("ann", everything).ends_with(" repaired=1500")
+
+    accept("ann", ["LOAD many 8192 0 900 0 0 900 0", "DESPIKE 4500 9000 100 1", "COMMIT"])
+    wait_for_summaries("ann")
+    expect repair_lines(everything) == listed
+    expect send("ann", everything).ends_with(" repaired=1502")
   })
 }
 
@@ -620,6 +684,7 @@ test "a mistaken despike leaves the draft as it was" {
   with_server(() => {
     sign_in("bob")
     expect refusal("bob", "DESPIKE 0 9 100 1") == "not_open"
+    expect refusal("bob", "REPAIRS 0 9") == "not_open"
 
     open_record("deck", "0 0")
     for numbers in ["0 1", "2147483648 1", "100 0", "100 51", "1.5 1"] {
@@ -628,6 +693,7 @@ test "a mistaken despike leaves the draft as it was" {
 
     expect refusal("ann", "DESPIKE 9 9 100 1") == "bad_period"
     expect refusal("ann", "DESPIKE 0 9 100") == "args"
+    expect refusal("ann", "REPAIRS 0") == "args"
     expect send("ann", "DRAFT") == "OK channel=deck revision=0 draft=0"
   })
 }
@@ -672,7 +738,7 @@ fn random_period(edit rng: random.Rng) -> Text {
 
 fn random_request(edit rng: random.Rng) -> Text {
   channel = if rng.below(4) == 0 { "deck2" } else { "deck" }
-  match rng.below(27) {
+  match rng.below(28) {
     0 => "TABLE {["steel", "iron"][rng.below(2)]} 2:1 {3 + rng.below(2)}:7"
     1..=3 => "LOAD {channel} {random_tick(edit rng)}{List.filled_by(1 + rng.below(4), _ => " {rng.below(9)}").join("")}"
     4 | 5 => "OPEN {channel}"
@@ -686,9 +752,19 @@ fn random_request(edit rng: random.Rng) -> Text {
     21 => ["CHANNELS", "HISTORY", "DRAFT"][rng.below(3)]
     22 => "READ {random_period(edit rng)}"
     23..=25 => "DESPIKE {random_period(edit rng)} {1 + rng.below(3)} {1 + rng.below(2)}"
+    26 => "REPAIRS {random_period(edit rng)}"
     else => "COUNT {random_period(edit rng)} {["steel", "iron"][rng.below(2)]} 0"
   }
 }
+
+const looks: List<Text> = [
+  "COUNT 0 32768 steel 0",
+  "READ 0 32768",
+  "REPAIRS 0 32768",
+  "CHANNELS",
+  "HISTORY",
+  "DRAFT",
+]
 
 // Whole replies are compared, refusals included. So anything that depends on someone else's draft
 // is caught, and so is a result that names other corrections than it used.
@@ -710,8 +786,7 @@ test "every reply is a plain model's, which keeps each draft private" (seed: u64
       }
 
       check_reply(edit model, desks[rng.below(desks.size)].0, random_request(edit rng))
-      look = ["COUNT 0 32768 steel 0", "READ 0 32768", "CHANNELS", "HISTORY", "DRAFT"][rng.below(5)]
-      check_reply(edit model, desks[rng.below(desks.size)].0, look)
+      check_reply(edit model, desks[rng.below(desks.size)].0, looks[rng.below(looks.size)])
     }
   })
 }

@@ -62,6 +62,7 @@ fn Model.run(edit self, edit desk: Desk, words: [Str]) -> Text fails Rejection {
     ["DRAFT"] => return "{desk.draft_lines()}OK {desk.text()}"
     ["HISTORY"] => return "{gauge.history()}OK channel={channel} latest={gauge.revisions.size}"
     ["READ", from, to] => return gauge.read(desk, number(from), number(to))
+    ["REPAIRS", from, to] => return gauge.repairs(desk, number(from), number(to))
     ["COUNT", from, to, name, "0"] => {
       rows = @tables.get(name) else fail Rejection.no_table
       return gauge.count(desk, number(from), number(to), name, rows)
@@ -232,6 +233,16 @@ fn Gauge.read(self, desk: Desk, from: Int, to: Int) -> Text {
   }
 
   reply + "OK {desk.text()} from={from} to={to}"
+}
+
+fn Gauge.repairs(self, desk: Desk, from: Int, to: Int) -> Text {
+  lines = @ticks_in(from, to).filter_map(tick => {
+    "repair tick={tick} raw={@readings[tick]} corrected={try @repair(desk, tick)}\n"
+  })
+
+  desk.draft_lines()
+    + lines.first_items(1_000).join("")
+    + "OK {desk.text()} from={from} to={to} repaired={lines.size}"
 }
 
 fn Gauge.count(self, desk: Desk, from: Int, to: Int, name: Str, rows: [(Int, Int)]) -> Text {

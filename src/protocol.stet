@@ -22,6 +22,7 @@ pub type Request =
   | list_channels
   | open(channel: Text, revision: Int?)
   | list_readings(Period)
+  | list_repairs(Period)
   | count(period: Period, table: Text, events: EventLimit)
   | correct(Correction)
   | undo
@@ -53,6 +54,7 @@ pub fn parse(line: [u8]) -> Request {
       if period.size() > max_read_ticks { fail Rejection.too_wide }
       :list_readings(period)
     }
+    ["REPAIRS", from, to] => :list_repairs(parse_period(from, to))
     ["COUNT", from, to, table] => :count(parse_period(from, to), parse_name(table), default_events)
     ["COUNT", from, to, table, events] =>
       :count(parse_period(from, to), parse_name(table), parse_number(events, 0, max_events))
@@ -82,6 +84,7 @@ pub fn parse(line: [u8]) -> Request {
 fn is_command(word: Str) -> Bool {
   word is "TABLES" | "TABLE" | "LOAD" | "CHANNELS" | "OPEN" | "READ" | "COUNT" | "MASK" | "DRIFT"
     | "UNDO" | "DISCARD" | "DRAFT" | "REBASE" | "COMMIT" | "HISTORY" | "RETRACT" | "DESPIKE"
+    | "REPAIRS"
 }
 
 fn parse_name(word: Str) -> Text {

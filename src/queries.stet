@@ -1,5 +1,6 @@
 // The requests that only read. Each returns its reply, without the last newline.
 import ./period { Period }
+import ./repairs { Repairs }
 import ./report { Event, EventLimit, Report }
 import ./session { View }
 import ./state { State }
@@ -35,6 +36,17 @@ pub fn list_readings(state: State, view: View, period: Period) -> Text {
   }
 
   reply + "OK {view.text()} {period.text()}"
+}
+
+pub fn list_repairs(state: State, view: View, period: Period) -> Text {
+  repairs = Repairs.of(state, view, period)
+  var reply = draft_lines(view)
+  for repair in repairs.listed {
+    point = repair.corrected
+    reply.add("repair tick={point.tick} raw={repair.raw} corrected={point.value}\n")
+  }
+
+  reply + "OK {view.text()} {period.text()} repaired={repairs.count}"
 }
 
 pub fn count(state: State, view: View, period: Period, table: Str, events: EventLimit) -> Text {

@@ -5,6 +5,7 @@ import ./corrections { Correction, Drift, Plan }
 import ./damage { Row }
 import ./despikes { Despike }
 import ./rainflow { Point }
+import ./repairs { Repairs }
 import ./state { Commit }
 
 // Each range up to 80 has a bin of its own, but neighboring ones do the same damage.
@@ -203,6 +204,12 @@ test "a report from blocks matches one pass over the corrected readings" (
     log[..revision] + view.draft,
     period,
   )
+
+  repairs = Repairs.of(state, view, period)
+  expected = plain_repairs(record, log[..revision] + view.draft, period)
+  expect repairs.listed.map(repair => repair.corrected) == expected
+  expect repairs.listed.all(repair => record[repair.corrected.tick] == Int(repair.raw))
+  expect repairs.count == expected.size
 }
 
 test "no event is missed when a block has more cycles than its summary keeps" {
