@@ -4,6 +4,7 @@ import ./repairs { Repairs }
 import ./report { Event, EventLimit, Report }
 import ./session { View }
 import ./state { State }
+import ./stretch { Stretch }
 
 pub fn list_tables(state: State) -> Text {
   state.tables.all().map(row => "table name={row.key()}\n").join("") + "OK"
@@ -24,12 +25,13 @@ pub fn list_channels(state: State) -> Text {
 pub fn list_readings(state: State, view: View, period: Period) -> Text {
   plan = view.plan(state)
   var reply = draft_lines(view)
-  for row in state.blocks_in(view.channel, period) {
-    block = row.value()
-    part = block.span().shared_with(period)
-    for at, sample in state.stretch(view.channel, part, plan).samples {
+  for key in state.blocks_in(view.channel, period).keys() {
+    part = state.block_span(key.1).shared_with(period)
+    local = plan.affecting(part)
+    excerpt = state.excerpt(view.channel, local.context_of(part))
+    for at, sample in Stretch.of(excerpt, part, local).samples {
       tick = part.from + at
-      raw = block.readings[tick - block.start] else continue
+      raw = excerpt.readings[tick - excerpt.start] else continue
       corrected = if sample is some(point) { "{point.value}" } else { "masked" }
       reply.add("reading tick={tick} raw={raw} corrected={corrected}\n")
     }
