@@ -58,20 +58,55 @@ def publish_a_long_record(client):
     return raw, corrected
 
 
+def wait_for_summaries(client):
+    deadline = time.time() + 60
+    while any("refreshing" in line for line in client.ask("CHANNELS")):
+        assert time.time() < deadline, "the summaries weren't refreshed"
+        time.sleep(0.1)
+
+
 def check_a_long_record(client, raw, corrected):
     client.ask("OPEN deck")
     expected = astm_cycles_by_range(corrected[77:1_999_000])
     assert client.cycles_by_range(77, 1_999_000) == expected
 
-    deadline = time.time() + 60
-    while "refreshing" in client.ask("CHANNELS")[0]:
-        assert time.time() < deadline, "the summaries weren't refreshed"
-        time.sleep(0.1)
+    wait_for_summaries(client)
     assert client.cycles_by_range(77, 1_999_000) == expected
     assert len(client.ask("READ 0 100000")) == 100_001
 
     client.ask("OPEN deck 0")
     assert client.cycles_by_range(0, len(raw)) == astm_cycles_by_range(raw)
+
+
+def check_a_despike_over_the_future(client):
+    """Publishes the widest despike, and then loads a spiky record under it in no order."""
+    rng, size, reach = random.Random(2), 300_000, 50
+    raw = [round(300 * math.sin(tick / 400) ** 9 + rng.gauss(0, 6)) for tick in range(size)]
+    for tick in [*rng.sample(range(size), 3_000), *range(8_191, size, 8_192)]:
+        raw[tick] += 1_500
+
+    corrected = raw[:]
+    for tick in range(reach, size - reach):
+        median = sorted(raw[tick - reach:tick + reach + 1])[reach]
+        if abs(raw[tick] - median) > 100:
+            corrected[tick] = median
+    repairs = [f"repair tick={tick} raw={a} corrected={b}\n" for tick, (a, b) in enumerate(zip(raw, corrected)) if a != b]
+
+    client.load("noisy", raw[:10_000])
+    client.ask("OPEN noisy")
+    client.ask(f"DESPIKE 0 {10**18} 100 {reach}")
+    client.ask("COMMIT")
+    wait_for_summaries(client)
+    starts = list(range(0, size, 4_096))
+    rng.shuffle(starts)
+    for start in starts:
+        client.ask(f"LOAD noisy {start} " + " ".join(map(str, raw[start:start + 4_096])))
+
+    assert client.cycles_by_range(0, 10**18) == astm_cycles_by_range(corrected)
+    *listed, last = client.ask(f"REPAIRS 0 {10**18}")
+    assert listed == repairs[:1_000] and last.endswith(f" repaired={len(repairs)}\n")
+    values = [int(line.split("corrected=")[1]) for line in client.ask("READ 8000 108000")[:-1]]
+    assert values == corrected[8_000:108_000]
 
 
 def check_the_limits(client):
@@ -99,6 +134,10 @@ def check_the_limits(client):
     client.ask("COUNT 0 1100000 cubic", expected="ERR unmatched")
     assert len(client.ask("DRAFT")) == 2
 
+    # That limit is on counts alone. With a reach of 1, nearly every reading here is a spike.
+    client.ask(f"DESPIKE 0 {10**18} 1 1")
+    assert client.ask(f"REPAIRS 0 {10**18}")[-1].endswith(" repaired=1099997\n")
+
 
 server = start_server()
 try:
@@ -109,6 +148,7 @@ try:
     server = start_server()
     client = Client()
     check_a_long_record(client, raw, corrected)
+    check_a_despike_over_the_future(client)
     check_the_limits(client)
 
     server.terminate()
