@@ -129,9 +129,9 @@ spec fn has_valid_retractions(log: [Correction]) -> Bool {
   }
 }
 
-spec fn never_overlap(periods: [Period]) -> Bool {
-  every j in 0..periods.size {
-    every i in 0..j { not periods[i].overlaps(periods[j]) }
+spec fn never_overlap<T: Exact>(items: [T], period_of: fn(T) -> Period) -> Bool {
+  every j in 0..items.size {
+    every i in 0..j { not period_of(items[i]).overlaps(period_of(items[j])) }
   }
 }
 
@@ -139,8 +139,8 @@ pub spec fn is_consistent(log: [Correction]) -> Bool {
   opaque
 
   has_valid_retractions(log)
-    and never_overlap(drifts_in(standing(log)).map(drift => drift.period))
-    and never_overlap(despikes_in(standing(log)).map(despike => despike.period))
+    and never_overlap(drifts_in(standing(log)), drift => drift.period)
+    and never_overlap(despikes_in(standing(log)), despike => despike.period)
 }
 
 // ## Checking a log
@@ -193,7 +193,7 @@ fn in_force(log: [Correction]) -> List<Correction> {
 
 fn sorted_drifts(log: [Correction]) -> List<Drift> {
   claim is_permutation(result, drifts_in(log))
-  claim never_overlap(drifts_in(log).map(drift => drift.period))
+  claim never_overlap(drifts_in(log), drift => drift.period)
     == are_apart(result.map(drift => drift.period))
 
   log
@@ -203,7 +203,7 @@ fn sorted_drifts(log: [Correction]) -> List<Drift> {
 
 fn sorted_despikes(log: [Correction]) -> List<Despike> {
   claim is_permutation(result, despikes_in(log))
-  claim never_overlap(despikes_in(log).map(despike => despike.period))
+  claim never_overlap(despikes_in(log), despike => despike.period)
     == are_apart(result.map(despike => despike.period))
 
   log
@@ -243,10 +243,15 @@ pub spec fn Plan.despike_at(self, tick: Tick) -> Despike? {
   @despikes.first_where(despike => despike.period.has(tick))
 }
 
+pub spec fn Plan.is_of(self, log: [Correction]) -> Bool {
+  every tick: Tick {
+    @effect_at(tick) == effect_at(log, tick) and @despike_at(tick) == despike_at(log, tick)
+  }
+}
+
 // The log must have passed `check_log`.
 pub fn Plan.of(log: [Correction]) -> Plan {
-  claim every tick: Tick { result.effect_at(tick) == effect_at(log, tick) }
-  claim every tick: Tick { result.despike_at(tick) == despike_at(log, tick) }
+  claim result.is_of(log)
   claim result.is_in_order()
 
   kept = in_force(log)
@@ -254,7 +259,36 @@ pub fn Plan.of(log: [Correction]) -> Plan {
   drifts = sorted_drifts(kept)
   despikes = sorted_despikes(kept)
   if have_overlap(drifts, despikes) { panic("check_log lets no drifts or despikes overlap") }
+  prove every tick: Tick {
+    drifts.first_where(it => it.period.has(tick))
+      == drifts_in(standing(log)).first_where(it => it.period.has(tick))
+  } by {
+    only_one_covers(drifts, drifts_in(standing(log)), it => it.period, tick)
+  }
+
+  prove every tick: Tick {
+    despikes.first_where(it => it.period.has(tick))
+      == despikes_in(standing(log)).first_where(it => it.period.has(tick))
+  } by {
+    only_one_covers(despikes, despikes_in(standing(log)), it => it.period, tick)
+  }
+
+  prove masks == masks_in(standing(log))
   Plan { masks: merged(masks), drifts, despikes }
+}
+
+proof fn only_one_covers<T: Exact>(
+  sorted: [T],
+  items: [T],
+  period_of: fn(T) -> Period,
+  tick: Tick,
+) {
+  require is_permutation(sorted, items) and are_apart(sorted.map(item => period_of(item)))
+
+  claim identical(
+    sorted.first_where(item => period_of(item).has(tick)),
+    items.first_where(item => period_of(item).has(tick)),
+  )
 }
 
 fn merged(periods: [Period]) -> List<Period> {

@@ -29,7 +29,7 @@ pub fn Repairs.of(state: State, view: View, period: Period) -> Repairs {
       continue
     }
 
-    found = state.stretch(view.channel, part, plan).repairs
+    found = state.stretch(view.channel, part, plan, proof_only(view.named(state))).repairs
     block = state.block(view.channel, span)
     repairs.listed.append(found.first_items(room).map(point => Repair.of(block, point)))
     repairs.count += found.size

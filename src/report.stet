@@ -54,6 +54,10 @@ spec fn sample_at(state: State, view: View, tick: Tick) -> Sample {
   state.sample_at(view.channel, view.named(state), tick)
 }
 
+spec fn repaired_in(state: State, view: View, from: Tick, to: Tick) -> Int {
+  state.repairs_in(view.channel, view.named(state), from, to).size
+}
+
 // Whether this has the right count in each bin, and the right events, for these cycles.
 pub spec fn Report.describes(self, cycles: [Cycle]) -> Bool {
   are_bins_of(@half_cycles, @table, cycles) and are_worst_of(@events, @event_limit, @table, cycles)
@@ -163,6 +167,7 @@ pub fn Report.of(
   claim if succeeds and state.is_valid() {
     result.readings == state.readings_in(view.channel, period.from, period.to)
       and result.readings - result.masked == record.count(sample => sample is not none)
+      and result.repaired == repaired_in(state, view, period.from, period.to)
   }
 
   claim if succeeds and state.is_valid() {
@@ -234,7 +239,7 @@ fn Report.add_block(
   summary: BlockSummary,
 ) {
   proved require plan.is_in_order()
-  proved require every tick: Tick { plan.effect_at(tick) == effect_at(view.named(state), tick) }
+  proved require plan.is_of(view.named(state))
   spec is_sound = state.is_valid()
     and state.is_span(span)
     and state.summary_at((view.channel, span.from)) == summary
@@ -245,6 +250,7 @@ fn Report.add_block(
     @is_in_step(counter)
       and @record == old @record + record_of(state, view, part.from, part.to)
       and @readings == old @readings + state.readings_in(view.channel, part.from, part.to)
+      and @repaired == old @repaired + repaired_in(state, view, part.from, part.to)
   }
 
   if part == span and summary.plan == plan.affecting(span) {
@@ -254,7 +260,7 @@ fn Report.add_block(
 
     @add_summary(edit counter, summary, proof_only(record_of(state, view, span.from, span.to)))
   } else {
-    stretch = state.stretch(view.channel, part, plan)
+    stretch = state.stretch(view.channel, part, plan, proof_only(view.named(state)))
     prove if is_sound {
       stretch.samples == record_of(state, view, part.from, part.to)
     }
@@ -294,6 +300,7 @@ fn Report.add_summary(
   spec is_sound =
     (old self).is_in_step(old counter) and summary.stands_for(samples, summary.readings)
   claim @record == old @record + samples and @readings == old @readings + summary.readings
+  claim @repaired == old @repaired + summary.repaired
   claim if is_sound { @is_in_step(counter) }
 
   @readings += summary.readings
@@ -313,6 +320,7 @@ fn Report.add_stretch(edit self, edit counter: Counter, stretch: Stretch) {
   spec is_sound = (old self).is_in_step(old counter)
     and stretch.readings - stretch.masked == stretch.samples.count(sample => sample is not none)
   claim @record == old @record + stretch.samples and @readings == old @readings + stretch.readings
+  claim @repaired == old @repaired + stretch.repairs.size
   claim if is_sound { @is_in_step(counter) }
 
   summary = rainflow.summarize(stretch.samples)

@@ -19,6 +19,7 @@ spec fn Report.has_covered(
   @is_in_step(counter)
     and @record == record_of(state, view, from, to)
     and @readings == state.readings_in(view.channel, from, to)
+    and @repaired == repaired_in(state, view, from, to)
 }
 
 // ## Summaries
@@ -146,6 +147,7 @@ proof fn walk_ends(
   spec record = record_of(state, view, period.from, period.to)
   claim is_permutation(report.found + counter.leftovers(), one_pass(record))
   claim report.readings == state.readings_in(view.channel, period.from, period.to)
+  claim report.repaired == repaired_in(state, view, period.from, period.to)
   claim report.readings - report.masked == record.count(sample => sample is not none)
 
   no_blocks_are_a_gap(state, view, tick, period.to, start, period.to)
@@ -163,12 +165,15 @@ spec fn splits_at(state: State, view: View, from: Tick, middle: Tick, to: Tick) 
       == record_of(state, view, from, middle) + record_of(state, view, middle, to)
     and state.readings_in(view.channel, from, to)
       == state.readings_in(view.channel, from, middle) + state.readings_in(view.channel, middle, to)
+    and repaired_in(state, view, from, to)
+      == repaired_in(state, view, from, middle) + repaired_in(state, view, middle, to)
 }
 
 spec fn is_gap(state: State, view: View, from: Tick, to: Tick) -> Bool {
   record_of(state, view, from, to).all(sample => sample is none)
     and record_of(state, view, from, to).count(sample => sample is not none) == 0
     and state.readings_in(view.channel, from, to) == 0
+    and repaired_in(state, view, from, to) == 0
 }
 
 proof fn record_splits(state: State, view: View, from: Tick, middle: Tick, to: Tick) {

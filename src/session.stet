@@ -1,6 +1,5 @@
 // What one connection is working on. Nothing here is saved, or seen by any other connection.
 import ./corrections { Correction, Plan }
-import ./period { Tick }
 import ./rejection { Rejection }
 import ./state { Commit, State }
 
@@ -17,10 +16,7 @@ pub spec fn View.named(self, state: State) -> [Correction] {
 fn View.log(self, state: State) -> List<Correction> { state.log(@channel, @revision) + @draft }
 
 pub fn View.plan(self, state: State) -> Plan {
-  claim every tick: Tick {
-    result.effect_at(tick) == corrections.effect_at(@named(state), tick)
-  }
-
+  claim result.is_of(@named(state))
   claim result.is_in_order()
 
   Plan.of(@log(state))

@@ -100,22 +100,37 @@ pub spec fn State.is_valid(self) -> Bool {
 
 spec fn State.is_valid_at(self, key: BlockKey) -> Bool {
   block = @blocks.row(key) else return @summaries.row(key) is none
-  @block_size > 0
-    and block.start == key.1
-    and block.start % @block_size == 0
-    and block.readings.size == min(@block_size, max_tick - block.start)
+  @is_in_place(key, block)
     and @summaries.row(key) is some(summary)
+    and summary.readings == block.readings.count(reading => reading is not none)
     and @bears_out(key.0, block.span(), summary)
 }
 
+spec fn State.is_in_place(self, key: BlockKey, block: Block) -> Bool {
+  @block_size > 0
+    and block.start == key.1
+    and block.start % @block_size == 0
+    and block.start < max_tick
+    and block.readings.size == min(@block_size, max_tick - block.start)
+}
+
+// This much of `is_valid` also holds in the middle of a load.
+pub spec fn State.has_blocks_in_place(self) -> Bool {
+  @block_size > 0 and every key: BlockKey {
+    if @blocks.row(key) is some(block) { @is_in_place(key, block) }
+  }
+}
+
 spec fn State.bears_out(self, channel: Text, span: Period, summary: BlockSummary) -> Bool {
+  opaque
+
   any excerpt: Block {
     @agrees_with(channel, excerpt, summary.plan.context_of(span))
       and summary.is_true_to(excerpt, span)
   }
 }
 
-spec fn State.agrees_with(self, channel: Text, excerpt: Block, period: Period) -> Bool {
+pub spec fn State.agrees_with(self, channel: Text, excerpt: Block, period: Period) -> Bool {
   every tick in period.from..period.to { excerpt.reading_at(tick) == @reading_at(channel, tick) }
 }
 
@@ -191,14 +206,48 @@ pub spec fn State.adjusted_at(self, channel: Text, log: [Correction], tick: Int)
 pub spec fn State.repair_at(self, channel: Text, log: [Correction], tick: Tick) -> Point? {
   opaque
 
+  claim if result is some(point) {
+    point.tick == tick and @adjusted_at(channel, log, tick) is not none
+  }
+
   despike = try despike_at(log, tick)
-  ticks = range_list(tick - despike.reach, tick + despike.reach + 1)
-  despike.repair_of(ticks.map(other => @adjusted_at(channel, log, other)))
+  despike.repair_of(@window(channel, log, tick - despike.reach, tick + despike.reach + 1))
+}
+
+// Written as a `map`, this stops the prover from accepting a report's `proof_only` record.
+spec fn State.window(self, channel: Text, log: [Correction], from: Int, to: Int) -> [Sample] {
+  decreases to - from
+
+  claim result.size == max(to - from, 0)
+  claim every i, sample in result { sample == @adjusted_at(channel, log, from + i) }
+
+  if to <= from { return [] }
+  @window(channel, log, from, to - 1) + [@adjusted_at(channel, log, to - 1)]
 }
 
 // What's counted at one tick, after these corrections.
 pub spec fn State.sample_at(self, channel: Text, log: [Correction], tick: Tick) -> Sample {
   @repair_at(channel, log, tick) else @adjusted_at(channel, log, tick)
+}
+
+pub spec fn State.samples_in(
+  self,
+  channel: Text,
+  log: [Correction],
+  from: Tick,
+  to: Tick,
+) -> [Sample] {
+  range_list(from, to).map(tick => @sample_at(channel, log, tick))
+}
+
+pub spec fn State.repairs_in(
+  self,
+  channel: Text,
+  log: [Correction],
+  from: Tick,
+  to: Tick,
+) -> [Point] {
+  range_list(from, to).filter_map(tick => @repair_at(channel, log, tick))
 }
 
 pub spec fn State.block_start(self, tick: Tick) -> Tick {
@@ -245,7 +294,7 @@ pub fn State.summaries_in(
 }
 
 pub fn State.block(self, channel: Str, span: Period) -> Block {
-  claim if @is_valid() and @is_span(span) {
+  claim if @has_blocks_in_place() and @is_span(span) {
     result.start == span.from
       and result.readings.size == span.size()
       and every tick in span.from..span.to { result.reading_at(tick) == @reading_at(channel, tick) }
@@ -256,8 +305,15 @@ pub fn State.block(self, channel: Str, span: Period) -> Block {
 
 // Returns a period's readings, whichever blocks they're in.
 pub fn State.excerpt(self, channel: Str, period: Period) -> Block {
+  claim if @has_blocks_in_place() { @agrees_with(channel, result, period) }
+
   var readings = List<Reading?>(), tick = period.from
   while tick < period.to {
+    invariant period.from <= tick <= period.to and readings.size == tick - period.from
+    invariant if @has_blocks_in_place() {
+      every i, reading in readings { reading == @reading_at(channel, period.from + i) }
+    }
+
     span = @block_span(tick)
     part = span.shared_with(period)
     readings.extend(@block(channel, span).readings_for(part))
@@ -267,12 +323,27 @@ pub fn State.excerpt(self, channel: Str, period: Period) -> Block {
   Block { start: period.from, readings }
 }
 
-// Corrects part of a block.
-pub fn State.stretch(self, channel: Str, part: Period, plan: Plan) -> Stretch {
+// Corrects part of a block. `log` is what the plan was made from.
+pub fn State.stretch(
+  self,
+  channel: Str,
+  part: Period,
+  plan: Plan,
+  log: ProofOnly<List<Correction>>,
+) -> Stretch {
   proved require plan.is_in_order()
+  claim result.readings - result.masked == result.samples.count(sample => sample is not none)
+  spec is_sound = @is_valid() and plan.is_of(log)
+  claim if is_sound {
+    result.samples == @samples_in(channel, log, part.from, part.to)
+      and result.readings == @readings_in(channel, part.from, part.to)
+      and result.repairs == @repairs_in(channel, log, part.from, part.to)
+  }
 
   local = plan.affecting(part)
-  Stretch.of(@excerpt(channel, local.context_of(part)), part, local)
+  excerpt = @excerpt(channel, local.context_of(part))
+  proof if is_sound { @excerpt_is_enough(channel, log, part, excerpt, local) }
+  Stretch.of(excerpt, part, local)
 }
 
 // Whether these readings have been stored, and every other tick of every channel is as it was.
@@ -308,19 +379,58 @@ pub fn State.load(edit self, name: Str, start: Tick, values: [Reading]) -> Int {
   period = Period { from: start, to: start + values.size }
   if not @channels.has(name) and @channels.size() >= max_channels { fail Rejection.quota }
 
+  // Even a load that's refused partway leaves no block without its summary.
+  spec before = self
+  Filled { added, changed, is_contradicted } = @fill_blocks(name, start, values)
+  proof if before.is_valid() { @load_spoils_little(before, name, changed) }
+  if changed is some(loaded) { @summarize_load(name, loaded) }
+  if is_contradicted { fail Rejection.differs }
+
+  var channel = @channels.get(name) else Channel { span: period, readings: 0 }
+  channel.span = channel.span.joined_with(period)
+  channel.readings += added
+  @channels.put(name, channel)
+  added
+}
+
+// How many readings were new, a period that has them all, and whether one was refused.
+data Filled { added: Int, changed: Period?, is_contradicted: Bool }
+
+// Stops at the first block that already has a different reading.
+fn State.fill_blocks(edit self, name: Str, start: Tick, values: [Reading]) -> Filled {
+  require start + values.size <= max_tick
+
+  claim identical(self, State { ..old self, blocks: @blocks })
+  claim if (old self).is_valid() { @has_filled(old self, name, result.changed) }
+  claim if (old self).is_valid() {
+    if result.is_contradicted {
+      any i, value in values {
+        (old self).reading_at(name, start + i) is some(raw) and raw != value
+      }
+    } else {
+      @has_loaded(old self, name, start, values)
+    }
+  }
+
   var added = 0, tick = start
   var changed: Period? = none
-  while tick < period.to {
-    invariant start <= tick <= period.to
+  while tick < start + values.size {
+    invariant start <= tick <= start + values.size
+    invariant if changed is some(loaded) { start <= loaded.from and loaded.to <= tick }
     invariant if (old self).is_valid() {
-      @is_valid() and @has_loaded(old self, name, start, values[..tick - start])
+      @has_blocks_in_place() and @has_loaded(old self, name, start, values[..tick - start])
     }
+
+    invariant if (old self).is_valid() { @has_filled(old self, name, changed) }
 
     span = @block_span(tick)
     proof if @is_span(span) { @ticks_of_span(span) }
-    end = min(span.to, period.to)
+    end = min(span.to, start + values.size)
     var block = @block(name, span)
-    added_here = block.fill(tick - span.from, values[tick - start..end - start])
+    added_here = block.fill(tick - span.from, values[tick - start..end - start]) catch _ {
+      return Filled { added, changed, is_contradicted: true }
+    }
+
     spec filled = block
     if added_here > 0 {
       @blocks.put((name, span.from), block)
@@ -335,13 +445,7 @@ pub fn State.load(edit self, name: Str, start: Tick, values: [Reading]) -> Int {
     tick = end
   }
 
-  if changed is some(loaded) { @summarize_load(name, loaded) }
-
-  var channel = @channels.get(name) else Channel { span: period, readings: 0 }
-  channel.span = channel.span.joined_with(period)
-  channel.readings += added
-  @channels.put(name, channel)
-  added
+  Filled { added, changed, is_contradicted: false }
 }
 
 // ## Revisions
@@ -435,19 +539,37 @@ pub fn State.publish(edit self, channel: Str, base: Int, commit: Commit) -> Int 
 
 fn State.summarize(edit self, channel: Str, span: Period, plan: Plan) {
   proved require plan.is_in_order()
+  claim identical(self, State { ..old self, summaries: @summaries })
+  claim @has_summarized(old self, channel, span)
 
   local = plan.affecting(span)
   excerpt = @excerpt(channel, local.context_of(span))
-  @summaries.put((channel, span.from), BlockSummary.of(excerpt, span, local))
+  summary = BlockSummary.of(excerpt, span, local)
+  proof if @has_blocks_in_place() and @is_span(span) {
+    @summary_is_borne_out(channel, span, excerpt, summary)
+  }
+
+  @summaries.put((channel, span.from), summary)
+  proof @same_blocks_bear_out(old self)
 }
 
 // Summarizes the blocks that were loaded, and any beside them whose windows may now be complete.
 fn State.summarize_load(edit self, channel: Str, loaded: Period) {
+  claim identical(self, State { ..old self, summaries: @summaries })
+  spec is_sound = (old self).awaits_summaries(channel, loaded, 0)
+  claim if is_sound { @is_valid() }
+
   plan = @latest_plan(channel)
   near = loaded.widened(max_reach)
-  var tick = near.from
+  var tick = @block_span(near.from).from
+  proof if is_sound { @none_is_affected_before(channel, loaded, tick) }
   while tick < near.to {
+    invariant identical(self, State { ..old self, summaries: @summaries })
+    invariant if is_sound { @awaits_summaries(channel, loaded, tick) }
+    invariant if is_sound and tick < max_tick { @block_start(tick) == tick }
+
     span = @block_span(tick)
+    spec before = self
 
     // A summary's own plan decides, since one that's out of date still serves an older revision.
     if span.overlaps(loaded)
@@ -456,8 +578,11 @@ fn State.summarize_load(edit self, channel: Str, loaded: Period) {
       @summarize(channel, span, plan)
     }
 
+    proof if is_sound { @one_less_awaits(before, channel, loaded, span) }
     tick = span.to
   }
+
+  proof if is_sound { @none_is_affected_after(channel, loaded, tick) }
 }
 
 pub fn State.has_stale_summaries(self) -> Bool { @stale.size() > 0 }
@@ -472,14 +597,27 @@ pub fn State.refresh_summaries(edit self, limit: Int) {
   batch = @summaries_in(channel, stale).limit(limit).to_list()
   var done_to = stale.from
   for (key, summary) in batch {
+    invariant identical(self, State { ..old self, summaries: @summaries })
+    invariant if (old self).is_valid() { @is_valid() }
+
     span = @block_span(key.1)
+    prove if (old self).is_valid() {
+      key.0 == channel
+        and (old self).is_valid_at(key)
+        and @blocks.row(key) is not none
+        and span.from == key.1
+    }
+
     if summary.plan != plan.affecting(span) { @summarize(channel, span, plan) }
     done_to = span.to
   }
 
+  spec refreshed = self
   if batch.size == limit and done_to < stale.to {
     @stale.put(channel, Period { from: done_to, to: stale.to })
   } else {
     @stale.remove(channel)
   }
+
+  proof @same_blocks_bear_out(refreshed)
 }

@@ -27,6 +27,70 @@ pub proof fn State.ticks_of_span(self, span: Period) {
   claim every tick in span.to..max_tick { @block_start(tick) >= span.to }
 }
 
+// ## Summaries
+
+// Whether the plan corrects this period just as the log does.
+pub spec fn corrects_alike(plan: Plan, log: [Correction], period: Period) -> Bool {
+  every tick in period.from..period.to { plan.despike_at(tick) == despike_at(log, tick) }
+    and every tick: Tick {
+      if plan.context_of(period).has(tick) { plan.effect_at(tick) == effect_at(log, tick) }
+    }
+}
+
+proof fn State.excerpt_repairs_alike(
+  self,
+  channel: Text,
+  log: [Correction],
+  part: Period,
+  excerpt: Block,
+  plan: Plan,
+  tick: Tick,
+) {
+  require part.has(tick) and corrects_alike(plan, log, part)
+  require @agrees_with(channel, excerpt, plan.context_of(part))
+
+  claim stretch.repair_at(excerpt, plan, tick) == @repair_at(channel, log, tick)
+
+  if plan.despike_at(tick) is some(despike) {
+    spec ticks = range_list(tick - despike.reach, tick + despike.reach + 1)
+    prove not plan.despikes.is_empty()
+    prove every other in tick - despike.reach..tick + despike.reach + 1 {
+      stretch.adjusted_at(excerpt, plan, other) == @adjusted_at(channel, log, other)
+    }
+
+    prove ticks.map(other => stretch.adjusted_at(excerpt, plan, other))
+      == @window(channel, log, tick - despike.reach, tick + despike.reach + 1)
+  }
+}
+
+// Nothing outside a period's context makes any difference to it.
+proof fn State.excerpt_is_enough(
+  self,
+  channel: Text,
+  log: [Correction],
+  part: Period,
+  excerpt: Block,
+  plan: Plan,
+) {
+  require corrects_alike(plan, log, part) and @agrees_with(channel, excerpt, plan.context_of(part))
+
+  claim corrected_samples(excerpt, part, plan) == @samples_in(channel, log, part.from, part.to)
+  claim readings_in(excerpt, part) == @readings_in(channel, part.from, part.to)
+  claim stretch.repairs_in(excerpt, plan, part.from, part.to)
+    == @repairs_in(channel, log, part.from, part.to)
+
+  prove every tick in part.from..part.to {
+    stretch.repair_at(excerpt, plan, tick) == @repair_at(channel, log, tick)
+  } by {
+    @excerpt_repairs_alike(channel, log, part, excerpt, plan, tick)
+  }
+
+  prove every tick in part.from..part.to { excerpt.reading_at(tick) == @reading_at(channel, tick) }
+  prove every tick in part.from..part.to {
+    stretch.adjusted_at(excerpt, plan, tick) == @adjusted_at(channel, log, tick)
+  }
+}
+
 // A saved summary holds for any corrections that have the same effect on its block as its plan.
 pub proof fn State.summary_is_true(
   self,
@@ -36,25 +100,211 @@ pub proof fn State.summary_is_true(
   summary: BlockSummary,
 ) {
   require @is_valid() and @is_span(span) and @summary_at((channel, span.from)) == summary
-  require every tick in span.from..span.to {
-    summary.plan.despike_at(tick) == despike_at(log, tick)
+  require corrects_alike(summary.plan, log, span)
+
+  spec holds = summary.stands_for(
+    @samples_in(channel, log, span.from, span.to),
+    @readings_in(channel, span.from, span.to),
+  ) and summary.repaired == @repairs_in(channel, log, span.from, span.to).size
+  claim holds
+
+  prove @bears_out(channel, span, summary)
+  prove every excerpt: Block {
+    if @agrees_with(channel, excerpt, summary.plan.context_of(span))
+        and summary.is_true_to(excerpt, span) {
+      holds
+    }
+  } by {
+    @excerpt_is_enough(channel, log, span, excerpt, summary.plan)
+  }
+}
+
+proof fn State.summary_is_borne_out(
+  self,
+  channel: Text,
+  span: Period,
+  excerpt: Block,
+  summary: BlockSummary,
+) {
+  require @has_blocks_in_place() and @is_span(span)
+  require @agrees_with(channel, excerpt, summary.plan.context_of(span))
+    and summary.is_true_to(excerpt, span)
+
+  claim @bears_out(channel, span, summary)
+  claim if @blocks.row((channel, span.from)) is some(block) {
+    summary.readings == block.readings.count(reading => reading is not none)
   }
 
-  require every tick: Tick {
-    if summary.plan.context_of(span).has(tick) {
-      summary.plan.effect_at(tick) == effect_at(log, tick)
+  @ticks_of_span(span)
+  if @blocks.row((channel, span.from)) is some(block) {
+    prove every tick in span.from..span.to { block.reading_at(tick) == excerpt.reading_at(tick) }
+    prove block.readings == range_list(span.from, span.to).map(tick => excerpt.reading_at(tick))
+  }
+}
+
+proof fn State.same_context_bears_out(
+  self,
+  before: State,
+  channel: Text,
+  span: Period,
+  summary: BlockSummary,
+) {
+  spec context = summary.plan.context_of(span)
+
+  require before.bears_out(channel, span, summary)
+  require every tick in context.from..context.to {
+    @reading_at(channel, tick) == before.reading_at(channel, tick)
+  }
+
+  claim @bears_out(channel, span, summary)
+}
+
+proof fn State.same_blocks_bear_out(self, before: State) {
+  require identical(@blocks, before.blocks) and @block_size == before.block_size
+
+  claim every channel: Text {
+    every tick: Tick {
+      @reading_at(channel, tick) == before.reading_at(channel, tick)
     }
   }
 
-  spec samples = range_list(span.from, span.to).map(tick => @sample_at(channel, log, tick))
-  claim summary.stands_for(samples, @readings_in(channel, span.from, span.to))
-
-  if @blocks.row((channel, span.from)) is some(block) {
-    prove every tick in span.from..span.to { block.reading_at(tick) == @reading_at(channel, tick) }
-    prove corrected_samples(block, span, summary.plan) == samples
-    prove readings_in(block, span) == @readings_in(channel, span.from, span.to)
+  claim every channel: Text {
+    every span: Period {
+      every summary: BlockSummary {
+        @bears_out(channel, span, summary) == before.bears_out(channel, span, summary)
+      }
+    }
   }
 }
+
+// ## Loads
+
+// Whether blocks and readings have changed only in this period of one channel, which has no gap.
+spec fn State.has_filled(self, before: State, name: Text, changed: Period?) -> Bool {
+  @has_blocks_in_place()
+    and every key: BlockKey {
+      @blocks.row(key) == before.blocks.row(key)
+        or (key.0 == name
+          and changed is some(loaded)
+          and @blocks.row(key) is not none
+          and key.1 < loaded.to
+          and loaded.from < key.1 + @block_size)
+    }
+    and every channel: Text {
+      every tick: Tick {
+        if channel == name and changed is some(loaded) and loaded.has(tick) {
+          @reading_at(channel, tick) is not none
+        } else {
+          @reading_at(channel, tick) == before.reading_at(channel, tick)
+        }
+      }
+    }
+}
+
+// Whether all that's missing from `is_valid` is the summaries that a load affects, from a tick on.
+spec fn State.awaits_summaries(self, name: Text, loaded: Period, from: Int) -> Bool {
+  @has_blocks_in_place()
+    and every tick in loaded.from..loaded.to { @blocks.row((name, @block_start(tick))) is not none }
+    and every key: BlockKey {
+      @is_valid_at(key) or (key.0 == name and @is_affected(key, loaded, from))
+    }
+}
+
+spec fn State.is_affected(self, key: BlockKey, loaded: Period, from: Int) -> Bool {
+  @blocks.row(key) is some(block)
+    and @is_in_place(key, block)
+    and from <= key.1
+    and (block.span().overlaps(loaded)
+      or (@summaries.row(key) is some(summary)
+        and summary.plan.context_of(block.span()).overlaps(loaded)))
+}
+
+proof fn State.load_spoils_little(self, before: State, name: Text, changed: Period?) {
+  require before.is_valid() and @has_filled(before, name, changed)
+  require identical(self, State { ..before, blocks: @blocks })
+
+  claim if changed is some(loaded) { @awaits_summaries(name, loaded, 0) } else { @is_valid() }
+
+  prove every key: BlockKey {
+    @is_valid_at(key)
+      or (key.0 == name and changed is some(loaded) and @is_affected(key, loaded, 0))
+  } by {
+    prove before.is_valid_at(key)
+    if @blocks.row(key) is some(block)
+        and @summaries.row(key) is some(summary)
+        and not (key.0 == name and changed is some(loaded) and @is_affected(key, loaded, 0)) {
+      prove @blocks.row(key) == before.blocks.row(key)
+      @same_context_bears_out(before, key.0, block.span(), summary)
+    }
+  }
+}
+
+// Whether this block's summary has been made right, and no other has changed.
+spec fn State.has_summarized(self, before: State, channel: Text, span: Period) -> Bool {
+  every key: BlockKey {
+    if key != (channel, span.from) {
+      @summaries.row(key) == before.summaries.row(key)
+        and @is_valid_at(key) == before.is_valid_at(key)
+    } else if @has_blocks_in_place() and @is_span(span) and @blocks.row(key) is not none {
+      @is_valid_at(key)
+    }
+  }
+}
+
+proof fn State.none_is_affected_before(self, name: Text, loaded: Period, tick: Tick) {
+  require @awaits_summaries(name, loaded, 0)
+    and tick == @block_start(max(loaded.from - max_reach, 0))
+
+  claim @awaits_summaries(name, loaded, tick) and @block_start(tick) == tick
+
+  prove tick % @block_size == 0
+  prove every key: BlockKey {
+    if @is_affected(key, loaded, 0) { @is_affected(key, loaded, tick) }
+  } by {
+    prove key.1 % @block_size == 0
+    prove key.1 >= tick or key.1 + @block_size <= tick
+  }
+}
+
+proof fn State.one_less_awaits(self, before: State, name: Text, loaded: Period, span: Period) {
+  require before.awaits_summaries(name, loaded, span.from) and before.is_span(span)
+  require identical(self, State { ..before, summaries: @summaries })
+
+  spec is_due = span.overlaps(loaded)
+    or (before.summaries.row((name, span.from)) is some(summary)
+      and summary.plan.context_of(span).overlaps(loaded))
+
+  require if is_due { @has_summarized(before, name, span) } else { identical(self, before) }
+
+  claim @awaits_summaries(name, loaded, span.to)
+  claim if span.to < max_tick { @block_start(span.to) == span.to }
+
+  @ticks_of_span(span)
+  prove @has_blocks_in_place()
+  prove every tick: Tick { @block_start(tick) == before.block_start(tick) }
+  if span.overlaps(loaded) { prove @block_start(max(span.from, loaded.from)) == span.from }
+  prove before.is_valid_at((name, span.from))
+    or before.is_affected((name, span.from), loaded, span.from)
+  prove if is_due { @blocks.row((name, span.from)) is not none }
+  prove @is_valid_at((name, span.from))
+  prove every key: BlockKey {
+    @is_valid_at(key) or (key.0 == name and @is_affected(key, loaded, span.to))
+  } by {
+    if key != (name, span.from) and not before.is_valid_at(key) {
+      prove key.0 == name and before.is_affected(key, loaded, span.from)
+      prove key.1 % @block_size == 0 and key.1 > span.from
+      prove key.1 >= span.to
+    }
+  }
+}
+
+proof fn State.none_is_affected_after(self, name: Text, loaded: Period, tick: Tick) {
+  require @awaits_summaries(name, loaded, tick) and tick >= min(loaded.to + max_reach, max_tick)
+
+  claim @is_valid()
+}
+
+// ## Revisions
 
 proof fn State.nothing_is_published(self, channel: Text, after: Int, through: Int) {
   require 0 <= after <= through

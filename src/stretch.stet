@@ -1,6 +1,9 @@
 // Applies corrections to raw readings.
+part stretch_proofs
+
 import ./blocks { Block, Reading }
 import ./corrections { Effect, Plan }
+import ./despikes { Despike }
 import ./period { max_tick, Period, Tick }
 import ./rainflow { Point, Sample }
 
@@ -19,13 +22,17 @@ pub spec fn adjusted_sample(raw: Reading?, tick: Tick, effect: Effect) -> Sample
   Point { tick, value: value - error }
 }
 
-spec fn adjusted_at(block: Block, plan: Plan, tick: Int) -> Sample {
+pub spec fn adjusted_at(block: Block, plan: Plan, tick: Int) -> Sample {
   if not (0 <= tick < max_tick) { return none }
   adjusted_sample(block.reading_at(tick), tick, plan.effect_at(tick))
 }
 
 pub spec fn repair_at(block: Block, plan: Plan, tick: Tick) -> Point? {
   opaque
+
+  claim if result is some(point) {
+    point.tick == tick and adjusted_at(block, plan, tick) is not none
+  }
 
   despike = try plan.despike_at(tick)
   ticks = range_list(tick - despike.reach, tick + despike.reach + 1)
@@ -68,7 +75,21 @@ pub fn Stretch.of(block: Block, part: Period, plan: Plan) -> Stretch {
 
   var samples = adjusted_samples(block, part, plan)
   repairs = find_repairs(block, part, plan)
-  for point in repairs { samples[point.tick - part.from] = point }
+  proof repairs_are_in_place(block, plan, part.from, part.to)
+  for done, point in repairs {
+    invariant samples.size == part.size()
+    invariant every i, sample in samples {
+      sample
+        == if repair_at(block, plan, part.from + i) is some(repair)
+            and repairs[..done].has(repair) {
+              some(repair)
+            } else {
+              adjusted_at(block, plan, part.from + i)
+            }
+    }
+
+    samples[point.tick - part.from] = point
+  }
 
   readings = block.readings_for(part).count(reading => reading is not none)
   masked = readings - samples.count(sample => sample is not none)
@@ -80,14 +101,33 @@ fn find_repairs(block: Block, part: Period, plan: Plan) -> List<Point> {
   claim result == repairs_in(block, plan, part.from, part.to)
 
   var found = List<Point>()
-  for despike in plan.despikes {
+  spec var done_to = part.from
+  for done, despike in plan.despikes {
+    invariant done_to
+      == if done == 0 { part.from } else { min(plan.despikes[done - 1].period.to, part.to) }
+    invariant part.from <= done_to <= part.to
+    invariant found == repairs_in(block, plan, part.from, done_to)
+
     ticks = despike.period.shared_with(part)
+    prove every tick in done_to..ticks.from { plan.despike_at(tick) is none }
+    proof none_is_repaired(block, plan, part.from, done_to, ticks.from)
     around = ticks.widened(despike.reach)
-    repairs = despike.repairs(adjusted_samples(block, around, plan))
+    samples = adjusted_samples(block, around, plan)
+    repairs = despike.repairs(samples)
     for tick in ticks.from..ticks.to {
+      invariant found == repairs_in(block, plan, part.from, tick)
+
+      prove plan.despike_at(tick) == despike
+      proof window_is_whole(block, plan, despike, ticks, samples, tick)
+      proof repairs_grow(block, plan, part.from, tick)
       if repairs[tick - around.from] is some(point) { found.push(point) }
     }
+
+    spec done_to = ticks.to
   }
+
+  prove every tick in done_to..part.to { plan.despike_at(tick) is none }
+  proof none_is_repaired(block, plan, part.from, done_to, part.to)
 
   found
 }
