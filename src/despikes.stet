@@ -136,13 +136,21 @@ proof fn Despike.gap_stops_repair(self, window: [Sample], gap: Int) {
   claim @repair_of(window) is none
 }
 
-proof fn medians_agree(values: [Int], a: Int, b: Int) {
+pub proof fn medians_agree(values: [Int], a: Int, b: Int) {
   require is_median(a, values) and is_median(b, values)
 
   claim a == b
 
   counts_overlap(values, value => value >= a, value => value <= b)
   counts_overlap(values, value => value >= b, value => value <= a)
+}
+
+pub proof fn median_is_a_value(values: [Int], median: Int) {
+  require is_median(median, values)
+
+  claim values.has(median)
+
+  counts_overlap(values, value => value >= median, value => value <= median)
 }
 
 proof fn Despike.middle_is_the_median(self, window: [Sample], sorted: [Int]) {

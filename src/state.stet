@@ -1,5 +1,5 @@
 // The stored data, and the rules that every change to it has to follow.
-part state_proofs
+part state_proofs, despike_claims
 
 import server/marks
 import server/rules
@@ -8,7 +8,7 @@ import server/store
 import ./blocks { Block, Reading }
 import ./corrections { Correction, despike_at, effect_at, Plan }
 import ./damage { DamageTable }
-import ./despikes { max_reach }
+import ./despikes { Despike, is_median, max_reach, values_in }
 import ./period { max_tick, Period, Tick }
 import ./rainflow { Point, Sample }
 import ./rejection { Rejection }
