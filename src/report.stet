@@ -5,7 +5,7 @@ import ./corrections { effect_at, Plan }
 import ./damage { DamageTable }
 import ./period { Period, Tick }
 import ./rainflow {
-  completed_in, Counter, Cycle, one_pass, Sample, summary_is_counted, unmatched_in,
+  completed_in, Counter, Cycle, one_pass, Point, Sample, summary_is_counted, unmatched_in,
 }
 import ./rejection { Rejection }
 import ./session { View }
@@ -54,8 +54,8 @@ spec fn sample_at(state: State, view: View, tick: Tick) -> Sample {
   state.sample_at(view.channel, view.named(state), tick)
 }
 
-spec fn repaired_in(state: State, view: View, from: Tick, to: Tick) -> Int {
-  state.repairs_in(view.channel, view.named(state), from, to).size
+pub spec fn repairs_in(state: State, view: View, from: Tick, to: Tick) -> [Point] {
+  state.repairs_in(view.channel, view.named(state), from, to)
 }
 
 // Whether this has the right count in each bin, and the right events, for these cycles.
@@ -167,7 +167,7 @@ pub fn Report.of(
   claim if succeeds and state.is_valid() {
     result.readings == state.readings_in(view.channel, period.from, period.to)
       and result.readings - result.masked == record.count(sample => sample is not none)
-      and result.repaired == repaired_in(state, view, period.from, period.to)
+      and result.repaired == repairs_in(state, view, period.from, period.to).size
   }
 
   claim if succeeds and state.is_valid() {
@@ -250,7 +250,7 @@ fn Report.add_block(
     @is_in_step(counter)
       and @record == old @record + record_of(state, view, part.from, part.to)
       and @readings == old @readings + state.readings_in(view.channel, part.from, part.to)
-      and @repaired == old @repaired + repaired_in(state, view, part.from, part.to)
+      and @repaired == old @repaired + repairs_in(state, view, part.from, part.to).size
   }
 
   if part == span and summary.plan == plan.affecting(span) {

@@ -19,7 +19,7 @@ spec fn Report.has_covered(
   @is_in_step(counter)
     and @record == record_of(state, view, from, to)
     and @readings == state.readings_in(view.channel, from, to)
-    and @repaired == repaired_in(state, view, from, to)
+    and @repaired == repairs_in(state, view, from, to).size
 }
 
 // ## Summaries
@@ -96,18 +96,18 @@ proof fn rest_are_outranked(
 // ## The walk over a period's blocks
 
 // The period is counted up to `tick`, and the block that has that tick begins at `start`.
-spec fn is_position(state: State, period: Period, tick: Tick, start: Int) -> Bool {
+pub spec fn is_position(state: State, period: Period, tick: Tick, start: Int) -> Bool {
   period.from <= tick <= period.to
     and (tick == period.to or start == state.block_start(tick))
     and (tick == period.from or tick <= start)
 }
 
-spec fn is_ahead(state: State, view: View, period: Period, start: Int, key: BlockKey) -> Bool {
+pub spec fn is_ahead(state: State, view: View, period: Period, start: Int, key: BlockKey) -> Bool {
   state.summary_at(key) is not none and key.0 == view.channel and start <= key.1 < period.to
 }
 
 // Only a gap lies before the next stored block.
-proof fn walk_goes_on(
+pub proof fn walk_goes_on(
   state: State,
   view: View,
   period: Period,
@@ -147,7 +147,7 @@ proof fn walk_ends(
   spec record = record_of(state, view, period.from, period.to)
   claim is_permutation(report.found + counter.leftovers(), one_pass(record))
   claim report.readings == state.readings_in(view.channel, period.from, period.to)
-  claim report.repaired == repaired_in(state, view, period.from, period.to)
+  claim report.repaired == repairs_in(state, view, period.from, period.to).size
   claim report.readings - report.masked == record.count(sample => sample is not none)
 
   no_blocks_are_a_gap(state, view, tick, period.to, start, period.to)
@@ -160,29 +160,29 @@ proof fn walk_ends(
   )
 }
 
-spec fn splits_at(state: State, view: View, from: Tick, middle: Tick, to: Tick) -> Bool {
+pub spec fn splits_at(state: State, view: View, from: Tick, middle: Tick, to: Tick) -> Bool {
   record_of(state, view, from, to)
       == record_of(state, view, from, middle) + record_of(state, view, middle, to)
     and state.readings_in(view.channel, from, to)
       == state.readings_in(view.channel, from, middle) + state.readings_in(view.channel, middle, to)
-    and repaired_in(state, view, from, to)
-      == repaired_in(state, view, from, middle) + repaired_in(state, view, middle, to)
+    and repairs_in(state, view, from, to)
+      == repairs_in(state, view, from, middle) + repairs_in(state, view, middle, to)
 }
 
-spec fn is_gap(state: State, view: View, from: Tick, to: Tick) -> Bool {
+pub spec fn is_gap(state: State, view: View, from: Tick, to: Tick) -> Bool {
   record_of(state, view, from, to).all(sample => sample is none)
     and record_of(state, view, from, to).count(sample => sample is not none) == 0
     and state.readings_in(view.channel, from, to) == 0
-    and repaired_in(state, view, from, to) == 0
+    and repairs_in(state, view, from, to).size == 0
 }
 
-proof fn record_splits(state: State, view: View, from: Tick, middle: Tick, to: Tick) {
+pub proof fn record_splits(state: State, view: View, from: Tick, middle: Tick, to: Tick) {
   require from <= middle <= to
 
   claim splits_at(state, view, from, middle, to)
 }
 
-proof fn no_blocks_are_a_gap(
+pub proof fn no_blocks_are_a_gap(
   state: State,
   view: View,
   from: Tick,
