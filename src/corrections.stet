@@ -263,6 +263,7 @@ pub fn Plan.of(log: [Correction]) -> Plan {
     drifts.first_where(it => it.period.has(tick))
       == drifts_in(standing(log)).first_where(it => it.period.has(tick))
   } by {
+    // Sorting makes no difference, since at most one of each kind covers a tick.
     only_one_covers(drifts, drifts_in(standing(log)), it => it.period, tick)
   }
 
@@ -273,7 +274,6 @@ pub fn Plan.of(log: [Correction]) -> Plan {
     only_one_covers(despikes, despikes_in(standing(log)), it => it.period, tick)
   }
 
-  prove masks == masks_in(standing(log))
   Plan { masks: merged(masks), drifts, despikes }
 }
 

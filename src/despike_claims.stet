@@ -48,8 +48,6 @@ pub proof fn State.only_a_spike_changes(self, channel: Text, log: [Correction], 
       prove window[other - tick + despike.reach] is not none
     }
 
-    prove values_in(window).has(point.value)
-    prove is_median(point.value, values_in(window))
     if values_in(window).find_where(value => value == point.value) is some(at) {
       prove @adjusted_at(channel, log, tick - despike.reach + at) is some(source)
         and source.value == point.value

@@ -54,16 +54,8 @@ pub fn Despike.repairs(self, samples: [Sample]) -> List<Point?> {
     invariant sorted.size <= width and sorted.size <= at
     invariant is_sorted_from(sorted, samples[at - sorted.size..at])
     invariant sorted.size == width or sorted.size == at or samples[at - sorted.size - 1] is none
-    invariant repairs.size == samples.size
-    invariant every i, repair in repairs { repair == @repair_in(samples, at, i) }
 
     spec kept = min(sorted.size, width - 1)
-    proof if at >= width - 1 and (sample is none or kept < width - 1) {
-      @gap_stops_repair(
-        samples[at + 1 - width..at + 1],
-        if sample is none { width - 1 } else { width - 2 - kept },
-      )
-    }
 
     point = sample else {
       sorted.clear()
@@ -83,7 +75,6 @@ pub fn Despike.repairs(self, samples: [Sample]) -> List<Point?> {
 
     insert_value(edit sorted, point.value)
     prove values_in(samples[at - kept..at + 1]) == values_in(samples[at - kept..at]) + [point.value]
-    prove is_sorted_from(sorted, samples[at - kept..at + 1])
     if sorted.size < width { continue }
 
     proof @middle_is_the_median(samples[at + 1 - width..at + 1], sorted)
@@ -130,12 +121,6 @@ spec fn is_sorted_from(sorted: [Int], window: [Sample]) -> Bool {
     and is_permutation(sorted, values_in(window))
 }
 
-proof fn Despike.gap_stops_repair(self, window: [Sample], gap: Int) {
-  require 0 <= gap < window.size and window[gap] is none
-
-  claim @repair_of(window) is none
-}
-
 pub proof fn medians_agree(values: [Int], a: Int, b: Int) {
   require is_median(a, values) and is_median(b, values)
 
@@ -168,11 +153,8 @@ proof fn Despike.middle_is_the_median(self, window: [Sample], sorted: [Int]) {
       }
 
   prove sorted == sorted[..@reach] + [median] + sorted[@reach + 1..]
-  prove sorted[@reach + 1..].count(value => value < median) == 0
   prove sorted[..@reach].count(value => value > median) == 0
   prove is_median(median, sorted)
-  prove is_median(median, values_in(window))
-  prove values_in(window).has(median)
   if values_in(window).first_where(value => is_median(value, values_in(window))) is some(found) {
     medians_agree(values_in(window), found, median)
   }

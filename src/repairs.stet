@@ -116,10 +116,6 @@ fn Repairs.add_block(
 
   found = state.stretch(view.channel, part, plan, proof_only(view.named(state))).repairs
   block = state.block(view.channel, span)
-  prove if is_sound {
-    every point in found { part.has(point.tick) }
-  }
-
   @listed.append(found.first_items(room).map(point => Repair.of(block, point)))
   @count += found.size
 }

@@ -123,9 +123,16 @@ pub proof fn walk_goes_on(
   spec to = min(span.to, period.to)
   claim tick <= from <= to and is_position(state, period, to, span.to)
   claim is_gap(state, view, tick, from)
+  claim every key: BlockKey {
+    is_ahead(state, view, period, span.to, key)
+      == (is_ahead(state, view, period, start, key) and key.1 != span.from)
+  }
+
   claim splits_at(state, view, period.from, tick, from)
     and splits_at(state, view, period.from, from, to)
 
+  state.summaries_cover_the_record(view.channel)
+  state.ticks_of_span(span)
   no_blocks_are_a_gap(state, view, tick, from, start, span.from)
   record_splits(state, view, period.from, tick, from)
 }

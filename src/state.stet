@@ -597,7 +597,6 @@ pub fn State.refresh_summaries(edit self, limit: Int) {
   batch = @summaries_in(channel, stale).limit(limit).to_list()
   var done_to = stale.from
   for (key, summary) in batch {
-    invariant identical(self, State { ..old self, summaries: @summaries })
     invariant if (old self).is_valid() { @is_valid() }
 
     span = @block_span(key.1)
@@ -612,12 +611,9 @@ pub fn State.refresh_summaries(edit self, limit: Int) {
     done_to = span.to
   }
 
-  spec refreshed = self
   if batch.size == limit and done_to < stale.to {
     @stale.put(channel, Period { from: done_to, to: stale.to })
   } else {
     @stale.remove(channel)
   }
-
-  proof @same_blocks_bear_out(refreshed)
 }

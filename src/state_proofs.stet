@@ -37,32 +37,6 @@ pub spec fn corrects_alike(plan: Plan, log: [Correction], period: Period) -> Boo
     }
 }
 
-proof fn State.excerpt_repairs_alike(
-  self,
-  channel: Text,
-  log: [Correction],
-  part: Period,
-  excerpt: Block,
-  plan: Plan,
-  tick: Tick,
-) {
-  require part.has(tick) and corrects_alike(plan, log, part)
-  require @agrees_with(channel, excerpt, plan.context_of(part))
-
-  claim stretch.repair_at(excerpt, plan, tick) == @repair_at(channel, log, tick)
-
-  if plan.despike_at(tick) is some(despike) {
-    spec ticks = range_list(tick - despike.reach, tick + despike.reach + 1)
-    prove not plan.despikes.is_empty()
-    prove every other in tick - despike.reach..tick + despike.reach + 1 {
-      stretch.adjusted_at(excerpt, plan, other) == @adjusted_at(channel, log, other)
-    }
-
-    prove ticks.map(other => stretch.adjusted_at(excerpt, plan, other))
-      == @window(channel, log, tick - despike.reach, tick + despike.reach + 1)
-  }
-}
-
 // Nothing outside a period's context makes any difference to it.
 proof fn State.excerpt_is_enough(
   self,
@@ -81,13 +55,6 @@ proof fn State.excerpt_is_enough(
 
   prove every tick in part.from..part.to {
     stretch.repair_at(excerpt, plan, tick) == @repair_at(channel, log, tick)
-  } by {
-    @excerpt_repairs_alike(channel, log, part, excerpt, plan, tick)
-  }
-
-  prove every tick in part.from..part.to { excerpt.reading_at(tick) == @reading_at(channel, tick) }
-  prove every tick in part.from..part.to {
-    stretch.adjusted_at(excerpt, plan, tick) == @adjusted_at(channel, log, tick)
   }
 }
 
@@ -108,7 +75,6 @@ pub proof fn State.summary_is_true(
   ) and summary.repaired == @repairs_in(channel, log, span.from, span.to).size
   claim holds
 
-  prove @bears_out(channel, span, summary)
   prove every excerpt: Block {
     if @agrees_with(channel, excerpt, summary.plan.context_of(span))
         and summary.is_true_to(excerpt, span) {
@@ -135,7 +101,6 @@ proof fn State.summary_is_borne_out(
     summary.readings == block.readings.count(reading => reading is not none)
   }
 
-  @ticks_of_span(span)
   if @blocks.row((channel, span.from)) is some(block) {
     prove every tick in span.from..span.to { block.reading_at(tick) == excerpt.reading_at(tick) }
     prove block.readings == range_list(span.from, span.to).map(tick => excerpt.reading_at(tick))
@@ -229,11 +194,9 @@ proof fn State.load_spoils_little(self, before: State, name: Text, changed: Peri
     @is_valid_at(key)
       or (key.0 == name and changed is some(loaded) and @is_affected(key, loaded, 0))
   } by {
-    prove before.is_valid_at(key)
     if @blocks.row(key) is some(block)
         and @summaries.row(key) is some(summary)
         and not (key.0 == name and changed is some(loaded) and @is_affected(key, loaded, 0)) {
-      prove @blocks.row(key) == before.blocks.row(key)
       @same_context_bears_out(before, key.0, block.span(), summary)
     }
   }
@@ -256,14 +219,6 @@ proof fn State.none_is_affected_before(self, name: Text, loaded: Period, tick: T
     and tick == @block_start(max(loaded.from - max_reach, 0))
 
   claim @awaits_summaries(name, loaded, tick) and @block_start(tick) == tick
-
-  prove tick % @block_size == 0
-  prove every key: BlockKey {
-    if @is_affected(key, loaded, 0) { @is_affected(key, loaded, tick) }
-  } by {
-    prove key.1 % @block_size == 0
-    prove key.1 >= tick or key.1 + @block_size <= tick
-  }
 }
 
 proof fn State.one_less_awaits(self, before: State, name: Text, loaded: Period, span: Period) {
@@ -279,23 +234,7 @@ proof fn State.one_less_awaits(self, before: State, name: Text, loaded: Period, 
   claim @awaits_summaries(name, loaded, span.to)
   claim if span.to < max_tick { @block_start(span.to) == span.to }
 
-  @ticks_of_span(span)
-  prove @has_blocks_in_place()
-  prove every tick: Tick { @block_start(tick) == before.block_start(tick) }
   if span.overlaps(loaded) { prove @block_start(max(span.from, loaded.from)) == span.from }
-  prove before.is_valid_at((name, span.from))
-    or before.is_affected((name, span.from), loaded, span.from)
-  prove if is_due { @blocks.row((name, span.from)) is not none }
-  prove @is_valid_at((name, span.from))
-  prove every key: BlockKey {
-    @is_valid_at(key) or (key.0 == name and @is_affected(key, loaded, span.to))
-  } by {
-    if key != (name, span.from) and not before.is_valid_at(key) {
-      prove key.0 == name and before.is_affected(key, loaded, span.from)
-      prove key.1 % @block_size == 0 and key.1 > span.from
-      prove key.1 >= span.to
-    }
-  }
 }
 
 proof fn State.none_is_affected_after(self, name: Text, loaded: Period, tick: Tick) {

@@ -77,7 +77,6 @@ pub fn Stretch.of(block: Block, part: Period, plan: Plan) -> Stretch {
   repairs = find_repairs(block, part, plan)
   proof repairs_are_in_place(block, plan, part.from, part.to)
   for done, point in repairs {
-    invariant samples.size == part.size()
     invariant every i, sample in samples {
       sample
         == if repair_at(block, plan, part.from + i) is some(repair)
@@ -105,11 +104,9 @@ fn find_repairs(block: Block, part: Period, plan: Plan) -> List<Point> {
   for done, despike in plan.despikes {
     invariant done_to
       == if done == 0 { part.from } else { min(plan.despikes[done - 1].period.to, part.to) }
-    invariant part.from <= done_to <= part.to
     invariant found == repairs_in(block, plan, part.from, done_to)
 
     ticks = despike.period.shared_with(part)
-    prove every tick in done_to..ticks.from { plan.despike_at(tick) is none }
     proof none_is_repaired(block, plan, part.from, done_to, ticks.from)
     around = ticks.widened(despike.reach)
     samples = adjusted_samples(block, around, plan)
@@ -126,9 +123,7 @@ fn find_repairs(block: Block, part: Period, plan: Plan) -> List<Point> {
     spec done_to = ticks.to
   }
 
-  prove every tick in done_to..part.to { plan.despike_at(tick) is none }
   proof none_is_repaired(block, plan, part.from, done_to, part.to)
-
   found
 }
 

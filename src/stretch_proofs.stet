@@ -7,8 +7,6 @@ proof fn repairs_grow(block: Block, plan: Plan, from: Tick, tick: Tick) {
   claim repairs_in(block, plan, from, tick + 1)
     == repairs_in(block, plan, from, tick)
       + if repair_at(block, plan, tick) is some(point) { [point] } else { [] }
-
-  prove range_list(from, tick + 1) == range_list(from, tick) + [tick]
 }
 
 proof fn none_is_repaired(block: Block, plan: Plan, from: Tick, middle: Tick, to: Tick) {
@@ -35,10 +33,7 @@ proof fn repairs_are_in_place(block: Block, plan: Plan, from: Tick, to: Tick) {
     if repair_at(block, plan, tick) is some(point) { repairs_in(block, plan, from, to).has(point) }
   }
 
-  if to > from {
-    repairs_are_in_place(block, plan, from, to - 1)
-    repairs_grow(block, plan, from, to - 1)
-  }
+  if to > from { repairs_are_in_place(block, plan, from, to - 1) }
 }
 
 // A window only runs off the end of the samples if it's also outside the range of ticks.
@@ -61,11 +56,5 @@ proof fn window_is_whole(
   spec window = range_list(tick - despike.reach, tick + despike.reach + 1)
     .map(other => adjusted_at(block, plan, other))
   prove repair_at(block, plan, tick) == despike.repair_of(window)
-  if tick < despike.reach {
-    prove window[0] is none
-  } else if tick + despike.reach >= max_tick {
-    prove window[2 * despike.reach] is none
-  } else {
-    prove window == samples[tick - from - despike.reach..tick - from + despike.reach + 1]
-  }
+  if tick < despike.reach { prove window[0] is none }
 }
