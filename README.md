@@ -1,8 +1,8 @@
 # Bridge fatigue history
 
-A TCP server that keeps strain readings and counts their load cycles, by the rainflow method, over any period. An engineer can mask spikes and correct drift in a private draft, see what that does to the damage, and then publish it as a revision. The raw readings and every earlier revision stay readable.
+A TCP server that keeps strain readings and counts their load cycles, by the rainflow method, over any period. An engineer can mask bad readings, repair spikes and correct drift in a private draft, see what that does to the damage, and then publish it as a revision. The raw readings and every earlier revision stay readable.
 
-Readings are kept in blocks of 8,192 ticks, each with a summary of its completed cycles and unmatched turning points. A count merges those, and only goes through the readings at the period's ends and where the session's corrections differ. For 100 million readings, we measured 7 s to load, 0.1 s to count, and 4 s to count under a draft drift that covered them all.
+Readings are kept in blocks of 8,192 ticks, each with a summary of its completed cycles and unmatched turning points. A count merges those, and only goes through the readings at the period's ends and where the session's corrections differ. For 100 million readings, we measured 7 s to load, 0.1 s to count, and 4 s to count under a draft drift that covered them all. A draft despike over them all takes about 10 s to count. Once it's published and the summaries have caught up, a count takes no longer than one without it, and a load takes up to twice as long.
 
 ## Running it
 
@@ -25,15 +25,37 @@ Connect with any line-based client, such as `nc 127.0.0.1 7400`, and type what f
     bin range=5 cycles=2 damage=2
     bin range=100 cycles=1 damage=1000
     event range=900 cycles=0.5 damage=500 start=0:0 turn=3:900
-    OK channel=deck revision=0 draft=0 table=steel from=0 to=7 readings=7 masked=0 cycles=3 damage=1002
+    OK channel=deck revision=0 draft=0 table=steel from=0 to=7 readings=7 masked=0 repaired=0 cycles=3 damage=1002
     > MASK 3 4
     OK channel=deck revision=0 draft=1
     > COUNT 0 7 steel 0
     draft kind=mask from=3 to=4
     bin range=5 cycles=2 damage=2
-    OK channel=deck revision=0 draft=1 table=steel from=0 to=7 readings=7 masked=1 cycles=2 damage=2
+    OK channel=deck revision=0 draft=1 table=steel from=0 to=7 readings=7 masked=1 repaired=0 cycles=2 damage=2
     > COMMIT lightning strike
     OK channel=deck revision=1 draft=0
+
+## Repairing spikes
+A mask is a gap, so it cuts the cycle that it falls in. A despike keeps that cycle, and one can cover a gauge's whole future:
+
+    > LOAD truck 0 0 10 20 900 40 50 40 30 20 10 0
+    OK added=11
+    > OPEN truck
+    OK channel=truck revision=0 draft=0
+    > DESPIKE 0 11 100 1
+    OK channel=truck revision=0 draft=1
+    > REPAIRS 0 11
+    draft kind=despike from=0 to=11 threshold=100 reach=1
+    repair tick=3 raw=900 corrected=40
+    OK channel=truck revision=0 draft=1 from=0 to=11 repaired=1
+    > COUNT 0 11 steel 0
+    draft kind=despike from=0 to=11 threshold=100 reach=1
+    bin range=5 cycles=1 damage=1
+    OK channel=truck revision=0 draft=1 table=steel from=0 to=11 readings=11 masked=0 repaired=1 cycles=1 damage=1
+
+A reading's *window* is its own tick and `reach` ticks on each side, as the masks and drifts leave them. If the reading is more than `threshold` from the window's median, it's *repaired*, and counts as that median.
+
+**A despike misses** a spike within `reach` of a gap, whether that's a mask, a missing reading or an end of the record, and a burst that's longer than `reach`. It also can't tell a spike from a real peak that's as sharp, so check with REPAIRS that no truck was clipped.
 
 ## The protocol
 A request is one line of words. A reply is any number of data lines, and then a line that begins with `OK`, or else just `ERR word explanation`.
@@ -50,15 +72,17 @@ A *channel* is one gauge's record. Time is in *ticks*, from 0 to 10^18, with one
 | `OPEN channel [revision]` | Puts the session on that revision, or the latest, where it stays. Revision 0 is the raw record. |
 | `COUNT from to table [events]` | Gives the cycles and damage for each row of the table that has any, and the most damaging cycles (10 by default), each with the `tick:value` of its two turning points. |
 | `READ from to` | Lists the raw and corrected readings. |
+| `REPAIRS from to` | Lists the period's first 1,000 repairs in order of tick, and counts them all. |
 | `MASK from to` | Adds a mask to the draft, which makes those ticks a gap. |
 | `DRIFT from to first last` | Adds a drift, which subtracts `first` at the period's first tick, `last` at its last, and a straight line between. |
-| `RETRACT number` | Adds the canceling of a published mask or drift. |
+| `DESPIKE from to threshold reach` | Adds a despike, which repairs the period's spikes. `threshold` is 1 to 2147483647, and `reach` is 1 to 50. |
+| `RETRACT number` | Adds the canceling of a published mask, drift or despike. |
 | `DRAFT`, `UNDO`, `DISCARD` | Shows the draft, drops its last correction, or drops them all. |
 | `COMMIT [note]` | Publishes the draft as the next revision. It's refused unless the session is on the latest. |
 | `REBASE` | Moves the session and its draft to the latest revision. |
 | `HISTORY` | Lists the channel's revisions and their numbered corrections. |
 
-A result names its revision and table, neither of which ever changes, and lists its draft in full. Readings can only be added, so the same request gives the same result as long as `readings` is the same.
+A result names its revision and table, neither of which ever changes, and lists its draft in full. Readings can only be added, so the same request gives the same result as long as `readings` and `repaired` are the same.
 
 After `ERR unsure` or no reply, a write may or may not have been saved. A LOAD or a TABLE can just be sent again, and HISTORY shows whether a COMMIT went through. Any other error changes nothing. `ERR busy` means that the server is short of memory or connections.
 
@@ -66,26 +90,28 @@ The limits are 1 MiB a line, 100 events a COUNT, 100,000 ticks a READ, 4,096 row
 
 ## What's proved, and what isn't
 **Proved,** for every input:
-- **Counts.** The report behind a COUNT has the cycles in each row, the most damaging events in order, and the `readings` and `masked` totals of one pass over the period's corrected readings. That holds wherever blocks begin and end, whichever are missing, and whichever summaries are out of date. It's only refused if one pass would have over a million turning points and gaps unmatched.
+- **Counts.** The report behind a COUNT has the cycles in each row, the most damaging events in order, and the `readings`, `masked` and `repaired` totals of one pass over the period's corrected readings. That holds wherever blocks begin and end, whichever are missing, in whatever order they were loaded, and whichever summaries are out of date. It's only refused if one pass would have over a million turning points and gaps unmatched.
 - **Gaps.** Both ends of each of those cycles are corrected readings of the period, and no tick between them is masked or lacks a reading.
-- **Corrections.** Those readings are the raw ones after the commits up to the session's revision and then its draft, leaving out whatever is retracted. A masked reading is a gap, and any other has its drift subtracted. A drift is the straight line from `first` to `last`, rounded to the nearest integer and upward from a half.
+- **Corrections.** Those readings are the raw ones after the commits up to the session's revision and then its draft, leaving out whatever is retracted. A masked reading is a gap, and any other has its drift subtracted, and may then be repaired. A drift is the straight line from `first` to `last`, rounded to the nearest integer and upward from a half.
+- **Despikes.** A reading is repaired exactly when a despike covers it, every tick of its window has an unmasked reading, and it's more than the threshold from that window's median. It then has the value of one of those readings, less that one's drift. So a despike never fills a gap, makes one or draws on a reading across one.
+- **Repairs.** The list behind a REPAIRS has the period's earliest repairs in order, each with its raw reading, and its total counts them all, whichever summaries are out of date.
 - **Loads.** A load that succeeds stores just what it was given. One is only refused if it contradicts a reading, or is for a new channel when the server has its limit of them. Saving a table, committing and refreshing summaries never add a reading, and a load adds no revision or table.
-- **Commits.** A commit publishes the whole draft as the next revision, and alters no earlier one. It's refused exactly when the draft is empty or behind, the channel would have too many corrections, a retraction is invalid or two drifts overlap.
-- **Every write,** including any that's added later, leaves the raw readings, revisions and damage tables that it found unchanged, and adds a revision only after its channel's latest. It leaves each block with a summary that's true to its readings.
+- **Commits.** A commit publishes the whole draft as the next revision, and alters no earlier one. It's refused exactly when the draft is empty or behind, the channel would have too many corrections, a retraction is invalid or two drifts or two despikes overlap.
+- **Every write,** including any that's added later, leaves the raw readings, revisions and damage tables that it found unchanged, and adds a revision only after its channel's latest. It leaves each block with a summary that's true to its readings, and to any beside it that a despike draws on.
 - **Drafts.** Only a COMMIT saves anything from a session, and a request that's refused leaves the session as it was. The compiler checks that a connection's code reaches no shared state but the store, the sign-in throttle and the log.
 
 **Where the proofs stop:**
 - They begin at a parsed request, and end before its reply is written as text. They cover calls that return, and not a panic or running out of memory.
-- Those of counts and loads take the saved blocks and summaries to be right. That's proved of a new server and kept by every write, but it isn't checked of the files that a server starts with. The store refuses to read a damaged file, and a test notices if a new build would summarize one sample block differently.
+- Those of counts, repairs and loads take the saved blocks and summaries to be right. That's proved of a new server and kept by every write, but it isn't checked of the files that a server starts with. The store refuses to read a damaged file, and a test notices if a new build would summarize one sample block differently.
 - They take the store's word for how its tables behave, and say nothing of crashes or of how long a reply takes.
 - The one pass of the proofs shares with the code its tests for a turning point and for an enclosed cycle.
 
-**Also checked as the server runs:** a write isn't saved if it changes a raw reading, a revision, a damage table or the size of a block, or adds a revision out of turn. Nor is it if it leaves a block or a summary without the other, or the two disagree on how many readings there are. Drifts that overlap are never applied.
+**Also checked as the server runs:** a write isn't saved if it changes a raw reading, a revision, a damage table or the size of a block, or adds a revision out of turn. Nor is it if it leaves a block or a summary without the other, or the two disagree on how many readings there are. Drifts or despikes that overlap each other are never applied.
 
 **Only tested:**
 - That one pass gives as many cycles of each range as ASTM E1049 does. It's compared with plain versions of that standard's method, over generated records and over 2 million readings in the built server. The events are the standard's too where no two readings are equal. Elsewhere one may be a whole cycle here and two halves there, or the other way round.
 - Parsing, signing in, multiplying a row's cycles by its damage and adding those up, and the text of each reply, including the names of a result's corrections and table.
-- How READ finds its blocks, what CHANNELS and HISTORY list, and how OPEN, REBASE and the draft's commands change a session.
+- That REPAIRS stops listing at 1,000, how READ finds and puts together the readings that it corrects, what CHANNELS and HISTORY list, and how OPEN, REBASE and the draft's commands change a session.
 - That no reply depends on another session's draft. Three sessions make generated requests, through power losses, and each whole reply is compared with that of a plain model in which drafts are private.
 - That a draft outlives an overlong line or a request that runs out of memory, and that a query outlives the store's compaction. slow/long_counts.py tries the last on the built server, and isn't part of the gate.
-- That a refused write saves nothing, that a refresh catches up, that only one of two racing commits succeeds, and that confirmed writes survive crashes, power loss and a full disk.
+- That a refused write saves nothing, that a refresh catches up and later loads keep it so, that only one of two racing commits succeeds, and that confirmed writes survive crashes, power loss and a full disk.
