@@ -1,7 +1,7 @@
 # Notes
 
 ## Open questions about the spec
-None.
+- What should a NAN do at a tick that already has a reading, as when a logger's column is sent again after a sample was recovered? The ticket says that the tick then has no reading, but rule 4 says that none is ever lost. For now the reading stays and the load is accepted, so that loads can still be repeated and come in any order. The other way to keep rule 4 is to refuse that load with `ERR differs`.
 
 ## Rules that must always hold
 1. The counts for a period are exactly those of one pass over its corrected readings, wherever the blocks begin and end, in whatever order the readings were loaded, and whether or not the summaries have caught up.
@@ -13,6 +13,8 @@ None.
 7. Each block has a summary, which is true to its readings under the corrections that it records. Under a despike, that takes in the readings, masks and drifts just outside the block. A count uses it only if the session has the same corrections there.
 8. A despike changes only a reading that's more than its threshold from its window's median, and gives it the value of a real, unmasked reading in that window.
 9. A despike never fills a gap, or draws on a reading across one.
+10. A NAN is never stored or counted as a number.
+11. Each number in a load goes to its own tick, however many NANs come before it.
 
 ## Other rules
 - A draft belongs to one connection, and is lost when that closes, at a restart, or after 8 idle hours.
@@ -36,4 +38,5 @@ None.
 - A result shows the readings of one moment. If the store compacts itself during a long COUNT, as it does a minute after starting, the count begins again, once. A COUNT runs to its end even if its client has left.
 - After a commit, CHANNELS says `summaries=refreshing` until the summaries have caught up. Counts are slower meanwhile, but the same. Once they have, a count under a published despike takes about as long as one without, however much is loaded later.
 - A first line that doesn't sign in closes the connection. After that a mistyped command, an overlong line or a request that runs out of memory doesn't, so that it can't cost a draft.
+- A load that has no number needs no room for a channel, so it's accepted even when the server has its limit of them. Its name and ticks still have to be valid.
 - Nothing that was loaded can be deleted. A wrong load can only be masked, or loaded again under another channel's name.
