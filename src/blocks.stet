@@ -21,21 +21,21 @@ pub fn Block.readings_for(self, part: Period) -> [Reading?] {
 }
 
 // Stores readings from this offset on, and returns how many of them are new. Loading the same
-// reading again does nothing, so a client can safely retry.
-pub fn Block.fill(edit self, offset: Size, values: [Reading]) -> Int {
+// reading again does nothing, so a client can safely retry. A none leaves its tick as it was.
+pub fn Block.fill(edit self, offset: Size, values: [Reading?]) -> Int {
   require offset + values.size <= @readings.size
 
   // **Raw readings.** A load stores just what it was given, and never replaces a reading.
   claim @keeps_all_of(old self)
   claim fails == any i in 0..values.size {
-    (old @readings)[offset + i] is some(raw) and raw != values[i]
+    values[i] is some(value) and (old @readings)[offset + i] is some(raw) and raw != value
   }
 
   claim if succeeds {
     every i in 0..@readings.size {
       @readings[i]
-        == if offset <= i < offset + values.size {
-          some(values[i - offset])
+        == if offset <= i < offset + values.size and values[i - offset] is not none {
+          values[i - offset]
         } else {
           (old @readings)[i]
         }
@@ -45,7 +45,8 @@ pub fn Block.fill(edit self, offset: Size, values: [Reading]) -> Int {
   claim if succeeds { result >= 0 and (result > 0 or @readings == old @readings) }
 
   var added = 0
-  for at, value in values {
+  for at, given in values {
+    value = given else continue
     if @readings[offset + at] is some(raw) {
       if raw != value { fail Rejection.differs }
     } else {

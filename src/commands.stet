@@ -61,7 +61,7 @@ fn save_table(name: Str, table: DamageTable) -> Text {
   "OK"
 }
 
-fn load(channel: Str, start: Tick, values: [Reading]) -> Text {
+fn load(channel: Str, start: Tick, values: [Reading?]) -> Text {
   "OK added={change((state, _) => state.load(channel, start, values))}"
 }
 

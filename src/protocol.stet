@@ -18,7 +18,7 @@ pub type Request =
   | save_table(name: Text, table: DamageTable)
   | list_tables
   | show_table(name: Text)
-  | load(channel: Text, start: Tick, values: List<Reading>)
+  | load(channel: Text, start: Tick, values: List<Reading?>)
   | list_channels
   | open(channel: Text, revision: Int?)
   | list_readings(Period)
@@ -122,7 +122,7 @@ fn parse_load(channel: Str, start: Str, values: [Str]) -> Request {
   :load(
     parse_name(channel),
     parse_number(start, 0, max_tick - values.size),
-    values.map(word => parse_reading(word)),
+    values.map(word => some(parse_reading(word))),
   )
 }
 

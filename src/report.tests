@@ -13,15 +13,23 @@ const table: DamageTable = DamageTable {
   rows: List.filled_by(80, i => Row { range: i + 1, damage: i / 3 }),
 }
 
-// Cuts a record that starts at tick 0 into short loads, in no order.
-fn shuffled_loads(record: [Int?], edit rng: random.Rng) -> List<(Int, List<Reading>)> {
-  var pieces = List<(Int, List<Reading>)>()
-  for tick, reading in record {
-    value = reading else continue
-    if tick == 0 or record[tick - 1] is none or rng.below(40) == 0 { pieces.push((tick, [])) }
-    pieces[pieces.size - 1].1.push(i32(value))
+// Cuts a record that starts at tick 0 into short loads, in no order. Some run across its gaps, and
+// some miss a sample that another supplies.
+fn shuffled_loads(record: [Int?], edit rng: random.Rng) -> List<(Int, List<Reading?>)> {
+  var pieces = List<(Int, List<Reading?>)>(), recovered = List<(Int, List<Reading?>)>()
+  has_dropouts = rng.below(2) == 0
+  for tick, value in record {
+    if value is none and not has_dropouts { continue }
+    if tick == 0 or (record[tick - 1] is none and not has_dropouts) or rng.below(40) == 0 {
+      pieces.push((tick, []))
+    }
+
+    var reading = value.map(it => i32(it))
+    if has_dropouts and rng.below(20) == 0 { recovered.push((tick, [reading.take()])) }
+    pieces[pieces.size - 1].1.push(reading)
   }
 
+  pieces.append(recovered)
   rng.shuffle(edit pieces)
   pieces
 }

@@ -347,21 +347,31 @@ pub fn State.stretch(
 }
 
 // Whether these readings have been stored, and every other tick of every channel is as it was.
-spec fn State.has_loaded(self, before: State, name: Text, start: Tick, values: [Reading]) -> Bool {
+spec fn State.has_loaded(self, before: State, name: Text, start: Tick, values: [Reading?]) -> Bool {
   every channel: Text {
     every tick: Tick {
       @reading_at(channel, tick)
-        == if channel == name and start <= tick < start + values.size {
-          some(values[tick - start])
-        } else {
-          before.reading_at(channel, tick)
-        }
+        == if channel == name
+            and start <= tick < start + values.size
+            and values[tick - start] is not none {
+              values[tick - start]
+            } else {
+              before.reading_at(channel, tick)
+            }
     }
   }
 }
 
-// Stores readings for consecutive ticks, and returns how many of them are new.
-pub fn State.load(edit self, name: Str, start: Tick, values: [Reading]) -> Int {
+// Whether any of these numbers is for a tick that has a different one.
+spec fn State.contradicts(self, name: Text, start: Tick, values: [Reading?]) -> Bool {
+  any i, given in values {
+    given is some(value) and @reading_at(name, start + i) is some(raw) and raw != value
+  }
+}
+
+// Stores readings for consecutive ticks, and returns how many of them are new. A none is a sample
+// that the logger missed. It takes up a tick, and leaves any reading that's already there.
+pub fn State.load(edit self, name: Str, start: Tick, values: [Reading?]) -> Int {
   claim if (old self).is_valid() { @is_valid() }
 
   // **Loads.** A load stores just what it was given. It's only refused if it contradicts a reading,
@@ -369,14 +379,14 @@ pub fn State.load(edit self, name: Str, start: Tick, values: [Reading]) -> Int {
   claim if (old self).is_valid() and succeeds { @has_loaded(old self, name, start, values) }
   claim if (old self).is_valid() and fails {
     ((old @channels).row(name) is none and (old @channels).size() >= max_channels)
-      or any i, value in values {
-        (old self).reading_at(name, start + i) is some(raw) and raw != value
-      }
+      or (old self).contradicts(name, start, values)
   }
 
   claim identical(@commits, old @commits) and identical(@tables, old @tables)
 
-  period = Period { from: start, to: start + values.size }
+  first = values.find_where(value => value is not none) else return 0
+  last = values.find_last_where(value => value is not none) else panic("there's a first")
+  period = Period { from: start + first, to: start + last + 1 }
   if not @channels.has(name) and @channels.size() >= max_channels { fail Rejection.quota }
 
   // Even a load that's refused partway leaves no block without its summary.
@@ -397,16 +407,14 @@ pub fn State.load(edit self, name: Str, start: Tick, values: [Reading]) -> Int {
 data Filled { added: Int, changed: Period?, is_contradicted: Bool }
 
 // Stops at the first block that already has a different reading.
-fn State.fill_blocks(edit self, name: Str, start: Tick, values: [Reading]) -> Filled {
+fn State.fill_blocks(edit self, name: Str, start: Tick, values: [Reading?]) -> Filled {
   require start + values.size <= max_tick
 
   claim identical(self, State { ..old self, blocks: @blocks })
   claim if (old self).is_valid() { @has_filled(old self, name, result.changed) }
   claim if (old self).is_valid() {
     if result.is_contradicted {
-      any i, value in values {
-        (old self).reading_at(name, start + i) is some(raw) and raw != value
-      }
+      (old self).contradicts(name, start, values)
     } else {
       @has_loaded(old self, name, start, values)
     }
@@ -571,8 +579,9 @@ fn State.summarize_load(edit self, channel: Str, loaded: Period) {
     span = @block_span(tick)
     spec before = self
 
-    // A summary's own plan decides, since one that's out of date still serves an older revision.
-    if span.overlaps(loaded)
+    // A long outage can leave a load without some of its blocks. Beside the load, a summary's own
+    // plan decides, since one that's out of date still serves an older revision.
+    if (span.overlaps(loaded) and @blocks.has((channel, span.from)))
         or (@summaries.get((channel, span.from)) is some(summary)
           and summary.plan.context_of(span).overlaps(loaded)) {
       @summarize(channel, span, plan)

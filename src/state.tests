@@ -75,6 +75,18 @@ test "a damage table can't be changed or removed" {
   expect not is_allowed(state => state.tables.remove("steel"))
 }
 
+// ## Missed samples
+
+test "a block in which every sample was missed isn't stored, and gets no summary" {
+  outage: List<Reading?> = [none, 1, none, none, none, none, 2, none]
+  expect is_allowed(state => { _ = state.load("deck", 2, outage) })
+
+  var state = State.with_block_size(4)
+  expect state.load("deck", 2, outage) == 2
+  expect not state.blocks.has(("deck", 4)) and not state.summaries.has(("deck", 4))
+  expect state.channel("deck") == Channel { span: Period { from: 3, to: 9 }, readings: 2 }
+}
+
 // ## Quotas
 
 test "a full server refuses a new table or channel, but not one that it has" {
@@ -87,6 +99,8 @@ test "a full server refuses a new table or channel, but not one that it has" {
 
   expect state.save_table("another", table) fails :quota
   expect state.load("another", 0, [7]) fails :quota
+  expect state.load("another", 0, [none, 7]) fails :quota
+  expect state.load("another", 0, [none]) == 0
   expect state.save_table("table0", table) succeeds
   expect state.load("gauge0", 1, [8]) == 1
 }
