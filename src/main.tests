@@ -698,6 +698,113 @@ test "a mistaken despike leaves the draft as it was" {
   })
 }
 
+// ## Missed samples
+
+test "a dropout is a gap, until its sample is recovered" {
+  with_server(() => {
+    sign_in("ann")
+    expect send("ann", "LOAD deck 0 0 10 0 NAN 900 890 900") == "OK added=6"
+    accept("ann", ["TABLE steel 5:1 100:1000", "OPEN deck"])
+    expect send("ann", "READ 2 5") == """
+      reading tick=2 raw=0 corrected=0
+      reading tick=4 raw=900 corrected=900
+      OK channel=deck revision=0 draft=0 from=2 to=5
+      """
+    expect send("ann", "COUNT 0 7 steel 0") == """
+      bin range=5 cycles=2 damage=2
+      OK channel=deck revision=0 draft=0 table=steel from=0 to=7 readings=6 masked=0 repaired=0 cycles=2 damage=2
+      """
+
+    expect send("ann", "LOAD deck 3 450") == "OK added=1"
+    expect send("ann", "COUNT 0 7 steel 0")
+      .ends_with(" readings=7 masked=0 repaired=0 cycles=2.5 damage=502")
+  })
+}
+
+test "NANs at a load's ends, or with no number, add nothing to the list of channels" {
+  with_server(() => {
+    sign_in("ann")
+    expect send("ann", "LOAD pier 100 nan NaN 7 8 NAN") == "OK added=2"
+    expect send("ann", "LOAD pier 100 nan NaN 7 8 NAN") == "OK added=0"
+    channels = "channel name=pier from=102 to=104 readings=2 latest=0 summaries=current\nOK"
+    expect send("ann", "CHANNELS") == channels
+
+    expect send("ann", "LOAD dead 0 NAN NAN") == "OK added=0"
+    expect refusal("ann", "OPEN dead") == "no_channel"
+    expect send("ann", "LOAD pier 500 NAN") == "OK added=0"
+    expect send("ann", "CHANNELS") == channels
+  })
+}
+
+test "an outage that takes in a whole block is a gap, before and after a restart" {
+  with_server(() => {
+    sign_in("ann")
+    expect send("ann", "LOAD long 8190 0 10{" NAN".repeat(8_192)} 900 890") == "OK added=4"
+    accept("ann", ["TABLE steel 5:1 100:1000"])
+    if each(false, true) {
+      power_loss()
+      start([])
+    }
+
+    sign_in("bob")
+    accept("bob", ["OPEN long"])
+    expect send("bob", "COUNT 0 20000 steel 0")
+      .ends_with(" readings=4 masked=0 repaired=0 cycles=1 damage=1")
+    expect send("bob", "READ 16383 16385") == """
+      reading tick=16384 raw=900 corrected=900
+      OK channel=long revision=0 draft=0 from=16383 to=16385
+      """
+  })
+}
+
+test "a spike beside a dropout is repaired only once the sample is recovered" {
+  with_server(() => {
+    open_record("truck", "0 0 10 900 NAN 20 0")
+    accept("ann", ["DESPIKE 0 6 100 1"])
+    expect send("ann", "REPAIRS 0 6").ends_with(" repaired=0")
+    accept("ann", ["LOAD truck 3 30"])
+    expect repair_lines("REPAIRS 0 6") == ["repair tick=2 raw=900 corrected=30"]
+    expect send("ann", "REPAIRS 0 6").ends_with(" repaired=1")
+  })
+}
+
+test "only a reading may be NAN, and a mistake changes nothing" {
+  with_server(() => {
+    open_record("pier", "100 nan NaN 7 8 NAN")
+    channels = send("ann", "CHANNELS")
+    for rest in ["200 1 NAN INF", "200 -NAN", "200 Nan", "NAN 1", "999999999999999999 1 NAN"] {
+      expect refusal("ann", "LOAD pier {rest}") == "bad_number"
+    }
+
+    for request in ["DRIFT 0 6 NAN 0", "DRIFT 0 6 0 nan", "DESPIKE 0 6 NAN 1", "TABLE t 1:NAN"] {
+      expect refusal("ann", request) == "bad_number"
+    }
+
+    expect send("ann", "LOAD pier 999999999999999999 NAN") == "OK added=0"
+    expect refusal("ann", "LOAD pier 999999999999999999 NAN NAN") == "bad_number"
+    expect refusal("ann", "LOAD a=b 0 NAN") == "bad_name"
+    expect refusal("ann", "LOAD pier 100 5 NAN 9") == "differs"
+    expect column(send("ann", "READ 0 300"), "tick") == "102 103"
+    expect send("ann", "CHANNELS") == channels
+    expect send("ann", "DRAFT") == "OK channel=pier revision=0 draft=0"
+  })
+}
+
+test "a recovered sample is kept, whether the logger's column races with it or comes again" {
+  with_server(() => {
+    for engineer in ["ann", "bob"] { sign_in(engineer) }
+    replies = simulate(only: [], () => {
+      tasks.all(() => send("ann", "LOAD deck 0 7 NAN 9"), () => send("bob", "LOAD deck 1 8"))
+    })
+
+    expect replies == ("OK added=2", "OK added=1")
+    expect send("ann", "LOAD deck 0 7 NAN 9") == "OK added=0"
+    expect send("ann", "LOAD deck 0 NAN NAN NAN 10") == "OK added=1"
+    accept("ann", ["OPEN deck"])
+    expect column(send("ann", "READ 0 9"), "raw") == "7 8 9 10"
+  })
+}
+
 // ## Against a plain model
 
 // Each connection's name, and its engineer's. Ann has two.
@@ -736,11 +843,21 @@ fn random_period(edit rng: random.Rng) -> Text {
   }
 }
 
+// Returns up to four numbers, which half the time have NANs among them or in their place.
+fn random_readings(edit rng: random.Rng) -> Text {
+  has_dropouts = rng.below(2) == 0
+  words = List.filled_by(1 + rng.below(4), _ => {
+    if has_dropouts and rng.below(2) == 0 { "NAN" } else { "{rng.below(9)}" }
+  })
+
+  words.join(" ")
+}
+
 fn random_request(edit rng: random.Rng) -> Text {
   channel = if rng.below(4) == 0 { "deck2" } else { "deck" }
   match rng.below(28) {
     0 => "TABLE {["steel", "iron"][rng.below(2)]} 2:1 {3 + rng.below(2)}:7"
-    1..=3 => "LOAD {channel} {random_tick(edit rng)}{List.filled_by(1 + rng.below(4), _ => " {rng.below(9)}").join("")}"
+    1..=3 => "LOAD {channel} {random_tick(edit rng)} {random_readings(edit rng)}"
     4 | 5 => "OPEN {channel}"
     6 => "OPEN {channel} {rng.below(3)}"
     7..=9 => "MASK {random_period(edit rng)}"

@@ -43,7 +43,7 @@ pub fn Model.reply(edit self, connection: Str, request: Str) -> Text {
 fn Model.run(edit self, edit desk: Desk, words: [Str]) -> Text fails Rejection {
   match words {
     ["TABLE", name, ..] => return @save_table(name, words[2..])
-    ["LOAD", name, start, ..] => return @load(name, number(start), words[3..].map(it => number(it)))
+    ["LOAD", name, start, ..] => return @load(name, number(start), words[3..])
     ["CHANNELS"] => return @list_channels()
     ["OPEN", name, ..] => {
       if not desk.draft.is_empty() { fail Rejection.unsaved }
@@ -103,14 +103,16 @@ fn Model.save_table(edit self, name: Str, words: [Str]) -> Text fails Rejection 
   "OK"
 }
 
-fn Model.load(edit self, name: Str, start: Int, values: [Int]) -> Text fails Rejection {
+fn Model.load(edit self, name: Str, start: Int, words: [Str]) -> Text fails Rejection {
   var gauge = @gauges.get(name) else Gauge {}
   size_before = gauge.readings.size
-  for at, value in values {
+  for at, word in words {
+    if ["NAN", "NaN", "nan"].has(word) { continue }
+    value = number(word)
     if gauge.readings.get_or_insert(start + at, value) != value { fail Rejection.differs }
   }
 
-  @gauges[name] = gauge
+  if gauge.readings.size > 0 { @gauges[name] = gauge }
   "OK added={gauge.readings.size - size_before}"
 }
 

@@ -111,6 +111,11 @@ fn parse_number(word: Str, low: Int, high: Int = Int.max_value()) -> Int {
 
 fn parse_reading(word: Str) -> Reading { i32(parse_number(word, i32.min_value(), i32.max_value())) }
 
+// A logger writes NAN where it missed a sample.
+fn parse_reading_or_nan(word: Str) -> Reading? {
+  if word is "NAN" | "NaN" | "nan" { none } else { parse_reading(word) }
+}
+
 fn parse_period(from_word: Str, to_word: Str) -> Period {
   from = parse_number(from_word, 0, max_tick)
   to = parse_number(to_word, 0, max_tick)
@@ -122,7 +127,7 @@ fn parse_load(channel: Str, start: Str, values: [Str]) -> Request {
   :load(
     parse_name(channel),
     parse_number(start, 0, max_tick - values.size),
-    values.map(word => some(parse_reading(word))),
+    values.map(word => parse_reading_or_nan(word)),
   )
 }
 
