@@ -34,8 +34,10 @@ class Client:
         return lines
 
     def load(self, channel, values):
-        for start in range(0, len(values), 100_000):
-            self.ask(f"LOAD {channel} {start} " + " ".join(map(str, values[start:start + 100_000])))
+        """None is a sample that the logger missed."""
+        words = ["NAN" if value is None else str(value) for value in values]
+        for start in range(0, len(words), 100_000):
+            self.ask(f"LOAD {channel} {start} " + " ".join(words[start:start + 100_000]))
 
     def cycles_by_range(self, start, end):
         lines = self.ask(f"COUNT {start} {end} cubic 100")

@@ -109,10 +109,31 @@ def check_a_despike_over_the_future(client):
     assert values == corrected[8_000:108_000]
 
 
+def check_a_day_with_dropouts(client):
+    """Loads a day at 50 Hz, with 1 sample in 500 missing and two long outages."""
+    rng, size = random.Random(3), 24 * 3_600 * 50
+    day = [None if rng.random() < 1 / 500 else rng.getrandbits(9) for _ in range(size)]
+    day[10_000:90_000] = [None] * 80_000
+    day[150_000:350_000] = [None] * 200_000
+
+    client.load("patchy", day)
+    client.ask("OPEN patchy")
+    assert client.cycles_by_range(0, size) == astm_cycles_by_range(day)
+    assert f" readings={size - day.count(None)} masked=0 " in client.ask(f"COUNT 0 {size} cubic")[-1]
+    assert client.ask("READ 0 100000")[:-1] == [
+        f"reading tick={tick} raw={raw} corrected={raw}\n" for tick, raw in enumerate(day[:100_000]) if raw is not None
+    ]
+
+
 def check_the_limits(client):
     longest = "LOAD longest 0" + " 0 9" * ((MAX_LINE - 14) // 4) + " 0"
     assert len(longest) == MAX_LINE
     client.ask(longest, expected="OK added=524281")
+
+    outage = "LOAD outage 0 100" + " NAN" * ((MAX_LINE - 20) // 4) + " 90"
+    assert len(outage) == MAX_LINE
+    assert client.ask(outage) == ["OK added=2\n"]
+    assert any("name=outage from=0 to=262141 readings=2 " in line for line in client.ask("CHANNELS"))
 
     # A channel can have 100,000 corrections.
     client.ask("OPEN longest")
@@ -149,6 +170,7 @@ try:
     client = Client()
     check_a_long_record(client, raw, corrected)
     check_a_despike_over_the_future(client)
+    check_a_day_with_dropouts(client)
     check_the_limits(client)
 
     server.terminate()
