@@ -111,9 +111,11 @@ fn parse_number(word: Str, low: Int, high: Int = Int.max_value()) -> Int {
 
 fn parse_reading(word: Str) -> Reading { i32(parse_number(word, i32.min_value(), i32.max_value())) }
 
-// A logger writes NAN where it missed a sample.
+// A logger writes NAN where it missed a sample. Looking for that first would slow every load.
 fn parse_reading_or_nan(word: Str) -> Reading? {
-  if word is "NAN" | "NaN" | "nan" { none } else { parse_reading(word) }
+  if word.to_int() is some(number) and i32.of(number) is some(reading) { return reading }
+  if word is not "NAN" | "NaN" | "nan" { fail Rejection.bad_number }
+  none
 }
 
 fn parse_period(from_word: Str, to_word: Str) -> Period {
