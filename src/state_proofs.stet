@@ -144,7 +144,7 @@ proof fn State.same_blocks_bear_out(self, before: State) {
 
 // ## Loads
 
-// Whether blocks and readings have changed only in this period of one channel, which has no gap.
+// Whether blocks and readings have changed only in this period of one channel.
 spec fn State.has_filled(self, before: State, name: Text, changed: Period?) -> Bool {
   @has_blocks_in_place()
     and every key: BlockKey {
@@ -157,11 +157,8 @@ spec fn State.has_filled(self, before: State, name: Text, changed: Period?) -> B
     }
     and every channel: Text {
       every tick: Tick {
-        if channel == name and changed is some(loaded) and loaded.has(tick) {
-          @reading_at(channel, tick) is not none
-        } else {
-          @reading_at(channel, tick) == before.reading_at(channel, tick)
-        }
+        @reading_at(channel, tick) == before.reading_at(channel, tick)
+          or (channel == name and changed is some(loaded) and loaded.has(tick))
       }
     }
 }
@@ -169,7 +166,6 @@ spec fn State.has_filled(self, before: State, name: Text, changed: Period?) -> B
 // Whether all that's missing from `is_valid` is the summaries that a load affects, from a tick on.
 spec fn State.awaits_summaries(self, name: Text, loaded: Period, from: Int) -> Bool {
   @has_blocks_in_place()
-    and every tick in loaded.from..loaded.to { @blocks.row((name, @block_start(tick))) is not none }
     and every key: BlockKey {
       @is_valid_at(key) or (key.0 == name and @is_affected(key, loaded, from))
     }
@@ -225,7 +221,7 @@ proof fn State.one_less_awaits(self, before: State, name: Text, loaded: Period, 
   require before.awaits_summaries(name, loaded, span.from) and before.is_span(span)
   require identical(self, State { ..before, summaries: @summaries })
 
-  spec is_due = span.overlaps(loaded)
+  spec is_due = (span.overlaps(loaded) and before.blocks.row((name, span.from)) is not none)
     or (before.summaries.row((name, span.from)) is some(summary)
       and summary.plan.context_of(span).overlaps(loaded))
 
@@ -233,8 +229,6 @@ proof fn State.one_less_awaits(self, before: State, name: Text, loaded: Period, 
 
   claim @awaits_summaries(name, loaded, span.to)
   claim if span.to < max_tick { @block_start(span.to) == span.to }
-
-  if span.overlaps(loaded) { prove @block_start(max(span.from, loaded.from)) == span.from }
 }
 
 proof fn State.none_is_affected_after(self, name: Text, loaded: Period, tick: Tick) {
