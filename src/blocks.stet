@@ -20,6 +20,13 @@ pub fn Block.readings_for(self, part: Period) -> [Reading?] {
   @readings[part.from - @start..part.to - @start]
 }
 
+// How many of the first `count` values are numbers for ticks that have no reading.
+pub spec fn Block.new_among(self, offset: Int, values: [Reading?], count: Int) -> Int {
+  range_list(0, count).count(i => {
+    values.get(i) is some(some(_)) and @reading_at(@start + offset + i) is none
+  })
+}
+
 // Stores readings from this offset on, and returns how many of them are new. Loading the same
 // reading again does nothing, so a client can safely retry. A none leaves its tick as it was.
 pub fn Block.fill(edit self, offset: Size, values: [Reading?]) -> Int {
@@ -43,9 +50,12 @@ pub fn Block.fill(edit self, offset: Size, values: [Reading?]) -> Int {
   }
 
   claim if succeeds { result >= 0 and (result > 0 or @readings == old @readings) }
+  claim if succeeds { result == (old self).new_among(offset, values, values.size) }
 
   var added = 0
   for at, given in values {
+    invariant added == (old self).new_among(offset, values, at)
+
     value = given else continue
     if @readings[offset + at] is some(raw) {
       if raw != value { fail Rejection.differs }

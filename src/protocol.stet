@@ -126,6 +126,20 @@ fn parse_period(from_word: Str, to_word: Str) -> Period {
 }
 
 fn parse_load(channel: Str, start: Str, values: [Str]) -> Request {
+  // Each word takes up one tick, as the number that it spells or else as a NAN.
+  claim if succeeds {
+    result is :load(_, first_tick, readings)
+      and start.to_int() == first_tick
+      and readings.size == values.size
+      and every i, word in values {
+        if readings[i] is some(reading) {
+          word.to_int() == Int(reading)
+        } else {
+          word is "NAN" | "NaN" | "nan"
+        }
+      }
+  }
+
   :load(
     parse_name(channel),
     parse_number(start, 0, max_tick - values.size),

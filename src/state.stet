@@ -369,9 +369,18 @@ spec fn State.contradicts(self, name: Text, start: Tick, values: [Reading?]) -> 
   }
 }
 
+// How many of these are numbers for ticks that have no reading, and are before `to`.
+spec fn State.new_among(self, name: Text, start: Tick, values: [Reading?], to: Tick) -> Int {
+  range_list(start, to).count(tick => {
+    values.get(tick - start) is some(some(_)) and @reading_at(name, tick) is none
+  })
+}
+
 // Stores readings for consecutive ticks, and returns how many of them are new. A none is a sample
 // that the logger missed. It takes up a tick, and leaves any reading that's already there.
 pub fn State.load(edit self, name: Str, start: Tick, values: [Reading?]) -> Int {
+  require start + values.size <= max_tick
+
   claim if (old self).is_valid() { @is_valid() }
 
   // **Loads.** A load stores just what it was given. It's only refused if it contradicts a reading,
@@ -380,6 +389,19 @@ pub fn State.load(edit self, name: Str, start: Tick, values: [Reading?]) -> Int 
   claim if (old self).is_valid() and fails {
     ((old @channels).row(name) is none and (old @channels).size() >= max_channels)
       or (old self).contradicts(name, start, values)
+  }
+
+  // **Missed samples.** They aren't counted, and never create a channel or widen its span.
+  claim if (old self).is_valid() and succeeds {
+    result == (old self).new_among(name, start, values, start + values.size)
+  }
+
+  claim if values.all(value => value is none) { succeeds and identical(self, old self) }
+  claim if (old self).is_valid() and succeeds and @channels.row(name) is some(after) {
+    earlier = (old @channels).row(name)
+    after.readings == (earlier?.readings else 0) + result
+      and (earlier?.span.from == after.span.from or @reading_at(name, after.span.from) is not none)
+      and (earlier?.span.to == after.span.to or @reading_at(name, after.span.to - 1) is not none)
   }
 
   claim identical(@commits, old @commits) and identical(@tables, old @tables)
@@ -417,6 +439,7 @@ fn State.fill_blocks(edit self, name: Str, start: Tick, values: [Reading?]) -> F
       (old self).contradicts(name, start, values)
     } else {
       @has_loaded(old self, name, start, values)
+        and result.added == (old self).new_among(name, start, values, start + values.size)
     }
   }
 
@@ -430,6 +453,7 @@ fn State.fill_blocks(edit self, name: Str, start: Tick, values: [Reading?]) -> F
     }
 
     invariant if (old self).is_valid() { @has_filled(old self, name, changed) }
+    invariant if (old self).is_valid() { added == (old self).new_among(name, start, values, tick) }
 
     span = @block_span(tick)
     proof if @is_span(span) { @ticks_of_span(span) }

@@ -165,10 +165,9 @@ spec fn State.has_filled(self, before: State, name: Text, changed: Period?) -> B
 
 // Whether all that's missing from `is_valid` is the summaries that a load affects, from a tick on.
 spec fn State.awaits_summaries(self, name: Text, loaded: Period, from: Int) -> Bool {
-  @has_blocks_in_place()
-    and every key: BlockKey {
-      @is_valid_at(key) or (key.0 == name and @is_affected(key, loaded, from))
-    }
+  @has_blocks_in_place() and every key: BlockKey {
+    @is_valid_at(key) or (key.0 == name and @is_affected(key, loaded, from))
+  }
 }
 
 spec fn State.is_affected(self, key: BlockKey, loaded: Period, from: Int) -> Bool {
