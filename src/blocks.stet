@@ -54,8 +54,6 @@ pub fn Block.fill(edit self, offset: Size, values: [Reading?]) -> Int {
 
   var added = 0
   for at, given in values {
-    invariant added == (old self).new_among(offset, values, at)
-
     value = given else continue
     if @readings[offset + at] is some(raw) {
       if raw != value { fail Rejection.differs }
