@@ -35,6 +35,22 @@ Connect with any line-based client, such as `nc 127.0.0.1 7400`, and type what f
     > COMMIT lightning strike
     OK channel=deck revision=1 draft=0
 
+## Loading a record with dropouts
+Where the logger missed a sample, leave its `NAN` in the load. That takes up one tick and stores nothing, so it leaves an ordinary gap, which a later load may fill:
+
+    > LOAD pier 0 0 10 0 NAN 900 890 900
+    OK added=6
+    > OPEN pier
+    OK channel=pier revision=0 draft=0
+    > READ 2 5
+    reading tick=2 raw=0 corrected=0
+    reading tick=4 raw=900 corrected=900
+    OK channel=pier revision=0 draft=0 from=2 to=5
+    > LOAD pier 3 450
+    OK added=1
+
+`added` counts the numbers that were new. A load that has no number doesn't create a channel. A NAN never removes a reading, so sending the first load again would give `OK added=0` and keep the 450.
+
 ## Repairing spikes
 A mask is a gap, so it cuts the cycle that it falls in. A despike keeps that cycle, and one can cover a gauge's whole future:
 
@@ -65,8 +81,8 @@ A *channel* is one gauge's record. Time is in *ticks*, from 0 to 10^18, with one
 | Request | What it does |
 |-|-|
 | `AUTH token` | Signs in. It has to come first. |
-| `LOAD channel tick reading…` | Stores readings for consecutive ticks, in any order of loads. Repeating a reading is harmless, and contradicting one is refused. |
-| `CHANNELS` | Lists the channels. |
+| `LOAD channel tick reading…` | Stores readings for consecutive ticks, in any order of loads. Repeating a reading is harmless, and contradicting one is refused. A sample that was missed is `NAN`, `NaN` or `nan`. |
+| `CHANNELS` | Lists the channels, each with the period from its first reading through its last. |
 | `TABLE name range:damage…` | Saves a damage table, for good. Each row gives the damage of one whole cycle from that range up to the next row's, as an integer in your own units. Smaller ranges do none. |
 | `TABLE name`, `TABLES` | Shows a table, or lists them all. |
 | `OPEN channel [revision]` | Puts the session on that revision, or the latest, where it stays. Revision 0 is the raw record. |
@@ -95,13 +111,14 @@ The limits are 1 MiB a line, 100 events a COUNT, 100,000 ticks a READ, 4,096 row
 - **Corrections.** Those readings are the raw ones after the commits up to the session's revision and then its draft, leaving out whatever is retracted. A masked reading is a gap, and any other has its drift subtracted, and may then be repaired. A drift is the straight line from `first` to `last`, rounded to the nearest integer and upward from a half.
 - **Despikes.** A reading is repaired exactly when a despike covers it, every tick of its window has an unmasked reading, and it's more than the threshold from that window's median. It then has the value of one of those readings, less that one's drift. So a despike never fills a gap, makes one or draws on a reading across one.
 - **Repairs.** The list behind a REPAIRS has the period's earliest repairs in order, each with its raw reading, and its total counts them all, whichever summaries are out of date.
-- **Loads.** A load that succeeds stores just what it was given. One is only refused if it contradicts a reading, or is for a new channel when the server has its limit of them. Saving a table, committing and refreshing summaries never add a reading, and a load adds no revision or table.
+- **Loads.** A load that succeeds stores each of its numbers at its own tick, and leaves every other tick as it was, including a NAN's. One is only refused if a number contradicts a reading, or it's for a new channel when the server has its limit of them. Saving a table, committing and refreshing summaries never add a reading, and a load adds no revision or table.
+- **Missed samples.** The total behind `added` counts just the numbers whose ticks had no reading, and the channel's total grows by that much. A load only moves an end of a channel's period to a real reading. One that has no number is never refused, and changes nothing.
 - **Commits.** A commit publishes the whole draft as the next revision, and alters no earlier one. It's refused exactly when the draft is empty or behind, the channel would have too many corrections, a retraction is invalid or two drifts or two despikes overlap.
 - **Every write,** including any that's added later, leaves the raw readings, revisions and damage tables that it found unchanged, and adds a revision only after its channel's latest. It leaves each block with a summary that's true to its readings, and to any beside it that a despike draws on.
 - **Drafts.** Only a COMMIT saves anything from a session, and a request that's refused leaves the session as it was. The compiler checks that a connection's code reaches no shared state but the store, the sign-in throttle and the log.
 
 **Where the proofs stop:**
-- They begin at a parsed request, and end before its reply is written as text. They cover calls that return, and not a panic or running out of memory.
+- They begin at a parsed request, and end before its reply is written as text. Of parsing, it's proved only that each word of an accepted load's readings takes one tick, as the number that it spells or as a NAN. They cover calls that return, and not a panic or running out of memory.
 - Those of counts, repairs and loads take the saved blocks and summaries to be right. That's proved of a new server and kept by every write, but it isn't checked of the files that a server starts with. The store refuses to read a damaged file, and a test notices if a new build would summarize one sample block differently.
 - They take the store's word for how its tables behave, and say nothing of crashes or of how long a reply takes.
 - The one pass of the proofs shares with the code its tests for a turning point and for an enclosed cycle.
