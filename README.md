@@ -106,21 +106,24 @@ The limits are 1 MiB a line, 100 events a COUNT, 100,000 ticks a READ, 4,096 row
 
 ## What's proved, and what isn't
 **Proved,** for every input:
-- **Counts.** The report behind a COUNT has the cycles in each row, the most damaging events in order, and the `readings`, `masked` and `repaired` totals of one pass over the period's corrected readings. That holds wherever blocks begin and end, whichever are missing, in whatever order they were loaded, and whichever summaries are out of date. It's only refused if one pass would have over a million turning points and gaps unmatched.
-- **Gaps.** Both ends of each of those cycles are corrected readings of the period, and no tick between them is masked or lacks a reading.
-- **Corrections.** Those readings are the raw ones after the commits up to the session's revision and then its draft, leaving out whatever is retracted. A masked reading is a gap, and any other has its drift subtracted, and may then be repaired. A drift is the straight line from `first` to `last`, rounded to the nearest integer and upward from a half.
-- **Despikes.** A reading is repaired exactly when a despike covers it, every tick of its window has an unmasked reading, and it's more than the threshold from that window's median. It then has the value of one of those readings, less that one's drift. So a despike never fills a gap, makes one or draws on a reading across one.
-- **Repairs.** The list behind a REPAIRS has the period's earliest repairs in order, each with its raw reading, and its total counts them all, whichever summaries are out of date.
+- **Counts.** A COUNT finds just what one pass over the period's corrected readings would: the cycles in each row, the most damaging events in order, and the `readings`, `masked` and `repaired` totals. That holds wherever blocks begin and end, whichever are missing, in whatever order they were loaded, and whichever summaries are out of date.
+- **Refused counts.** `ERR unmatched` takes over a million unmatched turning points in a row. What's proved is that it takes that many in the whole period, counting each gap as one. That a gap starts the tally again, as a long record with dropouts needs, is only tested.
+- **Gaps.** Both ends of each counted cycle are corrected readings of the period, and no tick between them is masked or lacks a reading.
+- **Corrections.** A count applies the commits up to the session's revision and then its draft, leaving out whatever is retracted. A masked reading is a gap, and any other has its drift subtracted, and may then be repaired. A drift is the straight line from `first` to `last`, rounded to the nearest integer and upward from a half.
+- **Despikes.** A reading is repaired exactly when a despike covers it, every tick of its window has an unmasked reading, and it's more than the threshold from that window's median. It then counts as that median, which is one of the window's readings less its drift. So a despike never fills a gap, makes one or draws on a reading across one.
+- **Repairs.** REPAIRS finds the period's earliest repairs in order, each with its raw reading, and its total counts them all, whichever summaries are out of date.
 - **Loads.** A load that succeeds stores each of its numbers at its own tick, and leaves every other tick as it was, including a NAN's. One is only refused if a number contradicts a reading, or it's for a new channel when the server has its limit of them. Saving a table, committing and refreshing summaries never add a reading, and a load adds no revision or table.
-- **Missed samples.** The total behind `added` counts just the numbers whose ticks had no reading, and the channel's total grows by that much. A load only moves an end of a channel's period to a real reading. One that has no number is never refused, and changes nothing.
+- **Missed samples.** `added` counts just the numbers whose ticks had no reading, and the channel's total grows by that much. A load that has no number is accepted, and changes nothing. If a load moves a channel's `from` or `to`, there's a real reading at that end. That a first load creates its channel, and that `from` and `to` take in every reading, is only tested.
 - **Commits.** A commit publishes the whole draft as the next revision, and alters no earlier one. It's refused exactly when the draft is empty or behind, the channel would have too many corrections, a retraction is invalid or two drifts or two despikes overlap.
 - **Every write,** including any that's added later, leaves the raw readings, revisions and damage tables that it found unchanged, and adds a revision only after its channel's latest. It leaves each block with a summary that's true to its readings, and to any beside it that a despike draws on.
 - **Drafts.** Only a COMMIT saves anything from a session, and a request that's refused leaves the session as it was. The compiler checks that a connection's code reaches no shared state but the store, the sign-in throttle and the log.
 
 **Where the proofs stop:**
-- They begin at a parsed request, and end before its reply is written as text. Of parsing, it's proved only that each word of an accepted load's readings takes one tick, as the number that it spells or as a NAN. They cover calls that return, and not a panic or running out of memory.
-- Those of counts, repairs and loads take the saved blocks and summaries to be right. That's proved of a new server and kept by every write, but it isn't checked of the files that a server starts with. The store refuses to read a damaged file, and a test notices if a new build would summarize one sample block differently.
-- They take the store's word for how its tables behave, and say nothing of crashes or of how long a reply takes.
+- They cover the counting, correcting and storing. That a command hands that code the right channel, period, table and draft, and writes its answer correctly, is only tested.
+- Of parsing, just one thing is proved. Once a load's readings have been picked out of its line, each takes one tick, as the number that it spells or as a NAN.
+- Whatever is said above about refusals, a request can also fail because it's malformed, has no open channel or names an unknown table, or because the store fails, memory runs out or the code panics.
+- The proofs of counts, repairs and loads take the saved blocks and summaries to be right. That's proved of a new server and kept by every write, but it isn't checked of the files that a server starts with. A test notices if a new build would summarize one sample block differently.
+- They take the store's word for how its tables behave, and say nothing of crashes or of how long a reply takes. The store refuses to read a damaged file. But after a crash it accepts a log whose end has been cut off, and goes on without the writes that were there.
 - The one pass of the proofs shares with the code its tests for a turning point and for an enclosed cycle.
 
 **Also checked as the server runs:** a write isn't saved if it changes a raw reading, a revision, a damage table or the size of a block, or adds a revision out of turn. Nor is it if it leaves a block or a summary without the other, or the two disagree on how many readings there are. Drifts or despikes that overlap each other are never applied.
