@@ -22,22 +22,31 @@ fn ended_snapshot() -> Frozen<State> {
   snapshot
 }
 
-type Waiting { snapshot: Frozen<State>? }
+// The snapshots that are still to be given out. The last is given again and again.
+type Script { snapshots: List<Frozen<State>> }
 
-fn Waiting.next(edit self) -> Frozen<State>? { @snapshot.take() }
+fn Script.next(edit self) -> Frozen<State> {
+  if @snapshots.size > 1 { @snapshots.remove(0) } else { @snapshots[0] }
+}
 
-shared port Stale = Waiting { next }
+shared port Snapshots = Script { next }
 
-// The real store, but for the first snapshot that it gives.
-data StaleAtFirst {}
+// The real store, but for the snapshots that it gives.
+data Scripted {}
 
-StaleAtFirst is saved_state.Store<State> {
-  fn state(self) -> Frozen<State> { Stale.next() else database.state() }
+Scripted is saved_state.Store<State> {
+  fn state(self) -> Frozen<State> { Snapshots.next() }
 
   forward members, jobs, upload_folder, number, turn, take_step, tend_engine
 }
 
-test "a query gets its usual reply, even if the store ends its snapshot" {
+fn send_during(snapshots: [Frozen<State>], edit session: Session, line: Str) -> Text {
+  with Snapshots = Script { snapshots } {
+    with saved_state.Store = Scripted {} { send(edit session, line) }
+  }
+}
+
+test "a query gets its usual reply, even if the store ends its snapshot again and again" {
   query = each("COUNT 0 8192 steel", "COUNT 1 4 steel", "READ 0 9", "REPAIRS 0 9", "HISTORY")
   with saved_state.Store = saved_state_disk.open_in(database, "data") {
     database.upkeep().run(() => {
@@ -48,9 +57,8 @@ test "a query gets its usual reply, even if the store ends its snapshot" {
 
       snapshot = ended_snapshot()
       usual = send(edit session, query)
-      with Stale = Waiting { snapshot } {
-        with saved_state.Store = StaleAtFirst {} { expect send(edit session, query) == usual }
-      }
+      snapshots = List.filled(each(1..=3), snapshot) + [database.state()]
+      expect send_during(snapshots, edit session, query) == usual
     })
   }
 }
