@@ -1,4 +1,5 @@
 import error
+import random
 import system { FakeDisk }
 import tasks
 import server/saved_state_disk
@@ -46,18 +47,23 @@ fn send_during(snapshots: [Frozen<State>], edit session: Session, line: Str) -> 
   }
 }
 
+fn open_deck() -> Session {
+  var session = Session("ann")
+  for line in ["TABLE steel 1:1", "LOAD deck 0 0 10 0 900 0", "OPEN deck", "MASK 3 4"] {
+    _ = send(edit session, line)
+  }
+
+  session
+}
+
 test "a query gets its usual reply, even if the store ends its snapshot again and again" {
   query = each("COUNT 0 8192 steel", "COUNT 1 4 steel", "READ 0 9", "REPAIRS 0 9", "HISTORY")
   with saved_state.Store = saved_state_disk.open_in(database, "data") {
     database.upkeep().run(() => {
-      var session = Session("ann")
-      for line in ["TABLE steel 1:1", "LOAD deck 0 0 10 0 900 0", "OPEN deck", "MASK 3 4"] {
-        _ = send(edit session, line)
-      }
-
-      snapshot = ended_snapshot()
+      var session = open_deck()
+      ended = ended_snapshot()
       usual = send(edit session, query)
-      snapshots = List.filled(each(1..=3), snapshot) + [database.state()]
+      snapshots = List.filled(each(1..=3), ended) + [database.state()]
       expect send_during(snapshots, edit session, query) == usual
     })
   }
@@ -70,5 +76,71 @@ test "a query whose rows can never be read gives up" {
     var session = Session("ann")
     session.switch_to(View { channel: "deck" })
     expect send(edit session, "READ 0 9") fails error.Error { status: 503, .. }
+  }
+}
+
+// ## Loads during a query
+
+// Each tick has one value, so that no two loads contradict each other.
+fn reading_at(tick: Int) -> Reading? { i32(tick * tick * 7_919 % 1_009) }
+
+// A record with a few dropouts, from tick 100 to 700, in so many blocks that its queries are long.
+fn patchy_record(edit rng: random.Rng) -> (State, List<Int>) {
+  var state = State.with_block_size(1 + rng.below(6))
+  state.save_table("steel", database.state().damage_table("steel"))
+  missed = List.filled_by(8, _ => 100 + rng.below(600))
+  _ = state.load("deck", 100, List.filled_by(600, i => {
+    if missed.has(100 + i) { none } else { reading_at(100 + i) }
+  }))
+
+  (state, missed)
+}
+
+fn load_ticks(edit state: State, channel: Str, start: Int, size: Int) {
+  _ = state.load(channel, start, List.filled_by(size, i => reading_at(start + i)))
+}
+
+test "whatever is loaded while snapshots keep ending, a result is that of one moment" {
+  set_time_limit(120s)
+  seed = each(0..200)
+  with saved_state.Store = saved_state_disk.open_in(database, "data") {
+    database.upkeep().run(() => {
+      var rng = random.new(seed), session = open_deck()
+      _ = send(edit session, "DESPIKE 0 1000 100 {[1, 3, 50][rng.below(3)]}")
+      ended = ended_snapshot()
+      (first, missed) = patchy_record(edit rng)
+
+      // These fill a dropout, or complete the windows at one end of the period.
+      var near = missed.map(tick => (tick, 1)) + [(50, 50), (700, 50)]
+      rng.shuffle(edit near)
+      near.truncate([0, 1, 2, 10][rng.below(4)])
+      may_be_busy = near.size > 2
+
+      var moments: List<Frozen<State>> = [Frozen.of(copy first)]
+      var state = first, snapshots = List.filled(3, ended) + moments
+      for step in 0..50 {
+        match rng.below(6) {
+          0 => if near.pop() is some((start, size)) {
+            load_ticks(edit state, "deck", start, size)
+            moments.push(Frozen.of(copy state))
+          }
+          1 => load_ticks(edit state, "deck", 49 - step, 1)
+          2 => load_ticks(edit state, "deck", 750 + step, 1)
+          3 => load_ticks(edit state, "pier", 100 + step, 1)
+          4 => snapshots.push(ended)
+          else => {}
+        }
+
+        snapshots.push(Frozen.of(copy state))
+      }
+
+      query = ["COUNT 100 700 steel", "READ 100 700", "REPAIRS 100 700"][rng.below(3)]
+      reply = send_during(snapshots, edit session, query) catch Rejection(reason) {
+        expect reason == :busy and may_be_busy
+        return
+      }
+
+      expect moments.map(moment => send_during([moment], edit session, query)).has(reply)
+    })
   }
 }
