@@ -100,7 +100,9 @@ A *channel* is one gauge's record. Time is in *ticks*, from 0 to 10^18, with one
 
 A result names its revision and table, neither of which ever changes, and lists its draft in full. Readings can only be added, so the same request gives the same result as long as `readings` and `repaired` are the same.
 
-After `ERR unsure` or no reply, a write may or may not have been saved. A LOAD or a TABLE can just be sent again, and HISTORY shows whether a COMMIT went through. Any other error changes nothing. `ERR busy` means that the server is short of memory or connections.
+After `ERR unsure` or no reply, a write may or may not have been saved. A LOAD or a TABLE can just be sent again, and HISTORY shows whether a COMMIT went through. Any other error changes nothing. `ERR busy` means that the server is short of memory or connections, or that loads kept changing what a query was reading.
+
+A COUNT, READ or REPAIRS shows the readings of one moment. However long it runs, it isn't failed by other queries, by loads to other channels, or by loads more than 50 ticks outside its period. If loads keep landing nearer than that, a long one may give `ERR busy`. Ask again once they've finished, or end the period over 50 ticks before them. A store that really fails gives `ERR down`.
 
 The limits are 1 MiB a line, 100 events a COUNT, 100,000 ticks a READ, 4,096 rows a table, 10,000 corrections a draft and 100,000 a channel, and 10,000 each of channels and tables.
 
@@ -112,6 +114,7 @@ The limits are 1 MiB a line, 100 events a COUNT, 100,000 ticks a READ, 4,096 row
 - **Corrections.** A count applies the commits up to the session's revision and then its draft, leaving out whatever is retracted. A masked reading is a gap, and any other has its drift subtracted, and may then be repaired. A drift is the straight line from `first` to `last`, rounded to the nearest integer and upward from a half.
 - **Despikes.** A reading is repaired exactly when a despike covers it, every tick of its window has an unmasked reading, and it's more than the threshold from that window's median. It then counts as that median, which is one of the window's readings less its drift. So a despike never fills a gap, makes one or draws on a reading across one.
 - **Repairs.** REPAIRS finds the period's earliest repairs in order, each with its raw reading, and its total counts them all, whichever summaries are out of date.
+- **One moment.** If part of a period, with 50 ticks on each side, has as many readings as it had earlier, then its corrected readings and its repairs are the same too. Counts and repairs are the same however a period is cut into such parts.
 - **Loads.** A load that succeeds stores each of its numbers at its own tick, and leaves every other tick as it was, including a NAN's. One is only refused if a number contradicts a reading, or it's for a new channel when the server has its limit of them. Saving a table, committing and refreshing summaries never add a reading, and a load adds no revision or table.
 - **Missed samples.** `added` counts just the numbers whose ticks had no reading, and the channel's total grows by that much. A load that has no number is accepted, and changes nothing. If a load moves a channel's `from` or `to`, there's a real reading at that end. That a first load creates its channel, and that `from` and `to` take in every reading, is only tested.
 - **Commits.** A commit publishes the whole draft as the next revision, and alters no earlier one. It's refused exactly when the draft is empty or behind, the channel would have too many corrections, a retraction is invalid or two drifts or two despikes overlap.
@@ -133,5 +136,6 @@ The limits are 1 MiB a line, 100 events a COUNT, 100,000 ticks a READ, 4,096 row
 - Parsing, signing in, multiplying a row's cycles by its damage and adding those up, and the text of each reply, including the names of a result's corrections and table.
 - That REPAIRS stops listing at 1,000, how READ finds and puts together the readings that it corrects, what CHANNELS and HISTORY list, and how OPEN, REBASE and the draft's commands change a session.
 - That no reply depends on another session's draft. Three sessions make generated requests, through power losses, and each whole reply is compared with that of a plain model in which drafts are private.
-- That a draft outlives an overlong line or a request that runs out of memory, and that a query outlives the store's compaction. slow/long_counts.py tries the last on the built server, and isn't part of the gate.
+- That a draft outlives an overlong line or a request that runs out of memory.
+- That a query outlives the store's compactions, and that it then counts each part's readings again, and begins again if any has gained one. Generated loads land between its parts, and its reply has to be that of one moment. The scripts in slow/ try long counts on the built server, and aren't part of the gate.
 - That a refused write saves nothing, that a refresh catches up and later loads keep it so, that only one of two racing commits succeeds, and that confirmed writes survive crashes, power loss and a full disk.

@@ -1,8 +1,6 @@
 // Carries out each request. A write gets its reply only once it's on disk, and a read sees only
 // what's on disk.
-import error
 import tasks
-import server/marks
 import server/saved_state
 import server/store
 import ./blocks { Reading }
@@ -47,12 +45,14 @@ pub fn run(edit session: Session, request: Request) -> Text
       published = publish(session, note)
       edit_session(edit session, it => it.switch_to(published))
     }
-    :list_history => ask(state => queries.list_history(state, session.view().channel))
+    :list_history => store.read_state(
+      database.state(),
+      state => queries.list_history(state, session.view().channel),
+    )
     :show_draft => queries.show_draft(session.view())
-    :list_readings(period) => ask(state => queries.list_readings(state, session.view(), period))
-    :list_repairs(period) => ask(state => queries.list_repairs(state, session.view(), period))
-    :count(period, table, events) =>
-      ask(state => queries.count(state, session.view(), period, table, events))
+    :list_readings(period) => queries.list_readings(session.view(), period)
+    :list_repairs(period) => queries.list_repairs(session.view(), period)
+    :count(period, table, events) => queries.count(session.view(), period, table, events)
   }
 }
 
@@ -72,14 +72,4 @@ fn publish(session: Session, note: Str) -> View {
 fn edit_session(edit session: Session, make_edit: fn(edit Session) fails Rejection) -> Text {
   make_edit(edit session)
   "OK {session.view().text()}"
-}
-
-// Runs a query on one snapshot of the store, while other connections carry on.
-fn ask(query: pure fn(State) -> Text fails Rejection allowing marks.Rows) -> Text {
-  store.read_state(database.state(), state => query(state)) catch error.Error(failure) {
-    if failure.status != 503 or tasks.is_canceled() { fail failure }
-
-    // A compaction ends the snapshots of long queries. They're rare, so one more try is enough.
-    store.read_state(database.state(), state => query(state))
-  }
 }

@@ -144,3 +144,46 @@ test "whatever is loaded while snapshots keep ending, a result is that of one mo
     })
   }
 }
+
+// Has spikes at ticks 100 and 699, whose widest windows each lack just their outermost reading.
+fn with_spikes_at_the_ends() -> State {
+  var state = State.with_block_size(4)
+  _ = state.load("deck", 51, List<Reading?>.filled_by(698, i => if 51 + i is 100 | 699 {
+    900
+  } else {
+    0
+  }))
+
+  state
+}
+
+test "a load that lands during a query, just 50 ticks outside its period, is seen at both ends or neither" {
+  with saved_state.Store = saved_state_disk.open_in(database, "data") {
+    database.upkeep().run(() => {
+      var session = open_deck(), state = with_spikes_at_the_ends()
+      _ = send(edit session, "DESPIKE 0 1000 100 50")
+      var snapshots =
+        List.filled(3, ended_snapshot()) + List.filled(each(0..9), Frozen.of(copy state))
+      for tick in [50, 749] { load_ticks(edit state, "deck", tick, 1) }
+      snapshots.push(Frozen.of(state))
+
+      reply = send_during(snapshots, edit session, "REPAIRS 100 700")
+      expect reply.ends_with(" repaired=0") or reply.ends_with(" repaired=2")
+    })
+  }
+}
+
+test "a long query gives up if loads keep landing behind it" {
+  with saved_state.Store = saved_state_disk.open_in(database, "data") {
+    database.upkeep().run(() => {
+      var session = open_deck(), state = with_spikes_at_the_ends()
+      var snapshots = List.filled(3, ended_snapshot())
+      for tick in 0..=50 {
+        load_ticks(edit state, "deck", tick, 1)
+        snapshots.push(Frozen.of(copy state))
+      }
+
+      expect send_during(snapshots, edit session, "READ 0 700") fails Rejection.busy
+    })
+  }
+}

@@ -1,9 +1,11 @@
 // The requests that only read. Each returns its reply, without the last newline.
+import ./corrections { Plan }
+import ./legs
 import ./period { Period }
 import ./repairs { Repairs }
-import ./report { Event, EventLimit, Report }
+import ./report { Event, EventLimit, Tally }
 import ./session { View }
-import ./state { State }
+import ./state { database, State }
 import ./stretch { Stretch }
 
 pub fn list_tables(state: State) -> Text {
@@ -22,13 +24,20 @@ pub fn list_channels(state: State) -> Text {
   reply + "OK"
 }
 
-pub fn list_readings(state: State, view: View, period: Period) -> Text {
-  plan = view.plan(state)
-  var reply = draft_lines(view)
-  for key in state.blocks_in(view.channel, period).keys() {
-    part = state.block_span(key.1).shared_with(period)
-    local = plan.affecting(part)
-    excerpt = state.excerpt(view.channel, local.context_of(part))
+// What a READ, REPAIRS or COUNT needs for each of its legs. A revision never changes, so one plan
+// serves them all.
+type Query { view: View, period: Period, plan: Plan }
+  claim @plan.is_in_order()
+
+fn Query.new(view: View, period: Period) -> Query {
+  Query { view, period, plan: view.plan(database.state()) }
+}
+
+fn Query.add_readings(self, edit reply: Text, state: State, leg: Period) {
+  for key in state.blocks_in(@view.channel, leg).keys() {
+    part = state.block_span(key.1).shared_with(leg)
+    local = @plan.affecting(part)
+    excerpt = state.excerpt(@view.channel, local.context_of(part))
     for at, sample in Stretch.of(excerpt, part, local).samples {
       tick = part.from + at
       raw = excerpt.readings[tick - excerpt.start] else continue
@@ -36,12 +45,31 @@ pub fn list_readings(state: State, view: View, period: Period) -> Text {
       reply.add("reading tick={tick} raw={raw} corrected={corrected}\n")
     }
   }
-
-  reply + "OK {view.text()} {period.text()}"
 }
 
-pub fn list_repairs(state: State, view: View, period: Period) -> Text {
-  repairs = Repairs.of(state, view, period)
+fn Query.add_repairs(self, edit repairs: Repairs, state: State, leg: Period) {
+  repairs.add(state, @view, @plan, leg, proof_only(@period.from))
+}
+
+fn Query.add_cycles(self, edit tally: Tally, state: State, leg: Period) {
+  tally.add(state, @view, @plan, leg, proof_only(@period.from))
+}
+
+pub fn list_readings(view: View, period: Period) -> Text {
+  query = Query(view, period)
+  lines = legs.read(view.channel, period, draft_lines(view), (reply, state, leg) => {
+    query.add_readings(edit reply, state, leg)
+  })
+
+  lines + "OK {view.text()} {period.text()}"
+}
+
+pub fn list_repairs(view: View, period: Period) -> Text {
+  query = Query(view, period)
+  repairs = legs.read(view.channel, period, Repairs {}, (found, state, leg) => {
+    query.add_repairs(edit found, state, leg)
+  })
+
   var reply = draft_lines(view)
   for repair in repairs.listed {
     point = repair.corrected
@@ -51,8 +79,14 @@ pub fn list_repairs(state: State, view: View, period: Period) -> Text {
   reply + "OK {view.text()} {period.text()} repaired={repairs.count}"
 }
 
-pub fn count(state: State, view: View, period: Period, table: Str, events: EventLimit) -> Text {
-  report = Report.of(state, view, period, state.damage_table(table), events)
+pub fn count(view: View, period: Period, table: Str, events: EventLimit) -> Text {
+  empty = Tally(database.state().damage_table(table), events)
+  query = Query(view, period)
+  whole = legs.read(view.channel, period, empty, (tally, state, leg) => {
+    query.add_cycles(edit tally, state, leg)
+  })
+
+  report = whole.finish()
   var reply = draft_lines(view), damage_halves: i128 = 0
   for bin, halves in report.half_cycles {
     if halves == 0 { continue }

@@ -223,16 +223,15 @@ pub proof fn gap_is_summarized(gap: [Sample]) {
   if gap.size > 1 { gap_is_summarized(gap[..gap.size - 1]) }
 }
 
-// With its leftovers, a Counter has found all the cycles. It needn't be told of a gap at the end.
-pub proof fn count_is_complete(counter: Counter, record: [Sample], found: [Cycle], gap: [Sample]) {
-  require counter.has_counted(record, found) and every sample in gap { sample is none }
+// With its leftovers, a Counter has found all the cycles.
+pub proof fn count_is_complete(counter: Counter, record: [Sample], found: [Cycle]) {
+  require counter.has_counted(record, found)
 
-  claim is_permutation(found + counter.leftovers(), one_pass(record + gap))
+  claim is_permutation(found + counter.leftovers(), one_pass(record))
 
   spec points = unmatched_in(record)
   spec dropped = points[..points.size - counter.unmatched.size]
   if dropped.size > 0 { halves_stop_at_gap(dropped, counter.unmatched) }
-  final_gap_adds_nothing(record, gap)
 }
 
 pub proof fn no_reading_is_invented(record: [Sample], cycle: Cycle) {

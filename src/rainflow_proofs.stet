@@ -257,11 +257,3 @@ proof fn count_splits_at_gap(before: [Sample], after: [Sample], cycle: Cycle) {
   prove closed_by(stack, none) == []
   settled_before_gap(settled, [none], after, cycle)
 }
-
-proof fn final_gap_adds_nothing(record: [Sample], gap: [Sample]) {
-  require every sample in gap { sample is none }
-
-  claim one_pass(record + gap) == one_pass(record)
-
-  if gap.size > 0 { final_gap_adds_nothing(record, gap[..gap.size - 1]) }
-}

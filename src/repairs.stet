@@ -25,49 +25,57 @@ spec fn Repairs.describes(self, state: State, channel: Text, points: [Point]) ->
     }
 }
 
-pub fn Repairs.of(state: State, view: View, period: Period) -> Repairs {
+// Adds the repairs in the next leg of a period, which begins at `from`.
+pub fn Repairs.add(
+  edit self,
+  state: State,
+  view: View,
+  plan: Plan,
+  leg: Period,
+  from: ProofOnly<Tick>,
+) {
+  proved require plan.is_in_order()
+
   // **Repairs.** They're those of the period's readings, whichever summaries are out of date.
-  claim if state.is_valid() {
-    result.describes(state, view.channel, repairs_in(state, view, period.from, period.to))
+  spec is_sound = state.is_valid()
+    and plan.is_of(view.named(state))
+    and from <= leg.from
+    and (old self).describes(state, view.channel, repairs_in(state, view, from, leg.from))
+  claim if is_sound {
+    @describes(state, view.channel, repairs_in(state, view, from, leg.to))
   }
 
-  plan = view.plan(state)
-  var repairs = Repairs {}
-  spec var next_tick = period.from
-  spec var next_start = state.block_start(period.from)
-  proof if state.is_valid() { state.summaries_cover_the_record(view.channel) }
-  for row in state.summaries_in(view.channel, period) {
-    invariant 0 <= next_tick <= period.to
-    invariant if state.is_valid() {
-      is_position(state, period, next_tick, next_start)
-        and repairs.describes(state, view.channel, repairs_in(state, view, period.from, next_tick))
+  spec var next_tick = leg.from
+  spec var next_start = state.block_start(leg.from)
+  proof if is_sound { state.summaries_cover_the_record(view.channel) }
+  for row in state.summaries_in(view.channel, leg) {
+    invariant 0 <= next_tick <= leg.to
+    invariant if is_sound {
+      is_position(state, leg, next_tick, next_start)
+        and @describes(state, view.channel, repairs_in(state, view, from, next_tick))
         and every key: BlockKey {
-          _rest.rows_left().has(key) == is_ahead(state, view, period, next_start, key)
+          _rest.rows_left().has(key) == is_ahead(state, view, leg, next_start, key)
         }
     }
 
     span = state.block_span(row.key().1)
-    part = span.shared_with(period)
-    proof if state.is_valid() {
-      report.walk_goes_on(state, view, period, next_tick, next_start, span)
+    part = span.shared_with(leg)
+    proof if is_sound {
+      report.walk_goes_on(state, view, from, leg, next_tick, next_start, span)
     }
 
-    prove if state.is_valid() {
-      repairs_in(state, view, period.from, part.from)
-        == repairs_in(state, view, period.from, next_tick)
+    prove if is_sound {
+      repairs_in(state, view, from, part.from) == repairs_in(state, view, from, next_tick)
     }
 
-    repairs.add_block(state, view, plan, span, part, row.value(), proof_only(period.from))
+    @add_block(state, view, plan, span, part, row.value(), from)
     spec next_tick = part.to
     spec next_start = span.to
   }
 
-  proof if state.is_valid() {
-    report.no_blocks_are_a_gap(state, view, next_tick, period.to, next_start, period.to)
-    report.record_splits(state, view, period.from, next_tick, period.to)
+  proof if is_sound {
+    report.walk_ends(state, view, from, leg, next_tick, next_start)
   }
-
-  repairs
 }
 
 // Adds the repairs in one block's part of a period, which begins at `from`.
@@ -81,10 +89,11 @@ fn Repairs.add_block(
   summary: BlockSummary,
   from: ProofOnly<Tick>,
 ) {
-  proved require plan.is_in_order() and plan.is_of(view.named(state))
+  proved require plan.is_in_order()
   spec earlier = repairs_in(state, view, from, part.from)
   spec added = repairs_in(state, view, part.from, part.to)
   spec is_sound = state.is_valid()
+    and plan.is_of(view.named(state))
     and state.is_span(span)
     and state.summary_at((view.channel, span.from)) == summary
     and span.from <= part.from
@@ -95,11 +104,13 @@ fn Repairs.add_block(
   local = plan.affecting(part)
   if local.despikes.is_empty() {
     prove every tick in part.from..part.to { local.despike_at(tick) is none }
-    prove every tick in part.from..part.to {
-      state.repair_at(view.channel, view.named(state), tick) is none
+    prove if is_sound {
+      every tick in part.from..part.to {
+        state.repair_at(view.channel, view.named(state), tick) is none
+      }
     }
 
-    prove added.is_empty()
+    prove if is_sound { added.is_empty() }
     return
   }
 

@@ -58,6 +58,16 @@ pub spec fn repairs_in(state: State, view: View, from: Tick, to: Tick) -> [Point
   state.repairs_in(view.channel, view.named(state), from, to)
 }
 
+// Whether the counts and events are those of one pass over the period's corrected readings.
+pub spec fn Report.is_of(self, state: State, view: View, period: Period) -> Bool {
+  record = record_of(state, view, period.from, period.to)
+  @describes(one_pass(record))
+    and @readings == state.readings_in(view.channel, period.from, period.to)
+    and @readings - @masked == record.count(sample => sample is not none)
+    and @repaired == repairs_in(state, view, period.from, period.to).size
+    and every event in @events { is_real(event.cycle, state, view, period) }
+}
+
 // Whether this has the right count in each bin, and the right events, for these cycles.
 pub spec fn Report.describes(self, cycles: [Cycle]) -> Bool {
   are_bins_of(@half_cycles, @table, cycles) and are_worst_of(@events, @event_limit, @table, cycles)
@@ -151,79 +161,125 @@ pub proof fn every_cycle_is_real(state: State, view: View, period: Period, cycle
 
 // ## Making one
 
-pub fn Report.of(
-  state: State,
-  view: View,
-  period: Period,
-  table: DamageTable,
-  event_limit: EventLimit,
-) -> Report {
-  spec record = record_of(state, view, period.from, period.to)
+// A report that's under way, to which a period is added a leg at a time.
+pub type Tally { report: Report, counter: Counter }
 
-  // **Blocks equal one pass.** The counts and events are those of one pass over the corrected
-  // readings, however they're cut into blocks, and whichever summaries are out of date.
-  claim if succeeds { result.table == table and result.event_limit == event_limit }
-  claim if succeeds and state.is_valid() { result.describes(one_pass(record)) }
-  claim if succeeds and state.is_valid() {
-    result.readings == state.readings_in(view.channel, period.from, period.to)
-      and result.readings - result.masked == record.count(sample => sample is not none)
-      and result.repaired == repairs_in(state, view, period.from, period.to).size
-  }
+// Whether this is just where one pass over these ticks would be.
+pub spec fn Tally.covers(self, state: State, view: View, from: Tick, to: Tick) -> Bool {
+  from <= to and @report.has_covered(@counter, state, view, from, to)
+}
 
-  claim if succeeds and state.is_valid() {
-    every event in result.events { is_real(event.cycle, state, view, period) }
-  }
-
-  // It's only refused if one pass would have too many points unmatched.
-  claim if fails and state.is_valid() {
-    any tick in period.from..period.to + 1 {
-      unmatched_in(record_of(state, view, period.from, tick)).size > max_unmatched
+pub fn Tally.new(table: DamageTable, event_limit: EventLimit) -> Tally {
+  claim result.report.table == table and result.report.event_limit == event_limit
+  claim every state: State {
+    every view: View {
+      every from: Tick { result.covers(state, view, from, from) }
     }
   }
 
-  var report = Report { table, event_limit, half_cycles: List.filled(table.bin_count(), 0) }
-  plan = view.plan(state)
-  var counter = Counter(), next_tick = period.from
-  spec var next_start = state.block_start(period.from)
-  proof if state.is_valid() { state.summaries_cover_the_record(view.channel) }
-  for row in state.summaries_in(view.channel, period) {
-    invariant report.table == table and report.event_limit == event_limit
-    invariant if state.is_valid() {
-      is_position(state, period, next_tick, next_start)
-        and report.has_covered(counter, state, view, period.from, next_tick)
+  report = Report { table, event_limit, half_cycles: List.filled(table.bin_count(), 0) }
+  Tally { report, counter: Counter() }
+}
+
+// Adds the next leg of a period, which begins at `from`.
+pub fn Tally.add(
+  edit self,
+  state: State,
+  view: View,
+  plan: Plan,
+  leg: Period,
+  from: ProofOnly<Tick>,
+) {
+  proved require plan.is_in_order()
+  claim @report.table == old @report.table and @report.event_limit == old @report.event_limit
+
+  // It makes no difference how the readings are cut into blocks, or which summaries are out of
+  // date.
+  spec is_sound = state.is_valid()
+    and plan.is_of(view.named(state))
+    and (old self).covers(state, view, from, leg.from)
+  claim if succeeds and is_sound { @covers(state, view, from, leg.to) }
+
+  // It's only refused if one pass would have too many points unmatched.
+  claim if fails and is_sound {
+    any tick in leg.from..leg.to + 1 {
+      unmatched_in(record_of(state, view, from, tick)).size > max_unmatched
+    }
+  }
+
+  var next_tick = leg.from
+  spec var next_start = state.block_start(leg.from)
+  proof if is_sound { state.summaries_cover_the_record(view.channel) }
+  for row in state.summaries_in(view.channel, leg) {
+    invariant @report.table == old @report.table and @report.event_limit == old @report.event_limit
+    invariant if is_sound {
+      is_position(state, leg, next_tick, next_start)
+        and @covers(state, view, from, next_tick)
         and every key: BlockKey {
-          _rest.rows_left().has(key) == is_ahead(state, view, period, next_start, key)
+          _rest.rows_left().has(key) == is_ahead(state, view, leg, next_start, key)
         }
     }
 
     span = state.block_span(row.key().1)
-    part = span.shared_with(period)
-    proof if state.is_valid() {
-      walk_goes_on(state, view, period, next_tick, next_start, span)
+    part = span.shared_with(leg)
+    proof if is_sound {
+      walk_goes_on(state, view, from, leg, next_tick, next_start, span)
     }
 
     // A block that has no readings isn't stored.
     if span.from > next_tick {
-      report.add_gap(edit counter, proof_only(record_of(state, view, next_tick, span.from)))
+      @report.add_gap(edit @counter, proof_only(record_of(state, view, next_tick, span.from)))
     }
 
-    prove if state.is_valid() {
-      report.has_covered(counter, state, view, period.from, part.from)
-    }
-
-    report.add_block(edit counter, state, view, plan, span, part, row.value())
+    prove if is_sound { @covers(state, view, from, part.from) }
+    @report.add_block(edit @counter, state, view, plan, span, part, row.value())
     next_tick = part.to
     spec next_start = span.to
-    if counter.unmatched_count() > max_unmatched { fail Rejection.unmatched }
+    if @counter.unmatched_count() > max_unmatched { fail Rejection.unmatched }
   }
 
-  proof if state.is_valid() {
-    walk_ends(report, counter, state, view, period, next_tick, next_start)
+  proof if is_sound { walk_ends(state, view, from, leg, next_tick, next_start) }
+  if leg.to > next_tick {
+    @report.add_gap(edit @counter, proof_only(record_of(state, view, next_tick, leg.to)))
+  }
+}
+
+pub fn Tally.finish(take self) -> Report {
+  claim result.table == @report.table and result.event_limit == @report.event_limit
+
+  // **Blocks equal one pass.**
+  claim every state: State {
+    every view: View {
+      every period: Period {
+        if @covers(state, view, period.from, period.to) { result.is_of(state, view, period) }
+      }
+    }
+  }
+
+  Tally { report: begun, counter } = take self
+  var report = begun
+  spec is_sound = report.is_in_step(counter)
+  proof if is_sound {
+    rainflow.count_is_complete(counter, report.record, report.found)
   }
 
   report.add_cycles(counter.finish())
-  proof if state.is_valid() { order_is_ignored(report, report.found, one_pass(record)) }
-  proof if state.is_valid() { events_are_real(report, state, view, period) }
+  proof if is_sound {
+    order_is_ignored(report, report.found, one_pass(report.record))
+  }
+
+  prove every state: State {
+    every view: View {
+      every period: Period {
+        if is_sound and report.record == record_of(state, view, period.from, period.to) {
+          every event in report.events { is_real(event.cycle, state, view, period) }
+        }
+      }
+    }
+  } by {
+    events_are_real(report, state, view, period)
+  }
+
   report
 }
 
@@ -239,8 +295,8 @@ fn Report.add_block(
   summary: BlockSummary,
 ) {
   proved require plan.is_in_order()
-  proved require plan.is_of(view.named(state))
   spec is_sound = state.is_valid()
+    and plan.is_of(view.named(state))
     and state.is_span(span)
     and state.summary_at((view.channel, span.from)) == summary
     and span.from <= part.from

@@ -169,6 +169,23 @@ fn plain_events(record: [Int?], period: Period, limit: Int) -> List<Event> {
   copy events.first_items(limit)
 }
 
+fn report_of(state: State, view: View, legs: [Period], limit: EventLimit) -> Report {
+  var tally = Tally(table, limit)
+  for leg in legs {
+    tally.add(state, view, view.plan(state), leg, proof_only(legs[0].from))
+  }
+
+  tally.finish()
+}
+
+// Cuts a period in up to three places, or leaves it whole.
+fn random_legs(period: Period, edit rng: random.Rng) -> List<Period> {
+  cuts = List.filled_by(rng.below(4), _ => period.from + rng.below(period.size()))
+  var ticks = (cuts + [period.from, period.to]).sorted()
+  ticks.dedup()
+  List.filled_by(ticks.size - 1, i => Period { from: ticks[i], to: ticks[i + 1] })
+}
+
 fn check_report(report: Report, raw: [Int?], log: [Correction], period: Period) {
   var record = adjusted(raw, log)
   repairs = plain_repairs(raw, log, period)
@@ -206,14 +223,14 @@ test "a report from blocks matches one pass over the corrected readings" (
 
   view = View { channel: "deck", revision, draft }
   period = random_period(120, edit rng)
-  check_report(
-    Report.of(state, view, period, table, limit),
-    record,
-    log[..revision] + view.draft,
-    period,
-  )
+  legs = random_legs(period, edit rng)
+  check_report(report_of(state, view, legs, limit), record, log[..revision] + view.draft, period)
 
-  repairs = Repairs.of(state, view, period)
+  var repairs = Repairs {}
+  for leg in legs {
+    repairs.add(state, view, view.plan(state), leg, proof_only(period.from))
+  }
+
   expected = plain_repairs(record, log[..revision] + view.draft, period)
   expect repairs.listed.map(repair => repair.corrected) == expected
   expect repairs.listed.all(repair => record[repair.corrected.tick] == Int(repair.raw))
@@ -224,13 +241,8 @@ test "no event is missed when a block has more cycles than its summary keeps" {
   var rng = random.new(each(0..20))
   record = random_record(2_000, edit rng)
   period = Period { from: 0, to: 2_000 }
-  report = Report.of(
-    stored(record, [], 1_000, edit rng),
-    View { channel: "deck" },
-    period,
-    table,
-    max_events,
-  )
+  report =
+    report_of(stored(record, [], 1_000, edit rng), View { channel: "deck" }, [period], max_events)
   check_report(report, record, [], period)
 }
 
@@ -247,7 +259,7 @@ test "refreshing ends with every summary fit for the latest revision" (seed: u64
   }
 
   view = View { channel: "deck", revision: log.size }
-  check_report(Report.of(state, view, period, table, max_events), record, log, period)
+  check_report(report_of(state, view, [period], max_events), record, log, period)
 }
 
 fn publish(edit state: State, correction: Correction) {
@@ -270,7 +282,7 @@ fn with_a_spike_at_the_edge() -> State {
 }
 
 fn repaired_in_first_block(state: State, revision: Int) -> Int {
-  Report.of(state, View { channel: "deck", revision }, state.block_span(0), table, 0).repaired
+  report_of(state, View { channel: "deck", revision }, [state.block_span(0)], 0).repaired
 }
 
 test "a load completes a window for an older revision, whose summary hasn't been replaced yet" {

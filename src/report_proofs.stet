@@ -106,65 +106,53 @@ pub spec fn is_ahead(state: State, view: View, period: Period, start: Int, key: 
   state.summary_at(key) is not none and key.0 == view.channel and start <= key.1 < period.to
 }
 
-// Only a gap lies before the next stored block.
+// Only a gap lies before a leg's next stored block. The whole period begins at `origin`.
 pub proof fn walk_goes_on(
   state: State,
   view: View,
-  period: Period,
+  origin: Tick,
+  leg: Period,
   tick: Tick,
   start: Int,
   span: Period,
 ) {
-  require state.is_valid() and is_position(state, period, tick, start) and state.is_span(span)
-  require is_ahead(state, view, period, start, (view.channel, span.from))
+  require state.is_valid() and is_position(state, leg, tick, start) and state.is_span(span)
+  require origin <= leg.from and is_ahead(state, view, leg, start, (view.channel, span.from))
   require every skipped in start..span.from { state.summary_at((view.channel, skipped)) is none }
 
-  spec from = max(span.from, period.from)
-  spec to = min(span.to, period.to)
-  claim tick <= from <= to and is_position(state, period, to, span.to)
+  spec from = max(span.from, leg.from)
+  spec to = min(span.to, leg.to)
+  claim tick <= from <= to and is_position(state, leg, to, span.to)
   claim is_gap(state, view, tick, from)
   claim every key: BlockKey {
-    is_ahead(state, view, period, span.to, key)
-      == (is_ahead(state, view, period, start, key) and key.1 != span.from)
+    is_ahead(state, view, leg, span.to, key)
+      == (is_ahead(state, view, leg, start, key) and key.1 != span.from)
   }
 
-  claim splits_at(state, view, period.from, tick, from)
-    and splits_at(state, view, period.from, from, to)
+  claim splits_at(state, view, origin, tick, from) and splits_at(state, view, origin, from, to)
 
   state.summaries_cover_the_record(view.channel)
   state.ticks_of_span(span)
   no_blocks_are_a_gap(state, view, tick, from, start, span.from)
-  record_splits(state, view, period.from, tick, from)
+  record_splits(state, view, origin, tick, from)
 }
 
 // Only a gap lies after the last one.
-proof fn walk_ends(
-  report: Report,
-  counter: Counter,
+pub proof fn walk_ends(
   state: State,
   view: View,
-  period: Period,
+  origin: Tick,
+  leg: Period,
   tick: Tick,
   start: Int,
 ) {
-  require state.is_valid() and is_position(state, period, tick, start)
-  require report.has_covered(counter, state, view, period.from, tick)
-  require every skipped in start..period.to { state.summary_at((view.channel, skipped)) is none }
+  require state.is_valid() and origin <= leg.from and is_position(state, leg, tick, start)
+  require every skipped in start..leg.to { state.summary_at((view.channel, skipped)) is none }
 
-  spec record = record_of(state, view, period.from, period.to)
-  claim is_permutation(report.found + counter.leftovers(), one_pass(record))
-  claim report.readings == state.readings_in(view.channel, period.from, period.to)
-  claim report.repaired == repairs_in(state, view, period.from, period.to).size
-  claim report.readings - report.masked == record.count(sample => sample is not none)
+  claim is_gap(state, view, tick, leg.to) and splits_at(state, view, origin, tick, leg.to)
 
-  no_blocks_are_a_gap(state, view, tick, period.to, start, period.to)
-  record_splits(state, view, period.from, tick, period.to)
-  rainflow.count_is_complete(
-    counter,
-    report.record,
-    report.found,
-    record_of(state, view, tick, period.to),
-  )
+  no_blocks_are_a_gap(state, view, tick, leg.to, start, leg.to)
+  record_splits(state, view, origin, tick, leg.to)
 }
 
 pub spec fn splits_at(state: State, view: View, from: Tick, middle: Tick, to: Tick) -> Bool {
@@ -183,13 +171,13 @@ pub spec fn is_gap(state: State, view: View, from: Tick, to: Tick) -> Bool {
     and repairs_in(state, view, from, to).size == 0
 }
 
-pub proof fn record_splits(state: State, view: View, from: Tick, middle: Tick, to: Tick) {
+proof fn record_splits(state: State, view: View, from: Tick, middle: Tick, to: Tick) {
   require from <= middle <= to
 
   claim splits_at(state, view, from, middle, to)
 }
 
-pub proof fn no_blocks_are_a_gap(
+proof fn no_blocks_are_a_gap(
   state: State,
   view: View,
   from: Tick,

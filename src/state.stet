@@ -293,6 +293,27 @@ pub fn State.summaries_in(
   @summaries.all().from((channel, @block_span(period.from).from)).before((channel, period.to))
 }
 
+// Returns as much of a period, from its start, as has at most this many stored blocks.
+pub fn State.first_blocks(self, channel: Str, period: Period, count: Int) -> Period {
+  next = @summaries_in(channel, period).limit(count + 1).keys().get(count) else return period
+  Period { from: period.from, to: next.1 }
+}
+
+pub fn State.count_readings(self, channel: Str, period: Period) -> Int {
+  var count = 0
+  for row in @summaries_in(channel, period) {
+    span = @block_span(row.key().1)
+    part = span.shared_with(period)
+    count += if part == span {
+      row.value().readings
+    } else {
+      @block(channel, span).readings_for(part).count(reading => reading is not none)
+    }
+  }
+
+  count
+}
+
 pub fn State.block(self, channel: Str, span: Period) -> Block {
   claim if @has_blocks_in_place() and @is_span(span) {
     result.start == span.from

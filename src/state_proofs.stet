@@ -236,6 +236,58 @@ proof fn State.none_is_affected_after(self, name: Text, loaded: Period, tick: Ti
   claim @is_valid()
 }
 
+// ## Reading a period in legs
+
+// **One moment.** If a later State has as many readings in and around a leg, it gives the same
+// answers there, under any corrections. The rules for every change say that it has lost none.
+pub proof fn State.leg_is_unchanged(
+  self,
+  before: State,
+  channel: Text,
+  log: [Correction],
+  leg: Period,
+) {
+  spec from = max(leg.from - max_reach, 0)
+  spec to = min(leg.to + max_reach, max_tick)
+
+  require @keeps_readings(before, channel, from, to)
+  require @readings_in(channel, from, to) == before.readings_in(channel, from, to)
+
+  claim every tick in from..to {
+    @reading_at(channel, tick) == before.reading_at(channel, tick)
+  }
+
+  claim @samples_in(channel, log, leg.from, leg.to)
+    == before.samples_in(channel, log, leg.from, leg.to)
+  claim @repairs_in(channel, log, leg.from, leg.to)
+    == before.repairs_in(channel, log, leg.from, leg.to)
+
+  @new_readings_show(before, channel, from, to)
+  prove every tick in leg.from..leg.to {
+    @repair_at(channel, log, tick) == before.repair_at(channel, log, tick)
+  }
+}
+
+spec fn State.keeps_readings(self, before: State, channel: Text, from: Tick, to: Tick) -> Bool {
+  every tick in from..to {
+    if before.reading_at(channel, tick) is some(raw) { @reading_at(channel, tick) == raw }
+  }
+}
+
+proof fn State.new_readings_show(self, before: State, channel: Text, from: Tick, to: Tick) {
+  require from <= to and @keeps_readings(before, channel, from, to)
+  decreases to
+
+  claim @readings_in(channel, from, to) >= before.readings_in(channel, from, to)
+  claim if @readings_in(channel, from, to) == before.readings_in(channel, from, to) {
+    every tick in from..to {
+      @reading_at(channel, tick) == before.reading_at(channel, tick)
+    }
+  }
+
+  if to > from { @new_readings_show(before, channel, from, to - 1) }
+}
+
 // ## Revisions
 
 proof fn State.nothing_is_published(self, channel: Text, after: Int, through: Int) {
