@@ -3,7 +3,9 @@
 
 The test runner sets PROGRAM and PORT, and starts this in an empty folder.
 """
+import concurrent.futures
 import itertools
+import shutil
 
 from harness import Client, start_server
 
@@ -24,13 +26,26 @@ def check_a_count_that_does_not_fit():
     client.ask("COUNT 0 1000 steel")
 
 
-def fill_memory(client):
-    """Saves damage tables, which are kept in memory, until there's no room for another."""
+def fill_memory(client, numbers):
+    """Saves these damage tables, which are kept in memory, until there's no room for another."""
     rows = " ".join(f"{size}:{size}" for size in range(1, 4_097))
-    for number in itertools.count():
+    for number in numbers:
         [reply] = client.ask(f"TABLE filler{number} {rows}", expected=("OK", "ERR down"))
         if reply.startswith("ERR"):
             return
+
+
+def check_counts_that_do_not_fit_together():
+    """Each count takes about 1 MB while it corrects a block, and there's room for a few dozen."""
+    clients = [start_a_draft() for _ in range(100)]
+    for client in clients:
+        client.ask("DESPIKE 0 1000000 1 1")
+    count = "COUNT 0 1000000 steel"
+    alone = clients[0].ask(count)
+
+    fill_memory(clients[0], range(2_600))
+    with concurrent.futures.ThreadPoolExecutor(len(clients)) as pool:
+        assert all(reply == alone for reply in pool.map(lambda client: client.ask(count), clients))
 
 
 def check_requests_of_every_size():
@@ -41,7 +56,7 @@ def check_requests_of_every_size():
     reads += [f"READ 0 {size}" for size in sizes] + [f"COUNT 0 {size} steel" for size in sizes]
     usual = {request: client.ask(request) for request in reads}
 
-    fill_memory(Client())
+    fill_memory(Client(), itertools.count())
     for request in reads:
         reply = client.ask(request, expected=("OK", "ERR busy"))
         assert reply == usual[request] or reply == ["ERR busy try again later\n"], request
@@ -63,5 +78,16 @@ try:
     loader.load("deck", [tick if tick % 2 else -tick for tick in range(1_000_000)])
     check_requests_of_every_size()
     check_a_count_that_does_not_fit()
+finally:
+    server.kill()
+    server.wait()
+
+shutil.rmtree("data")
+server = start_server(STET_MEMORY="256MB")
+try:
+    loader = Client()
+    loader.ask("TABLE steel 1:1")
+    loader.load("deck", [tick * tick % 1_009 for tick in range(1_000_000)])
+    check_counts_that_do_not_fit_together()
 finally:
     server.kill()
