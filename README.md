@@ -119,7 +119,7 @@ The limits are 1 MiB a line, 100 events a COUNT, 100,000 ticks a READ, 4,096 row
 - **Missed samples.** `added` counts just the numbers whose ticks had no reading, and the channel's total grows by that much. A load that has no number is accepted, and changes nothing. If a load moves a channel's `from` or `to`, there's a real reading at that end. That a first load creates its channel, and that `from` and `to` take in every reading, is only tested.
 - **Commits.** A commit publishes the whole draft as the next revision, and alters no earlier one. It's refused exactly when the draft is empty or behind, the channel would have too many corrections, a retraction is invalid or two drifts or two despikes overlap.
 - **Every write,** including any that's added later, leaves the raw readings, revisions and damage tables that it found unchanged, and adds a revision only after its channel's latest. It leaves each block with a summary that's true to its readings, and to any beside it that a despike draws on.
-- **Drafts.** Only a COMMIT saves anything from a session, and a request that's refused leaves the session as it was. The compiler checks that a connection's code reaches no shared state but the store, the sign-in throttle and the log.
+- **Drafts.** Only a COMMIT saves anything from a session, and a request that's refused leaves the session as it was. The compiler checks that a connection's code reaches no shared state but the store, the sign-in throttle, a count of the running queries, and the log.
 
 **Where the proofs stop:**
 - They cover the counting, correcting and storing. That a command hands that code the right channel, period, table and draft, and writes its answer correctly, is only tested.

@@ -5,6 +5,7 @@ import server/saved_state
 import server/store
 import ./blocks { Reading }
 import ./damage { DamageTable }
+import ./legs
 import ./period { Tick }
 import ./protocol { Request }
 import ./queries
@@ -14,8 +15,8 @@ import ./state { change, database, State }
 
 // Returns the reply, without its last newline.
 pub fn run(edit session: Session, request: Request) -> Text
-    uses Log, Random, saved_state.Store, store.DiskReads, tasks {
-  // **Drafts are private.** Connections share nothing but the store. Only a COMMIT writes anything
+    uses legs.Readers, Log, Random, saved_state.Store, store.DiskReads, tasks {
+  // **Drafts are private.** Connections share no data but the store. Only a COMMIT writes anything
   // from the session to it, and the other writes are given just what the request says.
   claim never uses saved_state.Store except [save_table, load, publish, saved_state.Database.state]
   claim before publish(_, _) { request is :commit(_) }

@@ -17,6 +17,7 @@ import ./state { database, State }
 const blocks_per_leg = 32
 
 const max_walks = 3
+const wait_for_room = 500ms
 
 // Loads that stay ahead of a walk would keep it going forever. So it gives up once it has met this
 // many more readings than its channel had at the start.
@@ -34,12 +35,11 @@ pub fn read<T: Copy + Owned>(
   start: T,
   add: pure fn(edit T, State, Period) fails Rejection allowing marks.Rows,
 ) -> T {
-  store.read_state(database.state(), state => {
+  on_a_snapshot(state => {
     var total = copy start
     add(edit total, state, period)
     total
-  }) catch error.Error(failure) {
-    if not may_have_lost_snapshot(failure) { fail failure }
+  }) catch Setback(_) {
     for _ in 0..max_walks {
       (total, legs) = walk(channel, period, start, add)
       if are_of_one_moment(channel, legs) { return total }
@@ -47,11 +47,6 @@ pub fn read<T: Copy + Owned>(
 
     fail Rejection.busy
   }
-}
-
-// The store reports a disk that's too slow in just the same way.
-fn may_have_lost_snapshot(failure: error.Error) -> Bool {
-  failure.status == 503 and not tasks.is_canceled()
 }
 
 fn walk<T: Copy + Owned>(
@@ -63,14 +58,17 @@ fn walk<T: Copy + Owned>(
   var total = copy start, legs = List<Leg>()
   var from = period.from, blocks = blocks_per_leg, readings_met = 0
   while from < period.to {
-    (next_total, part, leg) = store.read_state(database.state(), state => {
+    (next_total, part, leg) = on_a_snapshot(state => {
       ticks = state.first_blocks(channel, Period { from, to: period.to }, blocks)
       var sum = copy total
       add(edit sum, state, ticks)
       (sum, ticks, Leg.of(state, channel, ticks))
-    }) catch error.Error(failure) {
-      if blocks == 1 or not may_have_lost_snapshot(failure) { fail failure }
-      blocks /= 2
+    }) catch Setback(setback) {
+      match setback {
+        :unread(failure) => if blocks > 1 { blocks /= 2 } else { fail failure }
+        :crowded_out => if tasks.sleep(wait_for_room) is not :woke { fail Rejection.busy }
+      }
+
       continue
     }
 
@@ -108,3 +106,43 @@ fn are_of_one_moment(channel: Str, legs: [Leg]) -> Bool {
 
   true
 }
+
+// ## One read
+
+// A failure that other work may have caused. `unread` is a snapshot that the store has ended, or
+// else a disk that's too slow, since it reports those alike. `crowded_out` is a want of memory,
+// which other queries will give back.
+type Setback = unread(error.Error) | crowded_out
+
+fn on_a_snapshot<T: Copy + Owned>(
+  query: pure fn(State) -> T fails Rejection allowing marks.Rows,
+) -> T {
+  _reader = Readers.join()
+  tasks.isolated(() => store.read_state(database.state(), state => query(state))) catch e {
+    match e {
+      error.Error(failure) if failure.status == 503 and not tasks.is_canceled() =>
+        fail Setback.unread(failure)
+      tasks.StopReport(stop) if stop.out_of_shared_memory and Readers.count() > 1 =>
+        fail Setback.crowded_out
+      else => fail e
+    }
+  }
+}
+
+// Counts the reads that are under way.
+pub shared port Readers = Crowd { join, leave, count }
+
+default Readers = Crowd {}
+
+pub type Crowd { size: Int = 0 }
+
+pub unique type Reader {} cleanup Readers.leave()
+
+fn Crowd.join(edit self) -> Reader {
+  @size += 1
+  Reader {}
+}
+
+fn Crowd.leave(edit self) { @size -= 1 }
+
+fn Crowd.count(self) -> Int { @size }

@@ -9,6 +9,7 @@ import server/rate
 import server/saved_state
 import server/store
 import ./commands
+import ./legs
 import ./protocol
 import ./rejection { Rejection }
 import ./session { Session }
@@ -26,7 +27,8 @@ pub const options: listener.Options = listener.Options {
 }
 
 pub fn handle_connection(edit connection: listener.Connection, tokens: config.Tokens)
-    uses Clock, Log, Random, network.io, rate.Rates, saved_state.Store, store.DiskReads, tasks {
+    uses Clock, legs.Readers, Log, Random, network.io, rate.Rates, saved_state.Store,
+      store.DiskReads, tasks {
   // The session stays here. A port that connections shared would have to be added to the list
   // above.
   claim never uses saved_state.Store except [commands.run]
@@ -66,6 +68,7 @@ fn reply_to(edit session: Session, line: [u8]) -> Text {
     match e {
       Rejection(reason) => reason.reply()
       error.Error(failure) => describe_failure(failure)
+      tasks.StopReport(stop) => describe_stop(stop)
     }
   }
 }
