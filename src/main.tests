@@ -805,6 +805,54 @@ test "a recovered sample is kept, whether the logger's column races with it or c
   })
 }
 
+// ## Gaps
+
+test "a count says how many gaps lie between the readings of its period" {
+  with_server(() => {
+    open_record("deck", "0 0 40 NAN 120 80 40 0")
+    expect send("ann", "COUNT 0 7 steel 0") == """
+      bin range=5 cycles=0.5 damage=0.5
+      bin range=100 cycles=0.5 damage=500
+      OK channel=deck revision=0 draft=0 table=steel from=0 to=7 readings=6 masked=0 repaired=0 cycles=1 damage=500.5 gaps=1
+      """
+    expect send("ann", "COUNT 0 1000000 steel 0").ends_with(" gaps=1")
+    for period in ["2 7", "0 3", "2 3"] {
+      expect send("ann", "COUNT {period} steel 0").ends_with(" gaps=0")
+    }
+  })
+}
+
+test "a mask is a gap, and one that touches a dropout makes one gap with it" {
+  with_server(() => {
+    open_record("deck", "0 0 40 NAN 120 80 40 0")
+    count = "COUNT 0 7 steel 0"
+    accept("ann", ["MASK 3 4"])
+    expect send("ann", count).ends_with(" readings=6 masked=1 repaired=0 cycles=1 damage=1 gaps=1")
+    accept("ann", ["MASK 5 6"])
+    expect send("ann", count)
+      .ends_with(" readings=6 masked=2 repaired=0 cycles=0.5 damage=0.5 gaps=2")
+    accept("ann", ["DISCARD", "LOAD deck 2 80"])
+    expect send("ann", count)
+      .ends_with(" readings=7 masked=0 repaired=0 cycles=1 damage=1000 gaps=0")
+  })
+}
+
+test "an outage of several blocks is one gap, before and after a restart" {
+  with_server(() => {
+    open_record("long", "8190 0 10")
+    accept("ann", ["LOAD long 32768 900 890"])
+    if each(false, true) {
+      power_loss()
+      start([])
+    }
+
+    sign_in("bob")
+    accept("bob", ["OPEN long"])
+    expect send("bob", "COUNT 0 50000 steel 0")
+      .ends_with(" readings=4 masked=0 repaired=0 cycles=1 damage=1 gaps=1")
+  })
+}
+
 // ## Against a plain model
 
 // Each connection's name, and its engineer's. Ann has two.
