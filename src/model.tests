@@ -270,6 +270,13 @@ fn Gauge.count(self, desk: Desk, from: Int, to: Int, name: Str, rows: [(Int, Int
 
   masked = ticks.count(tick => @corrected(desk, tick) is none)
   repaired = ticks.count(tick => @repair(desk, tick) is not none)
+  unmasked = ticks.filter(tick => @corrected(desk, tick) is not none)
+  var gaps = 0
+  for at in 1..unmasked.size {
+    if unmasked[at] - unmasked[at - 1] > 1 { gaps += 1 }
+  }
+
   reply.add("OK {desk.text()} table={name} from={from} to={to} readings={ticks.size}")
-  reply + " masked={masked} repaired={repaired} cycles={F64(ranges.size) / 2.0} damage={total}"
+  reply.add(" masked={masked} repaired={repaired}")
+  reply + " cycles={F64(ranges.size) / 2.0} damage={total} gaps={gaps}"
 }
