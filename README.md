@@ -25,13 +25,13 @@ Connect with any line-based client, such as `nc 127.0.0.1 7400`, and type what f
     bin range=5 cycles=2 damage=2
     bin range=100 cycles=1 damage=1000
     event range=900 cycles=0.5 damage=500 start=0:0 turn=3:900
-    OK channel=deck revision=0 draft=0 table=steel from=0 to=7 readings=7 masked=0 repaired=0 cycles=3 damage=1002
+    OK channel=deck revision=0 draft=0 table=steel from=0 to=7 readings=7 masked=0 repaired=0 cycles=3 damage=1002 gaps=0
     > MASK 3 4
     OK channel=deck revision=0 draft=1
     > COUNT 0 7 steel 0
     draft kind=mask from=3 to=4
     bin range=5 cycles=2 damage=2
-    OK channel=deck revision=0 draft=1 table=steel from=0 to=7 readings=7 masked=1 repaired=0 cycles=2 damage=2
+    OK channel=deck revision=0 draft=1 table=steel from=0 to=7 readings=7 masked=1 repaired=0 cycles=2 damage=2 gaps=1
     > COMMIT lightning strike
     OK channel=deck revision=1 draft=0
 
@@ -51,6 +51,10 @@ Where the logger missed a sample, leave its `NAN` in the load. That takes up one
 
 `added` counts the numbers that were new. A load that has no number doesn't create a channel. A NAN never removes a reading, so sending the first load again would give `OK added=0` and keep the 450.
 
+**Each gap can hide damage,** since it cuts the cycle that it falls in. With 1 sample in 500 missing, a day of slow swings showed 43% of its damage under a cubic table. A gap can also let a spike through a despike, which repairs nothing within its reach of one.
+
+So check `gaps`, at the end of a COUNT's last line. It counts each unbroken stretch of ticks that are masked or have no reading, with an unmasked reading of the period on both sides. A stretch at either end of the period isn't counted, and a mask that touches a dropout makes one gap with it.
+
 ## Repairing spikes
 A mask is a gap, so it cuts the cycle that it falls in. A despike keeps that cycle, and one can cover a gauge's whole future:
 
@@ -67,7 +71,7 @@ A mask is a gap, so it cuts the cycle that it falls in. A despike keeps that cyc
     > COUNT 0 11 steel 0
     draft kind=despike from=0 to=11 threshold=100 reach=1
     bin range=5 cycles=1 damage=1
-    OK channel=truck revision=0 draft=1 table=steel from=0 to=11 readings=11 masked=0 repaired=1 cycles=1 damage=1
+    OK channel=truck revision=0 draft=1 table=steel from=0 to=11 readings=11 masked=0 repaired=1 cycles=1 damage=1 gaps=0
 
 A reading's *window* is its own tick and `reach` ticks on each side, as the masks and drifts leave them. If the reading is more than `threshold` from the window's median, it's *repaired*, and counts as that median.
 
@@ -86,7 +90,7 @@ A *channel* is one gauge's record. Time is in *ticks*, from 0 to 10^18, with one
 | `TABLE name range:damage…` | Saves a damage table, for good. Each row gives the damage of one whole cycle from that range up to the next row's, as an integer in your own units. Smaller ranges do none. |
 | `TABLE name`, `TABLES` | Shows a table, or lists them all. |
 | `OPEN channel [revision]` | Puts the session on that revision, or the latest, where it stays. Revision 0 is the raw record. |
-| `COUNT from to table [events]` | Gives the cycles and damage for each row of the table that has any, and the most damaging cycles (10 by default), each with the `tick:value` of its two turning points. |
+| `COUNT from to table [events]` | Gives the cycles and damage for each row of the table that has any, and the most damaging cycles (10 by default), each with the `tick:value` of its two turning points. Its last line has the totals, and the number of gaps. |
 | `READ from to` | Lists the raw and corrected readings. |
 | `REPAIRS from to` | Lists the period's first 1,000 repairs in order of tick, and counts them all. |
 | `MASK from to` | Adds a mask to the draft, which makes those ticks a gap. |
@@ -108,7 +112,7 @@ The limits are 1 MiB a line, 100 events a COUNT, 100,000 ticks a READ, 4,096 row
 
 ## What's proved, and what isn't
 **Proved,** for every input:
-- **Counts.** A COUNT finds just what one pass over the period's corrected readings would: the cycles in each row, the most damaging events in order, and the `readings`, `masked` and `repaired` totals. That holds wherever blocks begin and end, whichever are missing, in whatever order they were loaded, and whichever summaries are out of date.
+- **Counts.** A COUNT finds just what one pass over the period's corrected readings would: the cycles in each row, the most damaging events in order, and the `readings`, `masked`, `repaired` and `gaps` totals. That holds wherever blocks begin and end, whichever are missing, in whatever order they were loaded, and whichever summaries are out of date.
 - **Refused counts.** `ERR unmatched` takes over a million unmatched turning points in a row. What's proved is that it takes that many in the whole period, counting each gap as one. That a gap starts the tally again, as a long record with dropouts needs, is only tested.
 - **Gaps.** Both ends of each counted cycle are corrected readings of the period, and no tick between them is masked or lacks a reading.
 - **Corrections.** A count applies the commits up to the session's revision and then its draft, leaving out whatever is retracted. A masked reading is a gap, and any other has its drift subtracted, and may then be repaired. A drift is the straight line from `first` to `last`, rounded to the nearest integer and upward from a half.

@@ -227,7 +227,7 @@ test "the standard's example is counted, and its events are ranked by damage" {
       event range=4 cycles=1 damage=15 start=8192:-1 turn=8193:3
       event range=9 cycles=0.5 damage=12.5 start=8191:5 turn=8194:-4
       event range=8 cycles=0.5 damage=12.5 start=8190:-3 turn=8191:5
-      OK channel=deck revision=0 draft=0 table=steel from=0 to=20000 readings=9 masked=0 repaired=0 cycles=4 damage=67.5
+      OK channel=deck revision=0 draft=0 table=steel from=0 to=20000 readings=9 masked=0 repaired=0 cycles=4 damage=67.5 gaps=0
       """
     expect refusal("ann", "COUNT 0 20000 iron") == "no_table"
     expect refusal("ann", "COUNT 0 20000 steel 101") == "bad_number"
@@ -238,9 +238,10 @@ test "nothing is paired across a block that has no readings, or outside the peri
   with_server(() => {
     sign_in("ann")
     accept("ann", ["TABLE steel 1:1", "LOAD deck 8191 0", "LOAD deck 16384 900 0", "OPEN deck"])
-    expect send("ann", "COUNT 0 16385 steel").ends_with(" cycles=0 damage=0")
-    expect send("ann", "COUNT 0 30000 steel").ends_with(" cycles=0.5 damage=0.5")
-    expect send("ann", "COUNT 50000 1000000000000000000 steel").ends_with(" cycles=0 damage=0")
+    expect send("ann", "COUNT 0 16385 steel").ends_with(" cycles=0 damage=0 gaps=1")
+    expect send("ann", "COUNT 0 30000 steel").ends_with(" cycles=0.5 damage=0.5 gaps=1")
+    expect send("ann", "COUNT 50000 1000000000000000000 steel")
+      .ends_with(" cycles=0 damage=0 gaps=0")
   })
 }
 
@@ -249,7 +250,8 @@ test "the largest range and damage don't overflow" {
     sign_in("ann")
     accept("ann", ["TABLE steel 4294967295:9223372036854775807"])
     accept("ann", ["LOAD deck 0{" 2147483647 -2147483648".repeat(4)}", "OPEN deck"])
-    expect send("ann", "COUNT 0 8 steel").ends_with(" cycles=3.5 damage=32281802128991715324.5")
+    expect send("ann", "COUNT 0 8 steel")
+      .ends_with(" cycles=3.5 damage=32281802128991715324.5 gaps=0")
   })
 }
 
@@ -273,7 +275,7 @@ test "a draft changes only its own session's results, which spell it out" {
     expect send("ann", "COUNT 0 8192 steel 0") == """
       draft kind=mask from=3 to=4
       bin range=5 cycles=2 damage=2
-      OK channel=deck revision=0 draft=1 table=steel from=0 to=8192 readings=7 masked=1 repaired=0 cycles=2 damage=2
+      OK channel=deck revision=0 draft=1 table=steel from=0 to=8192 readings=7 masked=1 repaired=0 cycles=2 damage=2 gaps=1
       """
     expect damage_seen_by("bob") == "1002"
 
@@ -381,7 +383,7 @@ test "a commit publishes a revision, and the raw readings and older results rema
     start([])
     accept("later", ["AUTH bob-0123456789abcdef", "OPEN deck"])
     expect send("later", "COUNT 0 8192 steel 0").ends_with(
-      "OK channel=deck revision=1 draft=0 table=steel from=0 to=8192 readings=7 masked=1 repaired=0 cycles=2 damage=1"
+      "OK channel=deck revision=1 draft=0 table=steel from=0 to=8192 readings=7 masked=1 repaired=0 cycles=2 damage=1 gaps=1"
     )
     expect column(send("later", "READ 0 9"), "raw") == "0 10 0 900 0 10 0"
 
@@ -548,7 +550,7 @@ test "a spike on a truck's rise is repaired in private, and the truck's cycle is
       draft kind=despike from=0 to=11 threshold=100 reach=1
       bin range=5 cycles=1 damage=1
       event range=50 cycles=0.5 damage=0.5 start=0:0 turn=5:50
-      OK channel=truck revision=0 draft=1 table=steel from=0 to=11 readings=11 masked=0 repaired=1 cycles=1 damage=1
+      OK channel=truck revision=0 draft=1 table=steel from=0 to=11 readings=11 masked=0 repaired=1 cycles=1 damage=1 gaps=0
       """
     expect send("ann", "REPAIRS 0 11") == """
       draft kind=despike from=0 to=11 threshold=100 reach=1
@@ -602,7 +604,7 @@ test "drifts and masks come before a despike, even if they're added after it" {
     expect repair_lines("REPAIRS 0 6") == ["repair tick=2 raw=900 corrected=10"]
     accept("ann", ["MASK 3 4"])
     expect send("ann", "COUNT 0 6 steel 0")
-      .ends_with(" readings=6 masked=1 repaired=0 cycles=0.5 damage=500")
+      .ends_with(" readings=6 masked=1 repaired=0 cycles=0.5 damage=500 gaps=1")
   })
 }
 
@@ -628,10 +630,11 @@ test "a later load completes a window, and a published despike can be replaced" 
     accept("ann", ["DESPIKE 0 1000000 100 1", "COMMIT"])
     wait_for_summaries("ann")
     count = "COUNT 0 16384 steel 0"
-    expect send("ann", count).ends_with(" readings=3 masked=0 repaired=0 cycles=0.5 damage=500")
+    expect send("ann", count)
+      .ends_with(" readings=3 masked=0 repaired=0 cycles=0.5 damage=500 gaps=0")
     accept("ann", ["LOAD edge 8192 20 0"])
     repaired = send("ann", count)
-    expect repaired.ends_with(" readings=5 masked=0 repaired=1 cycles=1 damage=1")
+    expect repaired.ends_with(" readings=5 masked=0 repaired=1 cycles=1 damage=1 gaps=0")
 
     power_loss()
     start([])
@@ -643,7 +646,8 @@ test "a later load completes a window, and a published despike can be replaced" 
 
     expect refusal("bob", "DESPIKE 999999 2000000 50 2") == "overlap"
     accept("bob", ["RETRACT 1", "DESPIKE 0 1000000 1000 1", "COMMIT"])
-    expect send("bob", count).ends_with(" readings=5 masked=0 repaired=0 cycles=1 damage=1000")
+    expect send("bob", count)
+      .ends_with(" readings=5 masked=0 repaired=0 cycles=1 damage=1000 gaps=0")
     accept("bob", ["OPEN edge 1"])
     expect send("bob", count) == repaired
   })
@@ -664,7 +668,7 @@ test "loads on both sides of a block's edge may race with the commit of a despik
     )
 
     wait_for_summaries("ann")
-    expect send("ann", "COUNT 0 16384 steel 0").ends_with(" repaired=1 cycles=1 damage=1")
+    expect send("ann", "COUNT 0 16384 steel 0").ends_with(" repaired=1 cycles=1 damage=1 gaps=0")
   })
 }
 
@@ -676,7 +680,7 @@ test "a despike works at the ends of the ranges of ticks and readings" {
     wait_for_summaries("ann")
     expect column(send("ann", "READ 0 9"), "corrected") == "2147483647 2147483647 2147483647"
     expect send("ann", "COUNT 0 1000000000000000000 steel")
-      .ends_with(" repaired=2 cycles=0 damage=0")
+      .ends_with(" repaired=2 cycles=0 damage=0 gaps=1")
   })
 }
 
@@ -712,12 +716,12 @@ test "a dropout is a gap, until its sample is recovered" {
       """
     expect send("ann", "COUNT 0 7 steel 0") == """
       bin range=5 cycles=2 damage=2
-      OK channel=deck revision=0 draft=0 table=steel from=0 to=7 readings=6 masked=0 repaired=0 cycles=2 damage=2
+      OK channel=deck revision=0 draft=0 table=steel from=0 to=7 readings=6 masked=0 repaired=0 cycles=2 damage=2 gaps=1
       """
 
     expect send("ann", "LOAD deck 3 450") == "OK added=1"
     expect send("ann", "COUNT 0 7 steel 0")
-      .ends_with(" readings=7 masked=0 repaired=0 cycles=2.5 damage=502")
+      .ends_with(" readings=7 masked=0 repaired=0 cycles=2.5 damage=502 gaps=0")
   })
 }
 
@@ -749,7 +753,7 @@ test "an outage that takes in a whole block is a gap, before and after a restart
     sign_in("bob")
     accept("bob", ["OPEN long"])
     expect send("bob", "COUNT 0 20000 steel 0")
-      .ends_with(" readings=4 masked=0 repaired=0 cycles=1 damage=1")
+      .ends_with(" readings=4 masked=0 repaired=0 cycles=1 damage=1 gaps=1")
     expect send("bob", "READ 16383 16385") == """
       reading tick=16384 raw=900 corrected=900
       OK channel=long revision=0 draft=0 from=16383 to=16385

@@ -99,7 +99,8 @@ pub fn count(view: View, period: Period, table: Str, events: EventLimit) -> Text
 
   reply.add("OK {view.text()} table={table} {period.text()}")
   reply.add(" readings={report.readings} masked={report.masked} repaired={report.repaired}")
-  reply + " cycles={halved(report.half_cycles.sum())} damage={halved(damage_halves)}"
+  reply.add(" cycles={halved(report.half_cycles.sum())} damage={halved(damage_halves)}")
+  reply + " gaps={report.gaps.count}"
 }
 
 // Lists all of a channel's revisions, including any that are newer than the session's.

@@ -1,6 +1,8 @@
 // Rainflow counting by the four-point method, in a form that can be done a block at a time.
 part rainflow_proofs
 
+import ./gaps { have_like_gaps }
+
 // A corrected reading, and the tick at which it was taken.
 pub data Point { tick: Int, value: Int }
 
@@ -211,6 +213,17 @@ pub proof fn summary_is_counted(
   prove every cycle: Cycle {
     (found + completed_in(block) + settled).count_of(cycle)
       == (completed_in(record + block) + halves_of(dropped + more)).count_of(cycle)
+  }
+}
+
+// A block's summary has all of its gaps, whatever came before it.
+pub proof fn summary_keeps_gaps(record: [Sample], block: [Sample]) {
+  claim have_like_gaps(record + unmatched_in(block), record + block)
+
+  if block.last() is some(last) {
+    spec earlier = block[..block.size - 1]
+    summary_keeps_gaps(record, earlier)
+    step_keeps_gaps(record, unmatched_in(earlier), last)
   }
 }
 

@@ -168,6 +168,16 @@ proof fn summary_stands_in(stack: [Sample], samples: [Sample]) {
 
 // ## Gaps
 
+proof fn step_keeps_gaps(record: [Sample], stack: [Sample], next: Sample) {
+  claim have_like_gaps(record + left_by(stack, next), record + stack + [next])
+
+  if extends(stack, next) {
+    step_keeps_gaps(record, stack[..stack.size - 1], next)
+  } else if completed(stack, next) is not none {
+    step_keeps_gaps(record, stack[..stack.size - 2], next)
+  }
+}
+
 proof fn step_stops_at_gap(before: [Sample], stack: [Sample], next: Sample) {
   require stack.size >= 1 and stack[0] is none
 

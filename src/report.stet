@@ -3,6 +3,7 @@ part report_proofs
 
 import ./corrections { effect_at, Plan }
 import ./damage { DamageTable }
+import ./gaps { Gaps, gaps_in }
 import ./period { Period, Tick }
 import ./rainflow {
   completed_in, Counter, Cycle, one_pass, Point, Sample, summary_is_counted, unmatched_in,
@@ -36,6 +37,7 @@ pub type Report {
   pub readonly readings: Int = 0,
   pub readonly masked: Int = 0,
   pub readonly repaired: Int = 0,
+  pub readonly gaps: Gaps = Gaps {},
   pub readonly half_cycles: List<Int>,  // for each of the table's bins
   pub readonly events: List<Event> = [],
   record: ProofOnly<List<Sample>> = proof_only([]),  // the samples so far
@@ -65,6 +67,7 @@ pub spec fn Report.is_of(self, state: State, view: View, period: Period) -> Bool
     and @readings == state.readings_in(view.channel, period.from, period.to)
     and @readings - @masked == record.count(sample => sample is not none)
     and @repaired == repairs_in(state, view, period.from, period.to).size
+    and @gaps.count == gaps_in(record)
     and every event in @events { is_real(event.cycle, state, view, period) }
 }
 
@@ -337,6 +340,7 @@ fn Report.add_gap(edit self, edit counter: Counter, samples: ProofOnly<List<Samp
   claim if is_sound { @is_in_step(counter) }
 
   settled = counter.feed([none])
+  @count_gaps([none], samples)
   proof if is_sound { rainflow.gap_is_summarized(samples) }
   proof if is_sound {
     summary_is_counted(old counter, counter, @record, @found, samples, settled)
@@ -364,6 +368,7 @@ fn Report.add_summary(
   @repaired += summary.repaired
   @add_completed(summary, proof_only(completed_in(samples)))
   settled = counter.feed(summary.unmatched)
+  @count_gaps(summary.unmatched, samples)
   proof if is_sound {
     summary_is_counted(old counter, counter, @record, old @found, samples, settled)
   }
@@ -385,12 +390,23 @@ fn Report.add_stretch(edit self, edit counter: Counter, stretch: Stretch) {
   @repaired += stretch.repairs.size
   @add_cycles(summary.cycles)
   settled = counter.feed(summary.unmatched)
+  @count_gaps(summary.unmatched, proof_only(stretch.samples))
   proof if is_sound {
     summary_is_counted(old counter, counter, @record, old @found, stretch.samples, settled)
   }
 
   @add_cycles(settled)
   @record = proof_only(@record + stretch.samples)
+}
+
+// The points that these samples leave unmatched have all of their gaps among them.
+fn Report.count_gaps(edit self, unmatched: [Sample], samples: ProofOnly<List<Sample>>) {
+  claim if (old @gaps).describes(@record) and unmatched == unmatched_in(samples) {
+    @gaps.describes(@record + samples)
+  }
+
+  proof rainflow.summary_keeps_gaps(@record, samples)
+  @gaps.feed(unmatched, @record)
 }
 
 // Adds a block's completed cycles, of which its summary has only the counts and the largest.

@@ -196,6 +196,11 @@ fn check_report(report: Report, raw: [Int?], log: [Correction], period: Period) 
   expect report.readings - report.masked
     == record[period.from..period.to].count(reading => reading is not none)
 
+  runs = record[period.from..period.to]
+    .split_where(reading => reading is none)
+    .filter(run => not run.is_empty())
+  expect report.gaps.count == max(runs.size - 1, 0)
+
   ranges = astm.half_cycle_ranges(record[period.from..period.to])
   expect report.half_cycles
     == List.filled_by(81, bin => ranges.count(range => min(range, 80) == bin))

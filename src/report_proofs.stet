@@ -5,6 +5,7 @@ part of report
 spec fn Report.is_in_step(self, counter: Counter) -> Bool {
   @describes(@found)
     and counter.has_counted(@record, @found)
+    and @gaps.describes(@record)
     and @readings - @masked == @record.count(sample => sample is not none)
 }
 

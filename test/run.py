@@ -119,7 +119,9 @@ def check_a_day_with_dropouts(client):
     client.load("patchy", day)
     client.ask("OPEN patchy")
     assert client.cycles_by_range(0, size) == astm_cycles_by_range(day)
-    assert f" readings={size - day.count(None)} masked=0 " in client.ask(f"COUNT 0 {size} cubic")[-1]
+    totals = client.ask(f"COUNT 0 {size} cubic")[-1]
+    runs = sum(not is_gap for is_gap, _ in itertools.groupby(day, lambda raw: raw is None))
+    assert f" readings={size - day.count(None)} masked=0 " in totals and totals.endswith(f" gaps={runs - 1}\n")
     assert client.ask("READ 0 100000")[:-1] == [
         f"reading tick={tick} raw={raw} corrected={raw}\n" for tick, raw in enumerate(day[:100_000]) if raw is not None
     ]
