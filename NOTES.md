@@ -37,7 +37,7 @@
 - Of two equal readings the later counts as higher. So a flat peak is at its last tick and a flat valley at its first. In `1000 0 900 0` the 900 is two half cycles, each ranked below the half cycle of 1000, and in `-1000 0 -900 0` it's one whole cycle, which ranks first. Totals are the same either way.
 - Events are ranked by damage, then by range, and then earliest first. A cycle that does no damage isn't an event.
 - A COUNT is refused if it finds over a million turning points in a row unmatched at the end of a block, which takes a swing that grows or shrinks for that long.
-- If the store compacts itself during a long query, as it does a minute after starting and often during a bulk load, the query begins again, in short legs that outlast that. It gives `ERR busy` if three times running a load adds a reading within 50 ticks of what it has gone through, or if loads add over 10 million readings ahead of it. A COUNT runs to its end even if its client has left.
+- If the store compacts itself during a long query, as it does a minute after starting and often during a bulk load, the query begins again, in short legs that outlast that. It gives `ERR busy` if three times running a load adds a reading within 50 ticks of what it has gone through, or if loads meanwhile lengthen the record by over 256 blocks inside its period. A COUNT runs to its end even if its client has left.
 - A query that finds memory full while others are running waits for room. It gives `ERR busy` if it doesn't fit when it's alone.
 - After a commit, CHANNELS says `summaries=refreshing` until the summaries have caught up. Counts are slower meanwhile, but the same. Once they have, a count under a published despike takes about as long as one without, however much is loaded later.
 - A first line that doesn't sign in closes the connection. After that a mistyped command, an overlong line or a request that runs out of memory doesn't, so that it can't cost a draft.

@@ -187,3 +187,25 @@ test "a long query gives up if loads keep landing behind it" {
     })
   }
 }
+
+test "a long query keeps up with a logger at the end of its period, but doesn't chase a bulk load" {
+  with saved_state.Store = saved_state_disk.open_in(database, "data") {
+    database.upkeep().run(() => {
+      var session = open_deck(), state = with_spikes_at_the_ends()
+      var snapshots = List.filled(3, ended_snapshot())
+      size = each(1, 400)
+      for step in 0..20 {
+        load_ticks(edit state, "deck", 749 + step * size, size)
+        snapshots.push(Frozen.of(copy state))
+      }
+
+      query = "READ 0 100000"
+      if size == 1 {
+        reply = send_during(snapshots, edit session, query)
+        expect snapshots[3..].map(moment => send_during([moment], edit session, query)).has(reply)
+      } else {
+        expect send_during(snapshots, edit session, query) fails Rejection.busy
+      }
+    })
+  }
+}

@@ -9,9 +9,9 @@ import tasks
 import server/marks
 import server/store
 import ./despikes { max_reach }
-import ./period { Period }
+import ./period { Period, Tick }
 import ./rejection { Rejection }
-import ./state { database, State }
+import ./state { Channel, database, State }
 
 // A leg that loses its snapshot is halved, since a busy server may be slow over even this many.
 const blocks_per_leg = 32
@@ -19,13 +19,13 @@ const blocks_per_leg = 32
 const max_walks = 3
 const wait_for_room = 500ms
 
-// Loads that stay ahead of a walk would keep it going forever. So it gives up once it has met this
-// many more readings than its channel had at the start.
-const max_growth = 10_000_000
+// Loads that stay ahead of a walk would keep it going forever. So it gives up once they've added
+// more than this many blocks to its period, past where the record ended when it began.
+const max_new_blocks = 256
 
-// What was read on one snapshot. `context` is the ticks that it may have drawn on, `readings` is
-// how many those had, and `channel_readings` is how many the whole channel had.
-data Leg { context: Period, readings: Int, channel_readings: Int }
+// What was read on one snapshot. `context` is the ticks that it may have drawn on, and `readings`
+// is how many those had.
+data Leg { context: Period, readings: Int, channel: Channel }
 
 // Has `add` add the period to `start`, whole or a part at a time in order, while other connections
 // carry on. It may draw on the channel's readings up to `max_reach` ticks outside its part.
@@ -56,9 +56,13 @@ fn walk<T: Copy + Owned>(
   add: pure fn(edit T, State, Period) fails Rejection allowing marks.Rows,
 ) -> (T, List<Leg>) {
   var total = copy start, legs = List<Leg>()
-  var from = period.from, blocks = blocks_per_leg, readings_met = 0
+  var from = period.from, blocks = blocks_per_leg
   while from < period.to {
     (next_total, part, leg) = on_a_snapshot(state => {
+      if legs.first() is some(first) and is_outrun(state, channel, period, first.channel.span.to) {
+        fail Rejection.busy
+      }
+
       ticks = state.first_blocks(channel, Period { from, to: period.to }, blocks)
       var sum = copy total
       add(edit sum, state, ticks)
@@ -76,27 +80,26 @@ fn walk<T: Copy + Owned>(
     legs.push(leg)
     from = part.to
     blocks = min(2 * blocks, blocks_per_leg)
-
-    readings_met += leg.readings - 2 * max_reach  // Neighboring contexts overlap.
-    if readings_met > legs[0].channel_readings + max_growth { fail Rejection.busy }
   }
 
   (total, legs)
 }
 
+fn is_outrun(state: State, channel: Str, period: Period, old_end: Tick) -> Bool {
+  if period.to <= old_end { return false }
+  ahead = Period { from: max(old_end, period.from), to: period.to }
+  state.first_blocks(channel, ahead, max_new_blocks) != ahead
+}
+
 fn Leg.of(state: State, channel: Str, part: Period) -> Leg {
   context = part.widened(max_reach)
-  Leg {
-    context,
-    readings: state.count_readings(channel, context),
-    channel_readings: state.channel(channel).readings,
-  }
+  Leg { context, readings: state.count_readings(channel, context), channel: state.channel(channel) }
 }
 
 fn are_of_one_moment(channel: Str, legs: [Leg]) -> Bool {
   last = legs[legs.size - 1]
   for leg in legs {
-    if leg.channel_readings == last.channel_readings { continue }
+    if leg.channel.readings == last.channel.readings { continue }
     (readings, _) = walk(channel, leg.context, 0, (count, state, part) => {
       count += state.count_readings(channel, part)
     })
