@@ -440,6 +440,47 @@ test "two engineers can't both publish a correction for the same drift" {
   })
 }
 
+test "a commit that names its channel publishes nothing after a mistyped OPEN" {
+  with_server(() => {
+    open_spiky_record()
+    accept("ann", ["LOAD pier 0 0 10 0 900 0 10 0"])
+    expect refusal("ann", "OPEN peir") == "no_channel"
+    accept("ann", ["MASK 3 4"])
+    expect refusal("ann", "COMMIT channel=pier lightning") == "wrong_channel"
+    expect refusal("ann", "COMMIT channel=peir") == "wrong_channel"
+    expect send("ann", "DRAFT") == "draft kind=mask from=3 to=4\nOK channel=deck revision=0 draft=1"
+    expect column(send("ann", "CHANNELS"), "latest") == "0 0"
+
+    accept("ann", ["DISCARD", "OPEN pier", "MASK 3 4"])
+    expect send("ann", "COMMIT channel=pier lightning") == "OK channel=pier revision=1 draft=0"
+    expect send("ann", "HISTORY").contains(" note=lightning\n")
+  })
+}
+
+test "only a commit's first word names its channel, which is checked before its draft" {
+  with_server(() => {
+    open_record("pier", "0 0 10 0 900 0 10 0")
+    sign_in("bob")
+    expect refusal("bob", "COMMIT channel=pier") == "not_open"
+    accept("bob", ["OPEN pier"])
+    expect refusal("bob", "COMMIT channel=pier") == "no_draft"
+    expect refusal("bob", "COMMIT channel=deck") == "wrong_channel"
+
+    accept("ann", ["MASK 3 4", "COMMIT channel=pier {"x".repeat(200)}"])
+    accept("bob", ["MASK 0 1"])
+    expect refusal("bob", "COMMIT channel=pier") == "behind"
+    expect refusal("bob", "COMMIT channel=deck") == "wrong_channel"
+
+    accept("bob", ["REBASE"])
+    for name in ["", " pier", "pier,", "channel=pier", "x".repeat(65)] {
+      expect refusal("bob", "COMMIT channel={name}") == "bad_name"
+    }
+
+    expect send("bob", "COMMIT as on channel=deck") == "OK channel=pier revision=2 draft=0"
+    expect send("bob", "HISTORY").contains(" note=as on channel=deck\n")
+  })
+}
+
 test "a note can't be long, or control a reader's terminal" {
   with_server(() => {
     open_spiky_record()
