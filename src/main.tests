@@ -958,7 +958,9 @@ fn random_request(edit rng: random.Rng) -> Text {
     13 | 14 => "RETRACT {1 + rng.below(4)}"
     15 => ["UNDO", "DISCARD"][rng.below(2)]
     16 | 17 => "REBASE"
-    18..=20 => "COMMIT"
+    18 => "COMMIT"
+    19 => "COMMIT channel={channel}"
+    20 => ["COMMIT channel={channel} spikes", "COMMIT like channel={channel}"][rng.below(2)]
     21 => ["CHANNELS", "HISTORY", "DRAFT"][rng.below(3)]
     22 => "READ {random_period(edit rng)}"
     23..=25 => "DESPIKE {random_period(edit rng)} {1 + rng.below(3)} {1 + rng.below(2)}"

@@ -9,7 +9,7 @@ type Fix =
   | despike(from: Int, to: Int, threshold: Int, reach: Int)
   | retract(Int)
 
-data Revision { author: Text, fixes: List<Fix> }
+data Revision { author: Text, note: Text, fixes: List<Fix> }
 
 data Gauge { readings: Map<Int, Int> = Map(), revisions: List<Revision> = [] }
 
@@ -79,10 +79,13 @@ fn Model.run(edit self, edit desk: Desk, words: [Str]) -> Text fails Rejection {
     ["UNDO"] => _ = desk.draft.pop() else fail Rejection.no_draft
     ["DISCARD"] => desk.draft.clear()
     ["REBASE"] => desk.revision = gauge.revisions.size
-    ["COMMIT"] => {
+    ["COMMIT", ..] => {
+      is_named = words.size > 1 and words[1].starts_with("channel=")
+      if is_named and words[1] != "channel={channel}" { fail Rejection.wrong_channel }
+      note = words[(if is_named { 2 } else { 1 })..].join(" ")
       if desk.draft.is_empty() { fail Rejection.no_draft }
       if desk.revision < gauge.revisions.size { fail Rejection.behind }
-      gauge.revisions.push(Revision { author: desk.engineer, fixes: desk.draft })
+      gauge.revisions.push(Revision { author: desk.engineer, note, fixes: desk.draft })
       desk.revision += 1
       desk.draft.clear()
     }
@@ -152,7 +155,7 @@ fn Gauge.published(self, revision: Int) -> List<Fix> {
 fn Gauge.history(self) -> Text {
   var lines = ""
   for at, revision in @revisions {
-    lines.add("commit revision={at + 1} author={revision.author} note=\n")
+    lines.add("commit revision={at + 1} author={revision.author} note={revision.note}\n")
     for i, fix in revision.fixes {
       lines.add("correction number={@published(at).size + i + 1} {fix.text()}\n")
     }

@@ -12,6 +12,7 @@ pub table Rejection | message: Str {
   too_wide          | "READ shows at most 100000 ticks at a time"
   no_channel        | "there's no such channel"
   not_open          | "OPEN a channel first"
+  wrong_channel     | "that isn't the channel that you have open"
   differs           | "one of those ticks already has a different reading"
   overlap           | "a correction of that kind already covers some of those ticks"
   unsaved           | "COMMIT or DISCARD your draft first"
