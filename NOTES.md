@@ -17,11 +17,13 @@
 11. Each number in a load goes to its own tick, however many NANs come before it.
 12. Whatever others count or load meanwhile, a result is exactly that of the readings at one moment.
 13. `gaps` is what one pass over the period's corrected readings finds, wherever the blocks begin and end.
+14. A COMMIT that names a channel never publishes to another.
 
 ## Other rules
 - A draft belongs to one connection, and is lost when that closes, at a restart, or after 8 idle hours.
 - When two engineers correct one channel at once, the second to commit is refused until they REBASE. Nothing is published on top of corrections that its author never had in force.
 - OPEN is refused while the draft has anything in it.
+- A COMMIT is checked for `bad_name`, `bad_note`, `not_open`, `wrong_channel`, `no_draft` and `behind`, in that order.
 - A session stays on its revision, but sees new readings as soon as they're loaded. Corrections apply to readings that are loaded later, too.
 - A masked reading is a gap, so a mask in the middle of a load cycle breaks it into half cycles.
 - Drifts that are in force can't overlap each other, and nor can despikes, so replacing one means retracting it. Any other two corrections can overlap.

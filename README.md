@@ -35,6 +35,17 @@ Connect with any line-based client, such as `nc 127.0.0.1 7400`, and type what f
     > COMMIT lightning strike
     OK channel=deck revision=1 draft=0
 
+**In a script, name the channel in each COMMIT.** A refused OPEN leaves the earlier channel open, so after a typo a plain COMMIT would publish there:
+
+    > OPEN peir
+    ERR no_channel there's no such channel
+    > MASK 3 4
+    OK channel=deck revision=1 draft=1
+    > COMMIT channel=pier lightning strike
+    ERR wrong_channel that isn't the channel that you have open
+    > DISCARD
+    OK channel=deck revision=1 draft=0
+
 ## Loading a record with dropouts
 Where the logger missed a sample, leave its `NAN` in the load. That takes up one tick and stores nothing, so it leaves an ordinary gap, which a later load may fill:
 
@@ -98,7 +109,7 @@ A *channel* is one gauge's record. Time is in *ticks*, from 0 to 10^18, with one
 | `DESPIKE from to threshold reach` | Adds a despike, which repairs the period's spikes. `threshold` is 1 to 2147483647, and `reach` is 1 to 50. |
 | `RETRACT number` | Adds the canceling of a published mask, drift or despike. |
 | `DRAFT`, `UNDO`, `DISCARD` | Shows the draft, drops its last correction, or drops them all. |
-| `COMMIT [note]` | Publishes the draft as the next revision. It's refused unless the session is on the latest. |
+| `COMMIT [channel=NAME] [note]` | Publishes the draft as the next revision. It's refused unless the session is on the latest, or if it names any channel but the open one. Only the first word can name one. |
 | `REBASE` | Moves the session and its draft to the latest revision. |
 | `HISTORY` | Lists the channel's revisions and their numbered corrections. |
 
@@ -121,13 +132,13 @@ The limits are 1 MiB a line, 100 events a COUNT, 100,000 ticks a READ, 4,096 row
 - **One moment.** If part of a period, with 50 ticks on each side, has as many readings as it had earlier, then its corrected readings and its repairs are the same too. Counts and repairs are the same however a period is cut into such parts.
 - **Loads.** A load that succeeds stores each of its numbers at its own tick, and leaves every other tick as it was, including a NAN's. One is only refused if a number contradicts a reading, or it's for a new channel when the server has its limit of them. Saving a table, committing and refreshing summaries never add a reading, and a load adds no revision or table.
 - **Missed samples.** `added` counts just the numbers whose ticks had no reading, and the channel's total grows by that much. A load that has no number is accepted, and changes nothing. If a load moves a channel's `from` or `to`, there's a real reading at that end. That a first load creates its channel, and that `from` and `to` take in every reading, is only tested.
-- **Commits.** A commit publishes the whole draft as the next revision, and alters no earlier one. It's refused exactly when the draft is empty or behind, the channel would have too many corrections, a retraction is invalid or two drifts or two despikes overlap.
+- **Commits.** A commit publishes the whole draft as the next revision, and alters no earlier one. One that names a channel never publishes to another. It's refused exactly when it names one that isn't open, the draft is empty or behind, the channel would have too many corrections, a retraction is invalid or two drifts or two despikes overlap.
 - **Every write,** including any that's added later, leaves the raw readings, revisions and damage tables that it found unchanged, and adds a revision only after its channel's latest. It leaves each block with a summary that's true to its readings, and to any beside it that a despike draws on.
 - **Drafts.** Only a COMMIT saves anything from a session, and a request that's refused leaves the session as it was. The compiler checks that a connection's code reaches no shared state but the store, the sign-in throttle, a count of the running queries, and the log.
 
 **Where the proofs stop:**
 - They cover the counting, correcting and storing. That a command hands that code the right channel, period, table and draft, and writes its answer correctly, is only tested.
-- Of parsing, just one thing is proved. Once a load's readings have been picked out of its line, each takes one tick, as the number that it spells or as a NAN.
+- Of parsing, just two things are proved. Once a load's readings have been picked out of its line, each takes one tick, as the number that it spells or as a NAN. And once a COMMIT's words have, a first one that begins with `channel=` names the channel that it spells.
 - Whatever is said above about refusals, a request can also fail because it's malformed, has no open channel or names an unknown table, or because the store fails, memory runs out or the code panics.
 - The proofs of counts, repairs and loads take the saved blocks and summaries to be right. That's proved of a new server and kept by every write, but it isn't checked of the files that a server starts with. A test notices if a new build would summarize one sample block differently.
 - They take the store's word for how its tables behave, and say nothing of crashes or of how long a reply takes. The store refuses to read a damaged file. But after a crash it accepts a log whose end has been cut off, and goes on without the writes that were there.

@@ -19,7 +19,7 @@ pub fn run(edit session: Session, request: Request) -> Text
   // **Drafts are private.** Connections share no data but the store. Only a COMMIT writes anything
   // from the session to it, and the other writes are given just what the request says.
   claim never uses saved_state.Store except [save_table, load, publish, saved_state.Database.state]
-  claim before publish(_, _) { request is :commit(_) }
+  claim before publish(_, channel, _) { request is :commit(named, _) and named == channel }
   claim before load(channel, start, values) {
     request is :load(a, b, c) and a == channel and b == start and c == values
   }
@@ -42,8 +42,8 @@ pub fn run(edit session: Session, request: Request) -> Text
     :undo => edit_session(edit session, it => it.undo())
     :discard => edit_session(edit session, it => it.discard())
     :rebase => edit_session(edit session, it => it.rebase(database.state()))
-    :commit(note) => {
-      published = publish(session, note)
+    :commit(channel, note) => {
+      published = publish(session, channel, note)
       edit_session(edit session, it => it.switch_to(published))
     }
     :list_history => store.read_state(
@@ -66,8 +66,8 @@ fn load(channel: Str, start: Tick, values: [Reading?]) -> Text {
   "OK added={change((state, _) => state.load(channel, start, values))}"
 }
 
-fn publish(session: Session, note: Str) -> View {
-  change((state, now) => session.publish(edit state, now, note))
+fn publish(session: Session, channel: Text?, note: Str) -> View {
+  change((state, now) => session.publish(edit state, now, channel, note))
 }
 
 fn edit_session(edit session: Session, make_edit: fn(edit Session) fails Rejection) -> Text {

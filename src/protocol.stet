@@ -29,7 +29,7 @@ pub type Request =
   | discard
   | show_draft
   | rebase
-  | commit(note: Text)
+  | commit(channel: Text?, note: Text)
   | list_history
 
 // Returns the token, if the line is a request to sign in.
@@ -74,7 +74,7 @@ pub fn parse(line: [u8]) -> Request {
     ["DISCARD"] => :discard
     ["DRAFT"] => :show_draft
     ["REBASE"] => :rebase
-    ["COMMIT", ..] => :commit(parse_note(words[1..]))
+    ["COMMIT", ..] => parse_commit(words[1..])
     ["HISTORY"] => :list_history
     [word, ..] if is_command(word) => fail Rejection.args
     else => fail Rejection.unknown
@@ -88,8 +88,23 @@ fn is_command(word: Str) -> Bool {
 }
 
 fn parse_name(word: Str) -> Text {
-  if word.size > max_name_size or word.skip(0, name_bytes) < word.size { fail Rejection.bad_name }
+  if not (1 <= word.size <= max_name_size) or word.skip(0, name_bytes) < word.size {
+    fail Rejection.bad_name
+  }
+
   word
+}
+
+fn parse_commit(words: [Str]) -> Request {
+  claim if succeeds and words.size > 0 and words[0].starts_with("channel=") {
+    result is :commit(some(channel), _) and words[0].bytes == "channel=".bytes + channel.bytes
+  }
+
+  if words.first() is some(first) and first.strip_prefix("channel=") is some(name) {
+    return :commit(parse_name(name), parse_note(words[1..]))
+  }
+
+  :commit(none, parse_note(words))
 }
 
 fn parse_note(words: [Str]) -> Text {

@@ -73,8 +73,9 @@ pub fn Session.rebase(edit self, state: State) {
   view.revision = latest
 }
 
-// Publishes the draft, and returns the view that then takes its place.
-pub fn Session.publish(self, edit state: State, time: Moment, note: Str) -> View {
+// Publishes the draft, and returns the view that then takes its place. `channel` is the one
+// that the COMMIT named, if any.
+pub fn Session.publish(self, edit state: State, time: Moment, channel: Text?, note: Str) -> View {
   // Whoever opens the new revision has just the corrections that its author had.
   claim if succeeds {
     @opened is some(drafted)
@@ -83,7 +84,18 @@ pub fn Session.publish(self, edit state: State, time: Moment, note: Str) -> View
       and result.named(state) == drafted.named(old state)
   }
 
+  // **Named commits.** One that names a channel never publishes to another.
+  claim if channel is some(name) {
+    every key: (Text, Int) {
+      if key.0 != name { state.commits.row(key) == (old state).commits.row(key) }
+    }
+  }
+
+  claim (fails Rejection.wrong_channel)
+    == (channel is some(name) and @opened is some(opened) and name != opened.channel)
+
   view = @view()
+  if channel is some(name) and name != view.channel { fail Rejection.wrong_channel }
   commit = Commit { author: @engineer, time, note, corrections: view.draft }
   View { channel: view.channel, revision: state.publish(view.channel, view.revision, commit) }
 }
