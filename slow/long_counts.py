@@ -1,5 +1,5 @@
 #!/usr/bin/env python3
-"""Keeps the built server counting for a few minutes, while readings go on being loaded.
+"""Keeps the built server counting for a few minutes, while others load readings and sign in.
 
 That takes in the store's first compaction, about a minute after it starts, which ends the snapshots
 that are still being read. The gate doesn't run this. After `stet build`:
@@ -7,7 +7,6 @@ that are still being read. The gate doesn't run this. After `stet build`:
     PROGRAM=$PWD/tmp/main PORT=7400 slow/long_counts.py
 """
 import concurrent.futures
-import math
 import os
 import random
 import sys
@@ -15,16 +14,16 @@ import tempfile
 import time
 
 sys.path.insert(0, os.path.join(os.path.dirname(os.path.abspath(__file__)), "..", "test"))
-from harness import Client, start_server
+from harness import Client, sign_in_promptly, start_server
 
 SIZE = 100_000_000
-SECONDS = 120
+ENGINEERS = 25
 
 
 def count_under_a_drift():
     """No saved summary holds under this draft, so the count goes through every reading."""
-    client = Client()
-    client.socket.settimeout(10 * SECONDS)
+    client = sign_in_promptly()
+    client.socket.settimeout(1_200)
     client.ask("OPEN deck")
     client.ask(f"DRIFT 0 {SIZE} 0 900")
     return client.ask(f"COUNT 0 {SIZE} steel")
@@ -33,21 +32,20 @@ def count_under_a_drift():
 def check_long_counts():
     client, rng = Client(), random.Random(1)
     readings = " ".join(str(rng.randrange(1_000)) for _ in range(200_000))
-    client.ask("TABLE steel 1:1 500:100")
+    client.ask("TABLE steel 5:1 100:1000")
     for start in range(0, SIZE, 200_000):
         client.ask(f"LOAD deck {start} {readings}")
 
-    began = time.time()
     alone = count_under_a_drift()
 
     # Counts share a core, so each of these takes as long as one over a far longer record.
-    engineers = math.ceil(SECONDS / (time.time() - began))
-    with concurrent.futures.ThreadPoolExecutor(engineers) as pool:
-        counts = [pool.submit(count_under_a_drift) for _ in range(engineers)]
+    with concurrent.futures.ThreadPoolExecutor(ENGINEERS) as pool:
+        counts = [pool.submit(count_under_a_drift) for _ in range(ENGINEERS)]
         start = 0
         while concurrent.futures.wait(counts, timeout=0.1).not_done:
             client.ask(f"LOAD pier {start} {readings}")
             start += 200_000
+            sign_in_promptly()
 
     assert all(count.result() == alone for count in counts)
 

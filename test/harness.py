@@ -2,6 +2,7 @@
 import os
 import socket
 import subprocess
+import time
 
 PORT = int(os.environ["PORT"])
 TOKEN = "0123456789abcdef0123"
@@ -43,3 +44,11 @@ class Client:
         lines = self.ask(f"COUNT {start} {end} cubic 100")
         bins = [dict(word.split("=") for word in line.split()[1:]) for line in lines if line.startswith("bin ")]
         return {int(row["range"]): float(row["cycles"]) for row in bins}
+
+
+def sign_in_promptly():
+    began = time.monotonic()
+    client = Client()
+    waited = time.monotonic() - began
+    assert waited < 2, f"an AUTH waited {waited:.1f} s"
+    return client
