@@ -151,6 +151,6 @@ The limits are 1 MiB a line, 100 events a COUNT, 100,000 ticks a READ, 4,096 row
 - Parsing, signing in, multiplying a row's cycles by its damage and adding those up, and the text of each reply, including the names of a result's corrections and table.
 - That REPAIRS stops listing at 1,000, how READ finds and puts together the readings that it corrects, what CHANNELS and HISTORY list, and how OPEN, REBASE and the draft's commands change a session.
 - That no reply depends on another session's draft. Three sessions make generated requests, through power losses, and each whole reply is compared with that of a plain model in which drafts are private.
-- That a draft outlives an overlong line or a request that runs out of memory.
+- That a draft outlives an overlong line or a request that runs out of memory, that counts which don't fit in memory together wait for room, and that an AUTH is answered within 2 s while 25 long queries run.
 - That a query outlives the store's compactions, and that it then counts each part's readings again, and begins again if any has gained one. Generated loads land between its parts, and its reply has to be that of one moment. The scripts in slow/ try long counts on the built server, and aren't part of the gate.
 - That a refused write saves nothing, that a refresh catches up and later loads keep it so, that only one of two racing commits succeeds, and that confirmed writes survive crashes, power loss and a full disk.

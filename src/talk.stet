@@ -22,6 +22,7 @@ pub const options: listener.Options = listener.Options {
   read_timeout: 30s,
   request_read_timeout: 2m,
   shutdown_timeout: 4s,
+  queues_new_callers: false,  // Long counts keep the core busy, and mustn't hold up signing in.
   memory_per_connection: 1 << 20,  // A full draft stays in memory between requests.
   limits: tasks.Limits { cpu: :per_slice(10s), memory: 512 << 20 },
 }
