@@ -104,3 +104,23 @@ test "a full server refuses a new table or channel, but not one that it has" {
   expect state.save_table("table0", table) succeeds
   expect state.load("gauge0", 1, [8]) == 1
 }
+
+fn publish(edit state: State, corrections: [Correction]) -> Int {
+  state.publish("deck", state.latest_revision("deck"), Commit { ..masking_commit(), corrections })
+}
+
+test "a retraction needs no room in a channel, and frees none" {
+  period = Period { from: 0, to: 3 }
+  var state = State.with_block_size(4)
+  _ = publish(edit state, List.filled(99_999, Correction.mask(period)))
+  expect publish(edit state, [:retract(1), :mask(period)]) == 2
+  expect publish(edit state, [:retract(2), :retract(100_001)]) == 3
+
+  extra: Correction = each(
+    :mask(period),
+    :drift(corrections.Drift { period, first: 0, last: 1 }),
+    :despike(Despike { period, threshold: 1, reach: 1 }),
+  )
+  expect publish(edit state, [extra]) fails :quota
+  expect publish(edit state, [:retract(3), extra]) fails :quota
+}

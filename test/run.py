@@ -162,8 +162,31 @@ def check_the_limits(client):
     assert client.ask(f"REPAIRS 0 {10**18}")[-1].endswith(" repaired=1099997\n")
 
 
+def retract_in_a_full_channel(client):
+    client.ask("TABLE steel 5:1 100:1000")
+    client.ask("LOAD full 0 0 900 0")
+    client.ask("OPEN full")
+    for first in range(0, 1_000_000, 100_000):
+        for tick in range(first, first + 100_000, 10):
+            client.ask(f"MASK {tick} {tick + 3}")
+        client.ask("COMMIT")
+    client.ask("RETRACT 1")
+    assert client.ask("COMMIT") == ["OK channel=full revision=11 draft=0\n"]
+    check_the_full_channel(client)
+
+
+def check_the_full_channel(client):
+    client.ask("OPEN full")
+    assert client.ask("HISTORY")[-2] == "correction number=100001 kind=retract target=1\n"
+    assert client.ask("COUNT 0 3 steel 0")[-1].endswith(" readings=3 masked=0 repaired=0 cycles=1 damage=1000 gaps=0\n")
+    client.ask("MASK 1 2")
+    client.ask("COMMIT", expected="ERR quota")
+    client.ask("DISCARD")
+
+
 server = start_server()
 try:
+    retract_in_a_full_channel(Client())
     raw, corrected = publish_a_long_record(Client())
     server.kill()
     server.wait()
@@ -174,6 +197,7 @@ try:
     check_a_despike_over_the_future(client)
     check_a_day_with_dropouts(client)
     check_the_limits(client)
+    check_the_full_channel(client)
 
     server.terminate()
     assert server.wait(10) == 0, "the server didn't stop cleanly"
