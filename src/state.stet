@@ -567,6 +567,9 @@ pub fn State.publish(edit self, channel: Str, base: Int, commit: Commit) -> Int 
       and drafted.size <= max_corrections
       and corrections.is_consistent(drafted))
 
+  // No mistake is permanent, however full its channel is.
+  claim if commit.corrections.all(it => it is :retract(_)) { never (fails Rejection.quota) }
+
   // The rules let any write add a reading, which would fill a gap with what nobody measured.
   claim identical(self, State { ..old self, commits: @commits, stale: @stale })
 
