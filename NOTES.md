@@ -32,7 +32,6 @@
 - A reading isn't repaired if any tick of its window is masked, has no reading or is outside the range of ticks. A later load may complete the window, and so cause a repair beside it.
 - A despike is one correction, however much it repairs.
 - Only a published mask, drift or despike can be retracted, and only once.
-- A channel has at most 100,000 corrections in its whole life. A retraction counts toward that, so at the limit nothing can be canceled.
 - Turning points that are never matched count as half cycles, at a gap and at each end of the period. So the counts of two adjoining periods needn't add up to the count of both together.
 - Damage depends on a cycle's range alone, and not on its mean strain. It can't fall as the range grows.
 - A half cycle does half the damage of a whole one. A swing whose range is 0 isn't counted.

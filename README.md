@@ -119,7 +119,7 @@ After `ERR unsure` or no reply, a write may or may not have been saved. A LOAD o
 
 A COUNT, READ or REPAIRS shows the readings of one moment. However long it runs, it isn't failed by other queries, by loads to other channels, or by loads more than 50 ticks outside its period. If loads keep landing nearer than that, a long one may give `ERR busy`. Ask again once they've finished, or end the period over 50 ticks before them. A store that really fails gives `ERR down`.
 
-The limits are 1 MiB a line, 100 events a COUNT, 100,000 ticks a READ, 4,096 rows a table, 10,000 corrections a draft and 100,000 a channel, and 10,000 each of channels and tables.
+The limits are 1 MiB a line, 100 events a COUNT, 100,000 ticks a READ, 4,096 rows a table, 10,000 corrections a draft, and 10,000 each of channels and tables. A channel can have 100,000 masks, drifts and despikes, including retracted ones, so a retraction needs no room there, and frees none.
 
 ## What's proved, and what isn't
 **Proved,** for every input:
@@ -132,7 +132,7 @@ The limits are 1 MiB a line, 100 events a COUNT, 100,000 ticks a READ, 4,096 row
 - **One moment.** If part of a period, with 50 ticks on each side, has as many readings as it had earlier, then its corrected readings and its repairs are the same too. Counts and repairs are the same however a period is cut into such parts.
 - **Loads.** A load that succeeds stores each of its numbers at its own tick, and leaves every other tick as it was, including a NAN's. One is only refused if a number contradicts a reading, or it's for a new channel when the server has its limit of them. Saving a table, committing and refreshing summaries never add a reading, and a load adds no revision or table.
 - **Missed samples.** `added` counts just the numbers whose ticks had no reading, and the channel's total grows by that much. A load that has no number is accepted, and changes nothing. If a load moves a channel's `from` or `to`, there's a real reading at that end. That a first load creates its channel, and that `from` and `to` take in every reading, is only tested.
-- **Commits.** A commit publishes the whole draft as the next revision, and alters no earlier one. One that names a channel never publishes to another. It's refused exactly when it names one that isn't open, the draft is empty or behind, the channel would have too many corrections, a retraction is invalid or two drifts or two despikes overlap.
+- **Commits.** A commit publishes the whole draft as the next revision, and alters no earlier one. One that names a channel never publishes to another. It's refused exactly when it names one that isn't open, the draft is empty or behind, it would give the channel too many masks, drifts and despikes, a retraction is invalid or two drifts or two despikes overlap. A draft of just retractions is never refused for the channel's limit.
 - **Every write,** including any that's added later, leaves the raw readings, revisions and damage tables that it found unchanged, and adds a revision only after its channel's latest. It leaves each block with a summary that's true to its readings, and to any beside it that a despike draws on.
 - **Drafts.** Only a COMMIT saves anything from a session, and a request that's refused leaves the session as it was. The compiler checks that a connection's code reaches no shared state but the store, the sign-in throttle, a count of the running queries, and the log.
 

@@ -17,7 +17,7 @@ import ./summaries { BlockSummary }
 
 const max_tables = 10_000
 const max_channels = 10_000
-const max_corrections = 100_000  // for each channel
+const max_corrections = 100_000  // a channel's masks, drifts and despikes, even if retracted
 
 // One gauge's record. `span` runs from its first reading through its last.
 pub data Channel { span: Period, readings: Int }
@@ -564,7 +564,8 @@ pub fn State.publish(edit self, channel: Str, base: Int, commit: Commit) -> Int 
   claim succeeds
     == (base == (old self).latest_revision(channel)
       and not commit.corrections.is_empty()
-      and drafted.size <= max_corrections
+      and (commit.corrections.all(it => it is :retract(_))
+        or drafted.count(it => it is :mask(_) | :drift(_) | :despike(_)) <= max_corrections)
       and corrections.is_consistent(drafted))
 
   // No mistake is permanent, however full its channel is.
@@ -577,7 +578,11 @@ pub fn State.publish(edit self, channel: Str, base: Int, commit: Commit) -> Int 
   if base != @latest_revision(channel) { fail Rejection.behind }
 
   log = @log(channel, base) + commit.corrections
-  if log.size > max_corrections { fail Rejection.quota }
+  needs_room = commit.corrections.any(it => it is not :retract(_))
+  if needs_room and log.count(it => it is not :retract(_)) > max_corrections {
+    fail Rejection.quota
+  }
+
   corrections.check_log(log)
   @commits.insert((channel, base + 1), commit)
 
