@@ -1,8 +1,5 @@
 # Notes
 
-## Open questions about the spec
-- What should a NAN do at a tick that already has a reading, as when a logger's column is sent again after a sample was recovered? The ticket says that the tick then has no reading, but rule 4 says that none is ever lost. For now the reading stays and the load is accepted, so that loads can still be repeated and come in any order. The other way to keep rule 4 is to refuse that load with `ERR differs`.
-
 ## Rules that must always hold
 1. The counts for a period are exactly those of one pass over its corrected readings, wherever the blocks begin and end, in whatever order the readings were loaded, and whether or not the summaries have caught up.
 2. No cycle is invented across a gap in the record.
