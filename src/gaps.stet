@@ -30,9 +30,7 @@ pub spec fn Gaps.describes(self, record: [Sample]) -> Bool {
 pub fn Gaps.feed(edit self, samples: [Sample], record: ProofOnly<List<Sample>>) {
   claim if (old self).describes(record) { @describes(record + samples) }
 
-  for at, sample in samples {
-    invariant if (old self).describes(record) { @describes(record + samples[..at]) }
-
+  for sample in samples {
     if sample is not none {
       if @is_in_gap and @has_reading { @count += 1 }
       @has_reading = true

@@ -132,8 +132,6 @@ pub proof fn walk_goes_on(
 
   claim splits_at(state, view, origin, tick, from) and splits_at(state, view, origin, from, to)
 
-  state.summaries_cover_the_record(view.channel)
-  state.ticks_of_span(span)
   no_blocks_are_a_gap(state, view, tick, from, start, span.from)
   record_splits(state, view, origin, tick, from)
 }
