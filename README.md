@@ -138,8 +138,9 @@ The limits are 1 MiB a line, 100 events a COUNT, 100,000 ticks a READ, 4,096 row
 
 **Where the proofs stop:**
 - They cover the counting, correcting and storing. That a command hands that code the right channel, period, table and draft, and writes its answer correctly, is only tested.
+- The proofs of counts and repairs are about one snapshot of the store. That a query which reads its parts from several checks them properly, and so shows one moment, is only tested.
 - Of parsing, just two things are proved. Once a load's readings have been picked out of its line, each takes one tick, as the number that it spells or as a NAN. And once a COMMIT's words have, a first one that begins with `channel=` names the channel that it spells.
-- Whatever is said above about refusals, a request can also fail because it's malformed, has no open channel or names an unknown table, or because the store fails, memory runs out or the code panics.
+- Whatever is said above about refusals, a request can also fail because it's malformed, has no open channel or names an unknown table, or because loads keep landing in a long query's period, the store fails, memory runs out or the code panics.
 - The proofs of counts, repairs and loads take the saved blocks and summaries to be right. That's proved of a new server and kept by every write, but it isn't checked of the files that a server starts with. A test notices if a new build would summarize one sample block differently.
 - They take the store's word for how its tables behave, and say nothing of crashes or of how long a reply takes. The store refuses to read a damaged file. But after a crash it accepts a log whose end has been cut off, and goes on without the writes that were there.
 - The one pass of the proofs shares with the code its tests for a turning point and for an enclosed cycle.
