@@ -197,7 +197,7 @@ try:
     check_a_despike_over_the_future(client)
     check_a_day_with_dropouts(client)
     check_the_limits(client)
-    check_the_full_channel(client)
+    check_the_full_channel(Client())
 
     server.terminate()
     assert server.wait(10) == 0, "the server didn't stop cleanly"
