@@ -137,7 +137,7 @@ The limits are 1 MiB a line, 100 events a COUNT, 100,000 ticks a READ, 4,096 row
 - **Drafts.** Only a COMMIT saves anything from a session, and a request that's refused leaves the session as it was. The compiler checks that a connection's code reaches no shared state but the store, the sign-in throttle, a count of the running queries, and the log.
 
 **Where the proofs stop:**
-- They cover the counting, correcting and storing. That a command hands that code the right channel, period, table and draft, and writes its answer correctly, is only tested.
+- They cover the counting, correcting and storing. That a command hands that code the right channel, period, table and corrections, and writes its answer correctly, is only tested.
 - The proofs of counts and repairs are about one snapshot of the store. That a query which reads its parts from several checks them properly, and so shows one moment, is only tested.
 - Of parsing, just two things are proved. Once a load's readings have been picked out of its line, each takes one tick, as the number that it spells or as a NAN. And once a COMMIT's words have, a first one that begins with `channel=` names the channel that it spells.
 - Whatever is said above about refusals, a request can also fail because it's malformed, has no open channel or names an unknown table, or because loads keep landing in a long query's period, the store fails, memory runs out or the code panics.
