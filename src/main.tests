@@ -74,6 +74,36 @@ test "an overlong line closes a connection that hasn't signed in" {
   })
 }
 
+test "spaces, tabs, CRLF and the spelling of numbers are loose, but commands are exact" {
+  with_server(() => {
+    sign_in("ann")
+    expect send("ann", "  LOAD\tdeck 0 +5 -0 007\r") == "OK added=3"
+    accept("ann", ["OPEN deck"])
+    expect column(send("ann", "READ 0 3"), "raw") == "5 0 7"
+    accept("ann", ["MASK 0 1", "COMMIT two \t words"])
+    expect send("ann", "HISTORY").contains(" note=two words\n")
+
+    for line in ["", "draft", "AUTH ann-0123456789abcdef"] {
+      expect refusal("ann", line) == "unknown"
+    }
+
+    expect send("ann", "DRAFT") == "OK channel=deck revision=1 draft=0"
+  })
+}
+
+test "a line that stalls for 30 s closes the connection, with no reply and nothing stored" {
+  with_server(() => {
+    sign_in("ann")
+    early = write_bytes("ann", "LOAD deck 0 1", 29s)
+    expect early.bytes().is_empty() and not early.is_closed()
+    late = write_bytes("ann", "", 2s)
+    expect late.bytes().is_empty() and late.is_closed()
+
+    sign_in("bob")
+    expect send("bob", "CHANNELS") == "OK"
+  })
+}
+
 test "a shutdown doesn't wait for an idle client" {
   with_server(() => {
     sign_in("ann")
@@ -114,6 +144,22 @@ test "a malformed damage table is refused" {
     }
 
     expect refusal("ann", "TABLE a=b 4:1") == "bad_name"
+  })
+}
+
+test "a table has up to 4,096 rows and a name of up to 64 bytes, in which case matters" {
+  with_server(() => {
+    sign_in("ann")
+    accept("ann", ["TABLE steel 5:1 100:1000"])
+    rows = List.filled_by(4_097, i => "{i + 1}:{i + 1}")
+    expect refusal("ann", "TABLE weld {rows.join(" ")}") == "bad_table"
+    expect send("ann", "TABLE weld {rows[..4_096].join(" ")}") == "OK"
+
+    longest = "a".repeat(64)
+    expect send("ann", "TABLE {longest} 1:0") == "OK"
+    expect refusal("ann", "TABLE {longest}a 1:0") == "bad_name"
+    expect send("ann", "TABLE Steel 1:1") == "OK"
+    expect column(send("ann", "TABLES"), "name") == "Steel {longest} steel weld"
   })
 }
 
@@ -231,6 +277,38 @@ test "the standard's example is counted, and its events are ranked by damage" {
       """
     expect refusal("ann", "COUNT 0 20000 iron") == "no_table"
     expect refusal("ann", "COUNT 0 20000 steel 101") == "bad_number"
+  })
+}
+
+test "a count lists ten events, unless it's asked for another number" {
+  with_server(() => {
+    open_record("deck", "0 0 5 0 10 0 15 0 20 0 25 0 30 0 35 0 40 0 45 0 50 0 55 0 60 0")
+    usual = send("ann", "COUNT 0 25 steel")
+    expect usual.lines()[1] == "event range=55 cycles=1 damage=1 start=21:55 turn=22:0"
+
+    // The first range is that of the one bin.
+    expect column(usual, "range") == "5 55 50 45 40 35 30 25 20 15 10"
+    expect usual.ends_with(" cycles=12 damage=12 gaps=0")
+
+    var lines = usual.lines()
+    lines.insert(11, "event range=5 cycles=1 damage=1 start=1:5 turn=2:0")
+    lines.insert(12, "event range=60 cycles=0.5 damage=0.5 start=0:0 turn=23:60")
+    lines.insert(13, "event range=60 cycles=0.5 damage=0.5 start=23:60 turn=24:0")
+    expect send("ann", "COUNT 0 25 steel 100") == lines.join("\n")
+  })
+}
+
+test "a flat valley turns at its first tick, and a flat peak at its last" {
+  with_server(() => {
+    open_record("flat", "0 50 0 0 0 200 200 200 190")
+    expect send("ann", "COUNT 0 8 steel") == """
+      bin range=5 cycles=1 damage=1
+      bin range=100 cycles=0.5 damage=500
+      event range=200 cycles=0.5 damage=500 start=1:0 turn=6:200
+      event range=50 cycles=0.5 damage=0.5 start=0:50 turn=1:0
+      event range=10 cycles=0.5 damage=0.5 start=6:200 turn=7:190
+      OK channel=flat revision=0 draft=0 table=steel from=0 to=8 readings=8 masked=0 repaired=0 cycles=1.5 damage=501 gaps=0
+      """
   })
 }
 
@@ -440,6 +518,24 @@ test "two engineers can't both publish a correction for the same drift" {
   })
 }
 
+test "after a clash, a draft can be listed, discarded, rebased and sent again without it" {
+  with_server(() => {
+    open_spiky_record()
+    accept("ann", ["DRIFT 0 4 0 3", "MASK 5 6"])
+    accept("bob", ["DRIFT 2 7 0 4", "COMMIT"])
+    expect refusal("ann", "REBASE") == "overlap"
+    expect send("ann", "DRAFT") == """
+      draft kind=drift from=0 to=4 first=0 last=3
+      draft kind=mask from=5 to=6
+      OK channel=deck revision=0 draft=2
+      """
+
+    accept("ann", ["DISCARD", "REBASE", "MASK 5 6"])
+    expect send("ann", "COMMIT channel=deck") == "OK channel=deck revision=2 draft=0"
+    expect column(send("ann", "READ 0 7"), "corrected") == "0 10 0 899 -2 masked -4"
+  })
+}
+
 test "a commit that names its channel publishes nothing after a mistyped OPEN" {
   with_server(() => {
     open_spiky_record()
@@ -478,6 +574,16 @@ test "only a commit's first word names its channel, which is checked before its 
 
     expect send("bob", "COMMIT as on channel=deck") == "OK channel=pier revision=2 draft=0"
     expect send("bob", "HISTORY").contains(" note=as on channel=deck\n")
+  })
+}
+
+test "a commit's name is checked before its note, and both before whether a channel is open" {
+  with_server(() => {
+    sign_in("ann")
+    long_note = "x".repeat(201)
+    expect refusal("ann", "COMMIT channel= {long_note}") == "bad_name"
+    expect refusal("ann", "COMMIT channel=deck {long_note}") == "bad_note"
+    expect refusal("ann", "COMMIT channel=deck x") == "not_open"
   })
 }
 
