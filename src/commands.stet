@@ -5,17 +5,17 @@ import server/saved_state
 import server/store
 import ./blocks { Reading }
 import ./damage { DamageTable }
-import ./legs
 import ./period { Tick }
 import ./protocol { Request }
 import ./queries
 import ./rejection { Rejection }
 import ./session { Session, View }
+import ./snapshots
 import ./state { change, database, State }
 
 // Returns the reply, without its last newline.
 pub fn run(edit session: Session, request: Request) -> Text
-    uses legs.Readers, Log, Random, saved_state.Store, store.DiskReads, tasks {
+    uses Log, Random, saved_state.Store, snapshots.Readers, store.DiskReads, tasks {
   // **Drafts are private.** Connections share no data but the store. Only a COMMIT writes anything
   // from the session to it, and the other writes are given just what the request says.
   claim never uses saved_state.Store except [save_table, load, publish, saved_state.Database.state]

@@ -9,10 +9,10 @@ import server/rate
 import server/saved_state
 import server/store
 import ./commands
-import ./legs
 import ./protocol
 import ./rejection { Rejection }
 import ./session { Session }
+import ./snapshots
 
 const max_sign_in_size = 1_024
 const max_line_size = 1 << 20
@@ -28,7 +28,7 @@ pub const options: listener.Options = listener.Options {
 }
 
 pub fn handle_connection(edit connection: listener.Connection, tokens: config.Tokens)
-    uses Clock, legs.Readers, Log, Random, network.io, rate.Rates, saved_state.Store,
+    uses Clock, Log, Random, network.io, rate.Rates, saved_state.Store, snapshots.Readers,
       store.DiskReads, tasks {
   // The session stays here. A port that connections shared would have to be added to the list
   // above.
