@@ -1,9 +1,10 @@
 // The requests that only read. Each returns its reply, without the last newline.
-import ./corrections { Plan }
+import server/saved_state
 import ./legs
 import ./period { Period }
 import ./repairs { Repairs }
 import ./report { Event, EventLimit, Tally }
+import ./selection { Selection }
 import ./session { View }
 import ./state { database, State }
 import ./stretch { Stretch }
@@ -24,20 +25,20 @@ pub fn list_channels(state: State) -> Text {
   reply + "OK"
 }
 
-// What a READ, REPAIRS or COUNT needs for each of its legs. A revision never changes, so one plan
-// serves them all.
-type Query { view: View, period: Period, plan: Plan }
-  claim @plan.is_in_order()
+pub fn list_readings(view: View, period: Period) -> Text {
+  selection = Selection(database.state(), view, period)
+  lines = legs.read(view.channel, period, draft_lines(view), (reply, state, leg) => {
+    add_readings(edit reply, state, selection, leg)
+  })
 
-fn Query.new(view: View, period: Period) -> Query {
-  Query { view, period, plan: view.plan(database.state()) }
+  lines + "OK {view.text()} {period.text()}"
 }
 
-fn Query.add_readings(self, edit reply: Text, state: State, leg: Period) {
-  for key in state.blocks_in(@view.channel, leg).keys() {
+fn add_readings(edit reply: Text, state: State, selection: Selection, leg: Period) {
+  for key in state.blocks_in(selection.channel, leg).keys() {
     part = state.block_span(key.1).shared_with(leg)
-    local = @plan.affecting(part)
-    excerpt = state.excerpt(@view.channel, local.context_of(part))
+    local = selection.plan.affecting(part)
+    excerpt = state.excerpt(selection.channel, local.context_of(part))
     for at, sample in Stretch.of(excerpt, part, local).samples {
       tick = part.from + at
       raw = excerpt.readings[tick - excerpt.start] else continue
@@ -47,27 +48,15 @@ fn Query.add_readings(self, edit reply: Text, state: State, leg: Period) {
   }
 }
 
-fn Query.add_repairs(self, edit repairs: Repairs, state: State, leg: Period) {
-  repairs.add(state, @view, @plan, leg, proof_only(@period.from))
-}
-
-fn Query.add_cycles(self, edit tally: Tally, state: State, leg: Period) {
-  tally.add(state, @view, @plan, leg, proof_only(@period.from))
-}
-
-pub fn list_readings(view: View, period: Period) -> Text {
-  query = Query(view, period)
-  lines = legs.read(view.channel, period, draft_lines(view), (reply, state, leg) => {
-    query.add_readings(edit reply, state, leg)
-  })
-
-  lines + "OK {view.text()} {period.text()}"
-}
-
 pub fn list_repairs(view: View, period: Period) -> Text {
-  query = Query(view, period)
+  // **Named corrections.** Every leg is repaired under those that the view names.
+  claim before Repairs.add(_, _, given, _) {
+    any saved_state.Database<State>.state returned state { given.is_of(state, view, period) }
+  }
+
+  selection = Selection(database.state(), view, period)
   repairs = legs.read(view.channel, period, Repairs {}, (found, state, leg) => {
-    query.add_repairs(edit found, state, leg)
+    found.add(state, selection, leg)
   })
 
   var reply = draft_lines(view)
@@ -80,10 +69,15 @@ pub fn list_repairs(view: View, period: Period) -> Text {
 }
 
 pub fn count(view: View, period: Period, table: Str, events: EventLimit) -> Text {
+  // **Named corrections.** Every leg is counted under those that the view names.
+  claim before Tally.add(_, _, given, _) {
+    any saved_state.Database<State>.state returned state { given.is_of(state, view, period) }
+  }
+
   empty = Tally(database.state().damage_table(table), events)
-  query = Query(view, period)
+  selection = Selection(database.state(), view, period)
   whole = legs.read(view.channel, period, empty, (tally, state, leg) => {
-    query.add_cycles(edit tally, state, leg)
+    tally.add(state, selection, leg)
   })
 
   report = whole.finish()

@@ -9,7 +9,7 @@ import ./rainflow {
   completed_in, Counter, Cycle, one_pass, Point, Sample, summary_is_counted, unmatched_in,
 }
 import ./rejection { Rejection }
-import ./session { View }
+import ./selection { record_of, repairs_in, sample_at, Selection }
 import ./state { BlockKey, State }
 import ./stretch { Stretch }
 import ./summaries {
@@ -46,29 +46,15 @@ pub type Report {
 
 // ## What a report means
 
-// The record tick by tick, after the corrections that the view names.
-spec fn record_of(state: State, view: View, from: Tick, to: Tick) -> [Sample] {
-  range_list(from, to).map(tick => sample_at(state, view, tick))
-}
-
-// Written out in the closure above, this stops the prover from accepting a `proof_only` record.
-spec fn sample_at(state: State, view: View, tick: Tick) -> Sample {
-  state.sample_at(view.channel, view.named(state), tick)
-}
-
-pub spec fn repairs_in(state: State, view: View, from: Tick, to: Tick) -> [Point] {
-  state.repairs_in(view.channel, view.named(state), from, to)
-}
-
 // Whether the counts and events are those of one pass over the period's corrected readings.
-pub spec fn Report.is_of(self, state: State, view: View, period: Period) -> Bool {
-  record = record_of(state, view, period.from, period.to)
+pub spec fn Report.is_of(self, state: State, selection: Selection, period: Period) -> Bool {
+  record = record_of(state, selection, period.from, period.to)
   @describes(one_pass(record))
-    and @readings == state.readings_in(view.channel, period.from, period.to)
+    and @readings == state.readings_in(selection.channel, period.from, period.to)
     and @readings - @masked == record.count(sample => sample is not none)
-    and @repaired == repairs_in(state, view, period.from, period.to).size
+    and @repaired == repairs_in(state, selection, period.from, period.to).size
     and @gaps.count == gaps_in(record)
-    and every event in @events { is_real(event.cycle, state, view, period) }
+    and every event in @events { is_real(event.cycle, state, selection, period) }
 }
 
 // Whether this has the right count in each bin, and the right events, for these cycles.
@@ -128,30 +114,30 @@ spec fn damage_by(cycle: Cycle, table: DamageTable) -> Int {
 }
 
 // Both ends are corrected readings of the period, and so is every tick between them.
-spec fn is_real(cycle: Cycle, state: State, view: View, period: Period) -> Bool {
+spec fn is_real(cycle: Cycle, state: State, selection: Selection, period: Period) -> Bool {
   period.has(cycle.from.tick)
     and period.has(cycle.to.tick)
-    and sample_at(state, view, cycle.from.tick) == cycle.from
-    and sample_at(state, view, cycle.to.tick) == cycle.to
+    and sample_at(state, selection, cycle.from.tick) == cycle.from
+    and sample_at(state, selection, cycle.to.tick) == cycle.to
     and every tick in min(cycle.from.tick, cycle.to.tick)..max(cycle.from.tick, cycle.to.tick) {
-      state.reading_at(view.channel, tick) is not none
-        and effect_at(view.named(state), tick) is not :masked
+      state.reading_at(selection.channel, tick) is not none
+        and effect_at(selection.log, tick) is not :masked
     }
 }
 
 // **Gaps.** No cycle that a report counts runs across a tick that's masked or has no reading.
-pub proof fn every_cycle_is_real(state: State, view: View, period: Period, cycle: Cycle) {
-  spec record = record_of(state, view, period.from, period.to)
+pub proof fn every_cycle_is_real(state: State, selection: Selection, period: Period, cycle: Cycle) {
+  spec record = record_of(state, selection, period.from, period.to)
 
   require one_pass(record).count_of(cycle) > 0
 
-  claim is_real(cycle, state, view, period)
+  claim is_real(cycle, state, selection, period)
 
   rainflow.no_reading_is_invented(record, cycle)
   prove record.has(some(cycle.from)) and record.has(some(cycle.to))
   prove period.has(cycle.from.tick) and period.has(cycle.to.tick)
   prove every tick in min(cycle.from.tick, cycle.to.tick)..max(cycle.from.tick, cycle.to.tick) {
-    sample_at(state, view, tick) is not none
+    sample_at(state, selection, tick) is not none
   } by {
     spec at = tick - period.from
     if record[at] is none {
@@ -168,15 +154,15 @@ pub proof fn every_cycle_is_real(state: State, view: View, period: Period, cycle
 pub type Tally { report: Report, counter: Counter }
 
 // Whether this is just where one pass over these ticks would be.
-pub spec fn Tally.covers(self, state: State, view: View, from: Tick, to: Tick) -> Bool {
-  from <= to and @report.has_covered(@counter, state, view, from, to)
+pub spec fn Tally.covers(self, state: State, selection: Selection, from: Tick, to: Tick) -> Bool {
+  from <= to and @report.has_covered(@counter, state, selection, from, to)
 }
 
 pub fn Tally.new(table: DamageTable, event_limit: EventLimit) -> Tally {
   claim result.report.table == table and result.report.event_limit == event_limit
   claim every state: State {
-    every view: View {
-      every from: Tick { result.covers(state, view, from, from) }
+    every selection: Selection {
+      every from: Tick { result.covers(state, selection, from, from) }
     }
   }
 
@@ -184,66 +170,61 @@ pub fn Tally.new(table: DamageTable, event_limit: EventLimit) -> Tally {
   Tally { report, counter: Counter() }
 }
 
-// Adds the next leg of a period, which begins at `from`.
-pub fn Tally.add(
-  edit self,
-  state: State,
-  view: View,
-  plan: Plan,
-  leg: Period,
-  from: ProofOnly<Tick>,
-) {
-  proved require plan.is_in_order()
+// Adds the next leg of the selection's period.
+pub fn Tally.add(edit self, state: State, selection: Selection, leg: Period) {
   claim @report.table == old @report.table and @report.event_limit == old @report.event_limit
+
+  spec from = selection.period.from
 
   // It makes no difference how the readings are cut into blocks, or which summaries are out of
   // date.
-  spec is_sound = state.is_valid()
-    and plan.is_of(view.named(state))
-    and (old self).covers(state, view, from, leg.from)
-  claim if succeeds and is_sound { @covers(state, view, from, leg.to) }
+  spec is_sound = state.is_valid() and (old self).covers(state, selection, from, leg.from)
+  claim if succeeds and is_sound { @covers(state, selection, from, leg.to) }
 
   // It's only refused if one pass would have too many points unmatched.
   claim if fails and is_sound {
     any tick in leg.from..leg.to + 1 {
-      unmatched_in(record_of(state, view, from, tick)).size > max_unmatched
+      unmatched_in(record_of(state, selection, from, tick)).size > max_unmatched
     }
   }
 
   var next_tick = leg.from
   spec var next_start = state.block_start(leg.from)
-  proof if is_sound { state.summaries_cover_the_record(view.channel) }
-  for row in state.summaries_in(view.channel, leg) {
+  proof if is_sound { state.summaries_cover_the_record(selection.channel) }
+  for row in state.summaries_in(selection.channel, leg) {
     invariant @report.table == old @report.table and @report.event_limit == old @report.event_limit
     invariant if is_sound {
       is_position(state, leg, next_tick, next_start)
-        and @covers(state, view, from, next_tick)
+        and @covers(state, selection, from, next_tick)
         and every key: BlockKey {
-          _rest.rows_left().has(key) == is_ahead(state, view, leg, next_start, key)
+          _rest.rows_left().has(key) == is_ahead(state, selection, leg, next_start, key)
         }
     }
 
     span = state.block_span(row.key().1)
     part = span.shared_with(leg)
     proof if is_sound {
-      walk_goes_on(state, view, from, leg, next_tick, next_start, span)
+      walk_goes_on(state, selection, from, leg, next_tick, next_start, span)
     }
 
     // A block that has no readings isn't stored.
     if span.from > next_tick {
-      @report.add_gap(edit @counter, proof_only(record_of(state, view, next_tick, span.from)))
+      @report.add_gap(edit @counter, proof_only(record_of(state, selection, next_tick, span.from)))
     }
 
-    prove if is_sound { @covers(state, view, from, part.from) }
-    @report.add_block(edit @counter, state, view, plan, span, part, row.value())
+    prove if is_sound { @covers(state, selection, from, part.from) }
+    @report.add_block(edit @counter, state, selection, span, part, row.value())
     next_tick = part.to
     spec next_start = span.to
     if @counter.unmatched_count() > max_unmatched { fail Rejection.unmatched }
   }
 
-  proof if is_sound { walk_ends(state, view, from, leg, next_tick, next_start) }
+  proof if is_sound {
+    walk_ends(state, selection, from, leg, next_tick, next_start)
+  }
+
   if leg.to > next_tick {
-    @report.add_gap(edit @counter, proof_only(record_of(state, view, next_tick, leg.to)))
+    @report.add_gap(edit @counter, proof_only(record_of(state, selection, next_tick, leg.to)))
   }
 }
 
@@ -252,9 +233,11 @@ pub fn Tally.finish(take self) -> Report {
 
   // **Blocks equal one pass.**
   claim every state: State {
-    every view: View {
+    every selection: Selection {
       every period: Period {
-        if @covers(state, view, period.from, period.to) { result.is_of(state, view, period) }
+        if @covers(state, selection, period.from, period.to) {
+          result.is_of(state, selection, period)
+        }
       }
     }
   }
@@ -272,15 +255,15 @@ pub fn Tally.finish(take self) -> Report {
   }
 
   prove every state: State {
-    every view: View {
+    every selection: Selection {
       every period: Period {
-        if is_sound and report.record == record_of(state, view, period.from, period.to) {
-          every event in report.events { is_real(event.cycle, state, view, period) }
+        if is_sound and report.record == record_of(state, selection, period.from, period.to) {
+          every event in report.events { is_real(event.cycle, state, selection, period) }
         }
       }
     }
   } by {
-    events_are_real(report, state, view, period)
+    events_are_real(report, state, selection, period)
   }
 
   report
@@ -291,37 +274,34 @@ fn Report.add_block(
   edit self,
   edit counter: Counter,
   state: State,
-  view: View,
-  plan: Plan,
+  selection: Selection,
   span: Period,
   part: Period,
   summary: BlockSummary,
 ) {
-  proved require plan.is_in_order()
   spec is_sound = state.is_valid()
-    and plan.is_of(view.named(state))
     and state.is_span(span)
-    and state.summary_at((view.channel, span.from)) == summary
+    and state.summary_at((selection.channel, span.from)) == summary
     and span.from <= part.from
     and part.to <= span.to
     and (old self).is_in_step(old counter)
   claim if is_sound {
     @is_in_step(counter)
-      and @record == old @record + record_of(state, view, part.from, part.to)
-      and @readings == old @readings + state.readings_in(view.channel, part.from, part.to)
-      and @repaired == old @repaired + repairs_in(state, view, part.from, part.to).size
+      and @record == old @record + record_of(state, selection, part.from, part.to)
+      and @readings == old @readings + state.readings_in(selection.channel, part.from, part.to)
+      and @repaired == old @repaired + repairs_in(state, selection, part.from, part.to).size
   }
 
-  if part == span and summary.plan == plan.affecting(span) {
+  if part == span and summary.plan == selection.plan.affecting(span) {
     proof if is_sound {
-      state.summary_is_true(view.channel, view.named(state), span, summary)
+      state.summary_is_true(selection.channel, selection.log, span, summary)
     }
 
-    @add_summary(edit counter, summary, proof_only(record_of(state, view, span.from, span.to)))
+    @add_summary(edit counter, summary, proof_only(record_of(state, selection, span.from, span.to)))
   } else {
-    stretch = state.stretch(view.channel, part, plan, proof_only(view.named(state)))
+    stretch = state.stretch(selection.channel, part, selection.plan, selection.log)
     prove if is_sound {
-      stretch.samples == record_of(state, view, part.from, part.to)
+      stretch.samples == record_of(state, selection, part.from, part.to)
     }
 
     @add_stretch(edit counter, stretch)

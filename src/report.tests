@@ -6,6 +6,7 @@ import ./damage { Row }
 import ./despikes { Despike }
 import ./rainflow { Point }
 import ./repairs { Repairs }
+import ./session { View }
 import ./state { Commit }
 
 // Each range up to 80 has a bin of its own, but neighboring ones do the same damage.
@@ -171,9 +172,8 @@ fn plain_events(record: [Int?], period: Period, limit: Int) -> List<Event> {
 
 fn report_of(state: State, view: View, legs: [Period], limit: EventLimit) -> Report {
   var tally = Tally(table, limit)
-  for leg in legs {
-    tally.add(state, view, view.plan(state), leg, proof_only(legs[0].from))
-  }
+  selection = Selection(state, view, legs[0].joined_with(legs[legs.size - 1]))
+  for leg in legs { tally.add(state, selection, leg) }
 
   tally.finish()
 }
@@ -232,9 +232,8 @@ test "a report from blocks matches one pass over the corrected readings" (
   check_report(report_of(state, view, legs, limit), record, log[..revision] + view.draft, period)
 
   var repairs = Repairs {}
-  for leg in legs {
-    repairs.add(state, view, view.plan(state), leg, proof_only(period.from))
-  }
+  selection = Selection(state, view, period)
+  for leg in legs { repairs.add(state, selection, leg) }
 
   expected = plain_repairs(record, log[..revision] + view.draft, period)
   expect repairs.listed.map(repair => repair.corrected) == expected

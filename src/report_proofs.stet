@@ -13,14 +13,14 @@ spec fn Report.has_covered(
   self,
   counter: Counter,
   state: State,
-  view: View,
+  selection: Selection,
   from: Tick,
   to: Tick,
 ) -> Bool {
   @is_in_step(counter)
-    and @record == record_of(state, view, from, to)
-    and @readings == state.readings_in(view.channel, from, to)
-    and @repaired == repairs_in(state, view, from, to).size
+    and @record == record_of(state, selection, from, to)
+    and @readings == state.readings_in(selection.channel, from, to)
+    and @repaired == repairs_in(state, selection, from, to).size
 }
 
 // ## Summaries
@@ -103,14 +103,20 @@ pub spec fn is_position(state: State, period: Period, tick: Tick, start: Int) ->
     and (tick == period.from or tick <= start)
 }
 
-pub spec fn is_ahead(state: State, view: View, period: Period, start: Int, key: BlockKey) -> Bool {
-  state.summary_at(key) is not none and key.0 == view.channel and start <= key.1 < period.to
+pub spec fn is_ahead(
+  state: State,
+  selection: Selection,
+  period: Period,
+  start: Int,
+  key: BlockKey,
+) -> Bool {
+  state.summary_at(key) is not none and key.0 == selection.channel and start <= key.1 < period.to
 }
 
 // Only a gap lies before a leg's next stored block. The whole period begins at `origin`.
 pub proof fn walk_goes_on(
   state: State,
-  view: View,
+  selection: Selection,
   origin: Tick,
   leg: Period,
   tick: Tick,
@@ -118,67 +124,78 @@ pub proof fn walk_goes_on(
   span: Period,
 ) {
   require state.is_valid() and is_position(state, leg, tick, start) and state.is_span(span)
-  require origin <= leg.from and is_ahead(state, view, leg, start, (view.channel, span.from))
-  require every skipped in start..span.from { state.summary_at((view.channel, skipped)) is none }
+  require origin <= leg.from
+    and is_ahead(state, selection, leg, start, (selection.channel, span.from))
+  require every skipped in start..span.from {
+    state.summary_at((selection.channel, skipped)) is none
+  }
 
   spec from = max(span.from, leg.from)
   spec to = min(span.to, leg.to)
   claim tick <= from <= to and is_position(state, leg, to, span.to)
-  claim is_gap(state, view, tick, from)
+  claim is_gap(state, selection, tick, from)
   claim every key: BlockKey {
-    is_ahead(state, view, leg, span.to, key)
-      == (is_ahead(state, view, leg, start, key) and key.1 != span.from)
+    is_ahead(state, selection, leg, span.to, key)
+      == (is_ahead(state, selection, leg, start, key) and key.1 != span.from)
   }
 
-  claim splits_at(state, view, origin, tick, from) and splits_at(state, view, origin, from, to)
+  claim splits_at(state, selection, origin, tick, from)
+    and splits_at(state, selection, origin, from, to)
 
-  no_blocks_are_a_gap(state, view, tick, from, start, span.from)
-  record_splits(state, view, origin, tick, from)
+  no_blocks_are_a_gap(state, selection, tick, from, start, span.from)
+  record_splits(state, selection, origin, tick, from)
 }
 
 // Only a gap lies after the last one.
 pub proof fn walk_ends(
   state: State,
-  view: View,
+  selection: Selection,
   origin: Tick,
   leg: Period,
   tick: Tick,
   start: Int,
 ) {
   require state.is_valid() and origin <= leg.from and is_position(state, leg, tick, start)
-  require every skipped in start..leg.to { state.summary_at((view.channel, skipped)) is none }
+  require every skipped in start..leg.to { state.summary_at((selection.channel, skipped)) is none }
 
-  claim is_gap(state, view, tick, leg.to) and splits_at(state, view, origin, tick, leg.to)
+  claim is_gap(state, selection, tick, leg.to) and splits_at(state, selection, origin, tick, leg.to)
 
-  no_blocks_are_a_gap(state, view, tick, leg.to, start, leg.to)
-  record_splits(state, view, origin, tick, leg.to)
+  no_blocks_are_a_gap(state, selection, tick, leg.to, start, leg.to)
+  record_splits(state, selection, origin, tick, leg.to)
 }
 
-pub spec fn splits_at(state: State, view: View, from: Tick, middle: Tick, to: Tick) -> Bool {
-  record_of(state, view, from, to)
-      == record_of(state, view, from, middle) + record_of(state, view, middle, to)
-    and state.readings_in(view.channel, from, to)
-      == state.readings_in(view.channel, from, middle) + state.readings_in(view.channel, middle, to)
-    and repairs_in(state, view, from, to)
-      == repairs_in(state, view, from, middle) + repairs_in(state, view, middle, to)
+pub spec fn splits_at(
+  state: State,
+  selection: Selection,
+  from: Tick,
+  middle: Tick,
+  to: Tick,
+) -> Bool {
+  record_of(state, selection, from, to)
+      == record_of(state, selection, from, middle) + record_of(state, selection, middle, to)
+    and state.readings_in(selection.channel, from, to)
+      == state.readings_in(selection.channel, from, middle)
+        + state.readings_in(selection.channel, middle, to)
+    and repairs_in(state, selection, from, to)
+      == repairs_in(state, selection, from, middle) + repairs_in(state, selection, middle, to)
 }
 
-pub spec fn is_gap(state: State, view: View, from: Tick, to: Tick) -> Bool {
-  record_of(state, view, from, to).all(sample => sample is none)
-    and record_of(state, view, from, to).count(sample => sample is not none) == 0
-    and state.readings_in(view.channel, from, to) == 0
-    and repairs_in(state, view, from, to).size == 0
+pub spec fn is_gap(state: State, selection: Selection, from: Tick, to: Tick) -> Bool {
+  record_of(state, selection, from, to).all(sample => sample is none)
+    and record_of(state, selection, from, to).count(sample => sample is not none) == 0
+    and state.readings_in(selection.channel, from, to) == 0
+    and repairs_in(state, selection, from, to).size == 0
 }
 
-proof fn record_splits(state: State, view: View, from: Tick, middle: Tick, to: Tick) {
+proof fn record_splits(state: State, selection: Selection, from: Tick, middle: Tick, to: Tick) {
   require from <= middle <= to
 
-  claim splits_at(state, view, from, middle, to)
+  claim splits_at(state, selection, from, middle, to)
 }
 
 proof fn no_blocks_are_a_gap(
   state: State,
-  view: View,
+  selection: Selection,
   from: Tick,
   to: Tick,
   first_start: Int,
@@ -186,11 +203,11 @@ proof fn no_blocks_are_a_gap(
 ) {
   require state.is_valid()
     and (from == to or (from < to and first_start == state.block_start(from) and to <= end))
-  require every start in first_start..end { state.summary_at((view.channel, start)) is none }
+  require every start in first_start..end { state.summary_at((selection.channel, start)) is none }
 
-  claim is_gap(state, view, from, to)
+  claim is_gap(state, selection, from, to)
 
-  prove every tick in from..to { state.reading_at(view.channel, tick) is none }
+  prove every tick in from..to { state.reading_at(selection.channel, tick) is none }
 }
 
 proof fn order_is_ignored(report: Report, found: [Cycle], cycles: [Cycle]) {
@@ -199,10 +216,10 @@ proof fn order_is_ignored(report: Report, found: [Cycle], cycles: [Cycle]) {
   claim report.describes(cycles)
 }
 
-proof fn events_are_real(report: Report, state: State, view: View, period: Period) {
-  require report.describes(one_pass(record_of(state, view, period.from, period.to)))
+proof fn events_are_real(report: Report, state: State, selection: Selection, period: Period) {
+  require report.describes(one_pass(record_of(state, selection, period.from, period.to)))
 
-  claim every event in report.events { is_real(event.cycle, state, view, period) } by {
-    every_cycle_is_real(state, view, period, event.cycle)
+  claim every event in report.events { is_real(event.cycle, state, selection, period) } by {
+    every_cycle_is_real(state, selection, period, event.cycle)
   }
 }
