@@ -1,7 +1,7 @@
 // Assembles a period's cycle counts and its most damaging events from its blocks.
 part report_proofs
 
-import ./corrections { effect_at, Plan }
+import ./corrections { effect_at }
 import ./damage { DamageTable }
 import ./gaps { Gaps, gaps_in }
 import ./period { Period, Tick }
@@ -9,12 +9,13 @@ import ./rainflow {
   completed_in, Counter, Cycle, one_pass, Point, Sample, summary_is_counted, unmatched_in,
 }
 import ./rejection { Rejection }
-import ./selection { record_of, repairs_in, sample_at, Selection }
-import ./state { BlockKey, State }
+import ./selection { record_of, record_splits, repairs_in, sample_at, Selection }
+import ./state { State }
 import ./stretch { Stretch }
 import ./summaries {
   are_counts_of, are_largest_of, BlockSummary, comes_before, counted_in_bin, max_events, RangeCount,
 }
+import ./walk { Piece }
 
 // Only a swing that grows or shrinks for a million turns reaches this. Without it, such a record
 // would use up the session's memory, and its draft would be lost.
@@ -153,17 +154,10 @@ pub proof fn every_cycle_is_real(state: State, selection: Selection, period: Per
 // A report that's under way, to which a period is added a leg at a time.
 pub type Tally { report: Report, counter: Counter }
 
-// Whether this is just where one pass over these ticks would be.
-pub spec fn Tally.covers(self, state: State, selection: Selection, from: Tick, to: Tick) -> Bool {
-  from <= to and @report.has_covered(@counter, state, selection, from, to)
-}
-
 pub fn Tally.new(table: DamageTable, event_limit: EventLimit) -> Tally {
   claim result.report.table == table and result.report.event_limit == event_limit
   claim every state: State {
-    every selection: Selection {
-      every from: Tick { result.covers(state, selection, from, from) }
-    }
+    every selection: Selection { result.covers(state, selection, selection.period.from) }
   }
 
   report = Report { table, event_limit, half_cycles: List.filled(table.bin_count(), 0) }
@@ -178,8 +172,8 @@ pub fn Tally.add(edit self, state: State, selection: Selection, leg: Period) {
 
   // It makes no difference how the readings are cut into blocks, or which summaries are out of
   // date.
-  spec is_sound = state.is_valid() and (old self).covers(state, selection, from, leg.from)
-  claim if succeeds and is_sound { @covers(state, selection, from, leg.to) }
+  spec is_sound = state.is_valid() and (old self).covers(state, selection, leg.from)
+  claim if succeeds and is_sound { @covers(state, selection, leg.to) }
 
   // It's only refused if one pass would have too many points unmatched.
   claim if fails and is_sound {
@@ -188,44 +182,35 @@ pub fn Tally.add(edit self, state: State, selection: Selection, leg: Period) {
     }
   }
 
-  var next_tick = leg.from
-  spec var next_start = state.block_start(leg.from)
-  proof if is_sound { state.summaries_cover_the_record(selection.channel) }
-  for row in state.summaries_in(selection.channel, leg) {
-    invariant @report.table == old @report.table and @report.event_limit == old @report.event_limit
-    invariant if is_sound {
-      is_position(state, leg, next_tick, next_start)
-        and @covers(state, selection, from, next_tick)
-        and every key: BlockKey {
-          _rest.rows_left().has(key) == is_ahead(state, selection, leg, next_start, key)
-        }
-    }
+  _ = walk.add_leg(edit self, state, selection, leg)
+  if @is_too_large() { fail Rejection.unmatched }
+}
 
-    span = state.block_span(row.key().1)
-    part = span.shared_with(leg)
-    proof if is_sound {
-      walk_goes_on(state, selection, from, leg, next_tick, next_start, span)
-    }
-
-    // A block that has no readings isn't stored.
-    if span.from > next_tick {
-      @report.add_gap(edit @counter, proof_only(record_of(state, selection, next_tick, span.from)))
-    }
-
-    prove if is_sound { @covers(state, selection, from, part.from) }
-    @report.add_block(edit @counter, state, selection, span, part, row.value())
-    next_tick = part.to
-    spec next_start = span.to
-    if @counter.unmatched_count() > max_unmatched { fail Rejection.unmatched }
+pub Tally is walk.Total {
+  // Whether this is just where one pass over those ticks would be.
+  spec fn covers(self, state: State, selection: Selection, to: Tick) -> Bool {
+    from = selection.period.from
+    from <= to and @report.has_covered(@counter, state, selection, from, to)
   }
 
-  proof if is_sound {
-    walk_ends(state, selection, from, leg, next_tick, next_start)
+  fn add_piece(edit self, state: State, selection: Selection, part: Period, piece: Piece) {
+    proof if selection.period.from <= part.from {
+      record_splits(state, selection, selection.period.from, part.from, part.to)
+    }
+
+    spec samples = record_of(state, selection, part.from, part.to)
+    match piece {
+      :gap => @report.add_gap(edit @counter, proof_only(samples))
+      :summarized(summary) => @report.add_summary(edit @counter, summary, proof_only(samples))
+      :unsummarized => {
+        stretch = state.stretch(selection.channel, part, selection.plan, selection.log)
+        prove if state.is_valid() { stretch.samples == samples }
+        @report.add_stretch(edit @counter, stretch)
+      }
+    }
   }
 
-  if leg.to > next_tick {
-    @report.add_gap(edit @counter, proof_only(record_of(state, selection, next_tick, leg.to)))
-  }
+  fn is_too_large(self) -> Bool { @counter.unmatched_count() > max_unmatched }
 }
 
 pub fn Tally.finish(take self) -> Report {
@@ -234,10 +219,8 @@ pub fn Tally.finish(take self) -> Report {
   // **Blocks equal one pass.**
   claim every state: State {
     every selection: Selection {
-      every period: Period {
-        if @covers(state, selection, period.from, period.to) {
-          result.is_of(state, selection, period)
-        }
+      if @covers(state, selection, selection.period.to) {
+        result.is_of(state, selection, selection.period)
       }
     }
   }
@@ -267,45 +250,6 @@ pub fn Tally.finish(take self) -> Report {
   }
 
   report
-}
-
-// Adds the part of a block that's in the period, from its saved summary if that still holds.
-fn Report.add_block(
-  edit self,
-  edit counter: Counter,
-  state: State,
-  selection: Selection,
-  span: Period,
-  part: Period,
-  summary: BlockSummary,
-) {
-  spec is_sound = state.is_valid()
-    and state.is_span(span)
-    and state.summary_at((selection.channel, span.from)) == summary
-    and span.from <= part.from
-    and part.to <= span.to
-    and (old self).is_in_step(old counter)
-  claim if is_sound {
-    @is_in_step(counter)
-      and @record == old @record + record_of(state, selection, part.from, part.to)
-      and @readings == old @readings + state.readings_in(selection.channel, part.from, part.to)
-      and @repaired == old @repaired + repairs_in(state, selection, part.from, part.to).size
-  }
-
-  if part == span and summary.plan == selection.plan.affecting(span) {
-    proof if is_sound {
-      state.summary_is_true(selection.channel, selection.log, span, summary)
-    }
-
-    @add_summary(edit counter, summary, proof_only(record_of(state, selection, span.from, span.to)))
-  } else {
-    stretch = state.stretch(selection.channel, part, selection.plan, selection.log)
-    prove if is_sound {
-      stretch.samples == record_of(state, selection, part.from, part.to)
-    }
-
-    @add_stretch(edit counter, stretch)
-  }
 }
 
 pub fn Report.damage_halves(self, bin: Size) -> i128 {

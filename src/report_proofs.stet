@@ -1,4 +1,4 @@
-// Proves that a summary can stand in for its block's cycles, and that a report misses no block.
+// Proves that a summary can stand in for its block's cycles.
 part of report
 
 // Whether this and the counter have between them just what one pass over `record` would have.
@@ -92,122 +92,6 @@ proof fn rest_are_outranked(
   } by {
     order_is_kept(largest[offered - 1], cycle, table)
   }
-}
-
-// ## The walk over a period's blocks
-
-// The period is counted up to `tick`, and the block that has that tick begins at `start`.
-pub spec fn is_position(state: State, period: Period, tick: Tick, start: Int) -> Bool {
-  period.from <= tick <= period.to
-    and (tick == period.to or start == state.block_start(tick))
-    and (tick == period.from or tick <= start)
-}
-
-pub spec fn is_ahead(
-  state: State,
-  selection: Selection,
-  period: Period,
-  start: Int,
-  key: BlockKey,
-) -> Bool {
-  state.summary_at(key) is not none and key.0 == selection.channel and start <= key.1 < period.to
-}
-
-// Only a gap lies before a leg's next stored block. The whole period begins at `origin`.
-pub proof fn walk_goes_on(
-  state: State,
-  selection: Selection,
-  origin: Tick,
-  leg: Period,
-  tick: Tick,
-  start: Int,
-  span: Period,
-) {
-  require state.is_valid() and is_position(state, leg, tick, start) and state.is_span(span)
-  require origin <= leg.from
-    and is_ahead(state, selection, leg, start, (selection.channel, span.from))
-  require every skipped in start..span.from {
-    state.summary_at((selection.channel, skipped)) is none
-  }
-
-  spec from = max(span.from, leg.from)
-  spec to = min(span.to, leg.to)
-  claim tick <= from <= to and is_position(state, leg, to, span.to)
-  claim is_gap(state, selection, tick, from)
-  claim every key: BlockKey {
-    is_ahead(state, selection, leg, span.to, key)
-      == (is_ahead(state, selection, leg, start, key) and key.1 != span.from)
-  }
-
-  claim splits_at(state, selection, origin, tick, from)
-    and splits_at(state, selection, origin, from, to)
-
-  no_blocks_are_a_gap(state, selection, tick, from, start, span.from)
-  record_splits(state, selection, origin, tick, from)
-}
-
-// Only a gap lies after the last one.
-pub proof fn walk_ends(
-  state: State,
-  selection: Selection,
-  origin: Tick,
-  leg: Period,
-  tick: Tick,
-  start: Int,
-) {
-  require state.is_valid() and origin <= leg.from and is_position(state, leg, tick, start)
-  require every skipped in start..leg.to { state.summary_at((selection.channel, skipped)) is none }
-
-  claim is_gap(state, selection, tick, leg.to) and splits_at(state, selection, origin, tick, leg.to)
-
-  no_blocks_are_a_gap(state, selection, tick, leg.to, start, leg.to)
-  record_splits(state, selection, origin, tick, leg.to)
-}
-
-pub spec fn splits_at(
-  state: State,
-  selection: Selection,
-  from: Tick,
-  middle: Tick,
-  to: Tick,
-) -> Bool {
-  record_of(state, selection, from, to)
-      == record_of(state, selection, from, middle) + record_of(state, selection, middle, to)
-    and state.readings_in(selection.channel, from, to)
-      == state.readings_in(selection.channel, from, middle)
-        + state.readings_in(selection.channel, middle, to)
-    and repairs_in(state, selection, from, to)
-      == repairs_in(state, selection, from, middle) + repairs_in(state, selection, middle, to)
-}
-
-pub spec fn is_gap(state: State, selection: Selection, from: Tick, to: Tick) -> Bool {
-  record_of(state, selection, from, to).all(sample => sample is none)
-    and record_of(state, selection, from, to).count(sample => sample is not none) == 0
-    and state.readings_in(selection.channel, from, to) == 0
-    and repairs_in(state, selection, from, to).size == 0
-}
-
-proof fn record_splits(state: State, selection: Selection, from: Tick, middle: Tick, to: Tick) {
-  require from <= middle <= to
-
-  claim splits_at(state, selection, from, middle, to)
-}
-
-proof fn no_blocks_are_a_gap(
-  state: State,
-  selection: Selection,
-  from: Tick,
-  to: Tick,
-  first_start: Int,
-  end: Int,
-) {
-  require state.is_valid()
-    and (from == to or (from < to and first_start == state.block_start(from) and to <= end))
-  require every start in first_start..end { state.summary_at((selection.channel, start)) is none }
-
-  claim is_gap(state, selection, from, to)
-
-  prove every tick in from..to { state.reading_at(selection.channel, tick) is none }
 }
 
 proof fn order_is_ignored(report: Report, found: [Cycle], cycles: [Cycle]) {

@@ -44,3 +44,16 @@ pub spec fn sample_at(state: State, selection: Selection, tick: Tick) -> Sample 
 pub spec fn repairs_in(state: State, selection: Selection, from: Tick, to: Tick) -> [Point] {
   state.repairs_in(selection.channel, selection.log, from, to)
 }
+
+// A period's record, readings and repairs are those of its two parts.
+pub proof fn record_splits(state: State, selection: Selection, from: Tick, middle: Tick, to: Tick) {
+  require from <= middle <= to
+
+  claim record_of(state, selection, from, to)
+    == record_of(state, selection, from, middle) + record_of(state, selection, middle, to)
+  claim state.readings_in(selection.channel, from, to)
+    == state.readings_in(selection.channel, from, middle)
+      + state.readings_in(selection.channel, middle, to)
+  claim repairs_in(state, selection, from, to)
+    == repairs_in(state, selection, from, middle) + repairs_in(state, selection, middle, to)
+}
