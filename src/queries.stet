@@ -89,7 +89,7 @@ pub fn count(view: View, period: Period, table: Str, events: EventLimit) -> Text
     reply.add(" damage={halved(report.damage_halves(bin))}\n")
   }
 
-  for event in report.events { reply.add("event {event_text(event)}\n") }
+  for event in report.ranking.events { reply.add("event {event_text(event)}\n") }
 
   reply.add("OK {view.text()} table={table} {period.text()}")
   reply.add(" readings={report.readings} masked={report.masked} repaired={report.repaired}")

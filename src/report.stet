@@ -8,6 +8,7 @@ import ./period { Period, Tick }
 import ./rainflow {
   completed_in, Counter, Cycle, one_pass, Point, Sample, summary_is_counted, unmatched_in,
 }
+import ./ranking { Ranking }
 import ./rejection { Rejection }
 import ./selection { record_of, record_splits, repairs_in, sample_at, Selection }
 import ./state { State }
@@ -26,21 +27,14 @@ pub type EventLimit = Int where 0 <= it <= max_events
 // Cycles and damage are both counted in halves, so that they're exact.
 pub data Event { cycle: Cycle, damage_halves: i128 }
 
-// Returns true if this is listed first: it does more damage, or else is larger, or else is earlier.
-fn Event.outranks(self, other: Event) -> Bool {
-  (@damage_halves, @cycle.range(), other.cycle.from.tick)
-    > (other.damage_halves, other.cycle.range(), @cycle.from.tick)
-}
-
 pub type Report {
   pub readonly table: DamageTable,
-  event_limit: EventLimit,
   pub readonly readings: Int = 0,
   pub readonly masked: Int = 0,
   pub readonly repaired: Int = 0,
   pub readonly gaps: Gaps = Gaps {},
   pub readonly half_cycles: List<Int>,  // for each of the table's bins
-  pub readonly events: List<Event> = [],
+  pub readonly ranking: Ranking,
   record: ProofOnly<List<Sample>> = proof_only([]),  // the samples so far
   found: ProofOnly<List<Cycle>> = proof_only([]),    // the cycles so far
 }
@@ -55,12 +49,13 @@ pub spec fn Report.is_of(self, state: State, selection: Selection, period: Perio
     and @readings - @masked == record.count(sample => sample is not none)
     and @repaired == repairs_in(state, selection, period.from, period.to).size
     and @gaps.count == gaps_in(record)
-    and every event in @events { is_real(event.cycle, state, selection, period) }
+    and every event in @ranking.events { is_real(event.cycle, state, selection, period) }
 }
 
 // Whether this has the right count in each bin, and the right events, for these cycles.
 pub spec fn Report.describes(self, cycles: [Cycle]) -> Bool {
-  are_bins_of(@half_cycles, @table, cycles) and are_worst_of(@events, @event_limit, @table, cycles)
+  are_bins_of(@half_cycles, @table, cycles)
+    and are_worst_of(@ranking.events, @ranking.limit, @table, cycles)
 }
 
 spec fn are_bins_of(half_cycles: [Int], table: DamageTable, cycles: [Cycle]) -> Bool {
@@ -77,7 +72,7 @@ spec fn halves_in_bin(cycles: [Cycle], table: DamageTable, bin: Int) -> Int {
 }
 
 // Each event is one of the cycles, and no cycle is left out that deserves a place.
-spec fn are_worst_of(events: [Event], limit: Int, table: DamageTable, cycles: [Cycle]) -> Bool {
+pub spec fn are_worst_of(events: [Event], limit: Int, table: DamageTable, cycles: [Cycle]) -> Bool {
   is_ranking(events, limit, table) and every cycle: Cycle {
     times_listed(events, cycle) == cycles.count_of(cycle)
       or (times_listed(events, cycle) < cycles.count_of(cycle)
@@ -89,7 +84,7 @@ spec fn times_listed(events: [Event], cycle: Cycle) -> Int {
   events.count(event => event.cycle == cycle)
 }
 
-spec fn is_ranking(events: [Event], limit: Int, table: DamageTable) -> Bool {
+pub spec fn is_ranking(events: [Event], limit: Int, table: DamageTable) -> Bool {
   events.size <= limit
     and every event in events { event.damage_halves == damage_by(event.cycle, table) > 0 }
     and every j in 0..events.size {
@@ -98,12 +93,12 @@ spec fn is_ranking(events: [Event], limit: Int, table: DamageTable) -> Bool {
 }
 
 // It does no damage, or else the list is full of cycles that are at least as bad.
-spec fn is_outranked(cycle: Cycle, events: [Event], limit: Int, table: DamageTable) -> Bool {
+pub spec fn is_outranked(cycle: Cycle, events: [Event], limit: Int, table: DamageTable) -> Bool {
   damage_by(cycle, table) == 0
     or (events.size == limit and every event in events { not is_worse(cycle, event.cycle, table) })
 }
 
-spec fn is_worse(a: Cycle, b: Cycle, table: DamageTable) -> Bool {
+pub spec fn is_worse(a: Cycle, b: Cycle, table: DamageTable) -> Bool {
   damage_by(a, table) > damage_by(b, table)
     or (damage_by(a, table) == damage_by(b, table) and comes_before(a, b))
 }
@@ -155,18 +150,23 @@ pub proof fn every_cycle_is_real(state: State, selection: Selection, period: Per
 pub type Tally { report: Report, counter: Counter }
 
 pub fn Tally.new(table: DamageTable, event_limit: EventLimit) -> Tally {
-  claim result.report.table == table and result.report.event_limit == event_limit
+  claim result.report.table == table and result.report.ranking.limit == event_limit
   claim every state: State {
     every selection: Selection { result.covers(state, selection, selection.period.from) }
   }
 
-  report = Report { table, event_limit, half_cycles: List.filled(table.bin_count(), 0) }
+  report = Report {
+    table,
+    ranking: Ranking(event_limit),
+    half_cycles: List.filled(table.bin_count(), 0),
+  }
+
   Tally { report, counter: Counter() }
 }
 
 // Adds the next leg of the selection's period.
 pub fn Tally.add(edit self, state: State, selection: Selection, leg: Period) {
-  claim @report.table == old @report.table and @report.event_limit == old @report.event_limit
+  claim @report.table == old @report.table and @report.ranking.limit == old @report.ranking.limit
 
   spec from = selection.period.from
 
@@ -214,7 +214,7 @@ pub Tally is walk.Total {
 }
 
 pub fn Tally.finish(take self) -> Report {
-  claim result.table == @report.table and result.event_limit == @report.event_limit
+  claim result.table == @report.table and result.ranking.limit == @report.ranking.limit
 
   // **Blocks equal one pass.**
   claim every state: State {
@@ -241,7 +241,7 @@ pub fn Tally.finish(take self) -> Report {
     every selection: Selection {
       every period: Period {
         if is_sound and report.record == record_of(state, selection, period.from, period.to) {
-          every event in report.events { is_real(event.cycle, state, selection, period) }
+          every event in report.ranking.events { is_real(event.cycle, state, selection, period) }
         }
       }
     }
@@ -353,23 +353,7 @@ fn Report.add_completed(edit self, summary: BlockSummary, cycles: ProofOnly<List
     counts_stand_in(old @half_cycles, @half_cycles, @table, old @found, summary.counts, cycles)
   }
 
-  proof if is_sound { largest_are_worst(summary.largest, cycles, @table) }
-  spec var offered = 0
-  for at, cycle in summary.largest {
-    invariant offered == at and @found == old @found + summary.largest[..at]
-    invariant if is_sound { are_worst_of(@events, @event_limit, @table, @found) }
-    invariant if is_sound and at > 0 {
-      @events.size >= at and not is_worse(summary.largest[at - 1], @events[at - 1].cycle, @table)
-    }
-
-    spec offered += 1
-    if not @offer_event(cycle) { break }  // The rest rank lower still.
-  }
-
-  proof if is_sound {
-    rest_are_outranked(@events, @event_limit, @table, old @found, summary.largest, offered, cycles)
-  }
-
+  @ranking.offer_largest(summary.largest, @table, @found, cycles)
   @found = proof_only(old @found + cycles)
 }
 
@@ -379,7 +363,8 @@ fn Report.add_cycles(edit self, cycles: [Cycle]) {
 
   for cycle in cycles {
     @count(cycle.range(), cycle.halves())
-    _ = @offer_event(cycle)
+    _ = @ranking.offer(cycle, @table, @found)
+    @found = proof_only(@found + [cycle])
   }
 }
 
@@ -390,47 +375,4 @@ fn Report.count(edit self, range: Int, halves: Int) {
   }
 
   if range > 0 { @half_cycles[@table.bin_of(range)] += halves }
-}
-
-// Returns true if the cycle is among the most damaging so far.
-fn Report.offer_event(edit self, cycle: Cycle) -> Bool {
-  claim @found == old @found + [cycle]
-  claim if are_worst_of(old @events, @event_limit, @table, old @found) {
-    are_worst_of(@events, @event_limit, @table, @found)
-  }
-
-  claim if is_ranking(old @events, @event_limit, @table) and not result {
-    is_outranked(cycle, @events, @event_limit, @table)
-  }
-
-  // It takes the place after those that are at least as bad, or a higher one.
-  claim if is_ranking(old @events, @event_limit, @table) and result {
-    every ahead in 0..old @events.size + 1 {
-      if ahead == 0 or not is_worse(cycle, (old @events)[ahead - 1].cycle, @table) {
-        @events.size > ahead and not is_worse(cycle, @events[ahead].cycle, @table)
-      }
-    }
-  }
-
-  @found = proof_only(@found + [cycle])
-  damage = @table.damage_in(@table.bin_of(cycle.range()))
-  if damage == 0 { return false }
-
-  event = Event { cycle, damage_halves: i128(damage) * cycle.halves() }
-  if @events.size == @event_limit {
-    if not (@events.last() is some(weakest) and event.outranks(weakest)) { return false }
-    _ = @events.pop()
-  }
-
-  place = @events.partition_point(other => other.outranks(event))
-  prove if is_ranking(old @events, @event_limit, @table) and place > 0 {
-    is_worse(@events[place - 1].cycle, cycle, @table)
-  }
-
-  prove if is_ranking(old @events, @event_limit, @table) and place < @events.size {
-    not is_worse(@events[place].cycle, cycle, @table)
-  }
-
-  @events.insert(place, event)
-  true
 }

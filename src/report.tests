@@ -204,7 +204,7 @@ fn check_report(report: Report, raw: [Int?], log: [Correction], period: Period) 
   ranges = astm.half_cycle_ranges(record[period.from..period.to])
   expect report.half_cycles
     == List.filled_by(81, bin => ranges.count(range => min(range, 80) == bin))
-  expect report.events == plain_events(record, period, report.event_limit)
+  expect report.ranking.events == plain_events(record, period, report.ranking.limit)
 }
 
 test "a report from blocks matches one pass over the corrected readings" (
