@@ -3,11 +3,12 @@ import server/saved_state
 import ./legs
 import ./period { Period }
 import ./repairs { Repairs }
-import ./report { Event, EventLimit, Tally }
+import ./report { Event, EventLimit }
 import ./selection { Selection }
 import ./session { View }
 import ./state { database, State }
 import ./stretch { Stretch }
+import ./tally { Tally }
 
 pub fn list_tables(state: State) -> Text {
   state.tables.all().map(row => "table name={row.key()}\n").join("") + "OK"
@@ -89,12 +90,12 @@ pub fn count(view: View, period: Period, table: Str, events: EventLimit) -> Text
     reply.add(" damage={halved(report.damage_halves(bin))}\n")
   }
 
-  for event in report.ranking.events { reply.add("event {event_text(event)}\n") }
+  for event in report.events { reply.add("event {event_text(event)}\n") }
 
   reply.add("OK {view.text()} table={table} {period.text()}")
   reply.add(" readings={report.readings} masked={report.masked} repaired={report.repaired}")
   reply.add(" cycles={halved(report.half_cycles.sum())} damage={halved(damage_halves)}")
-  reply + " gaps={report.gaps.count}"
+  reply + " gaps={report.gaps}"
 }
 
 // Lists all of a channel's revisions, including any that are newer than the session's.

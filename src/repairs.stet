@@ -76,7 +76,7 @@ fn Repairs.add_from_readings(edit self, state: State, selection: Selection, part
     return
   }
 
-  found = state.stretch(selection.channel, part, selection.plan, selection.log).repairs
+  found = selection.stretch(state, part).repairs
   span = state.block_span(part.from)
   proof if is_sound { state.ticks_of_span(span) }
   block = state.block(selection.channel, span)

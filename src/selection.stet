@@ -4,6 +4,7 @@ import ./period { Period, Tick }
 import ./rainflow { Point, Sample }
 import ./session { View }
 import ./state { State }
+import ./stretch { Stretch }
 
 // A period of one channel, under the corrections in `log`. A revision never changes, so one of
 // these serves every leg of a query, whichever snapshot that's read on.
@@ -29,6 +30,18 @@ pub fn Selection.new(state: State, view: View, period: Period) -> Selection {
     plan: view.plan(state),
     log: proof_only(view.named(state)),
   }
+}
+
+// Corrects some or all of one block.
+pub fn Selection.stretch(self, state: State, part: Period) -> Stretch {
+  claim result.readings - result.masked == result.samples.count(sample => sample is not none)
+  claim if state.is_valid() {
+    result.samples == record_of(state, self, part.from, part.to)
+      and result.readings == state.readings_in(@channel, part.from, part.to)
+      and result.repairs == repairs_in(state, self, part.from, part.to)
+  }
+
+  state.stretch(@channel, part, @plan, @log)
 }
 
 // The record tick by tick, after the selection's corrections.

@@ -6,8 +6,10 @@ import ./damage { Row }
 import ./despikes { Despike }
 import ./rainflow { Point }
 import ./repairs { Repairs }
+import ./report { Event }
 import ./session { View }
 import ./state { Commit }
+import ./summaries { max_events }
 
 // Each range up to 80 has a bin of its own, but neighboring ones do the same damage.
 const table: DamageTable = DamageTable {
@@ -199,12 +201,12 @@ fn check_report(report: Report, raw: [Int?], log: [Correction], period: Period) 
   runs = record[period.from..period.to]
     .split_where(reading => reading is none)
     .filter(run => not run.is_empty())
-  expect report.gaps.count == max(runs.size - 1, 0)
+  expect report.gaps == max(runs.size - 1, 0)
 
   ranges = astm.half_cycle_ranges(record[period.from..period.to])
   expect report.half_cycles
     == List.filled_by(81, bin => ranges.count(range => min(range, 80) == bin))
-  expect report.ranking.events == plain_events(record, period, report.ranking.limit)
+  expect report.events == plain_events(record, period, report.event_limit)
 }
 
 test "a report from blocks matches one pass over the corrected readings" (
