@@ -1,7 +1,10 @@
 // Publishes a channel's revisions, and reads their corrections back.
 part of state
 
-const max_corrections = 100_000  // a channel's masks, drifts and despikes, even if retracted
+const max_corrections = 100_000  // in one channel
+
+// A mask, a drift or a despike counts even once it has been retracted.
+fn counts_toward_the_limit(correction: Correction) -> Bool { correction is not :retract(_) }
 
 pub fn State.latest_revision(self, channel: Str) -> Int { @commits.count_under(channel) }
 
@@ -78,10 +81,8 @@ pub fn State.publish(edit self, channel: Str, base: Int, commit: Commit) -> Int 
   if base != @latest_revision(channel) { fail Rejection.behind }
 
   log = @log(channel, base) + commit.corrections
-  needs_room = commit.corrections.any(it => it is not :retract(_))
-  if needs_room and log.count(it => it is not :retract(_)) > max_corrections {
-    fail Rejection.quota
-  }
+  needs_room = commit.corrections.any(counts_toward_the_limit)
+  if needs_room and log.count(counts_toward_the_limit) > max_corrections { fail Rejection.quota }
 
   corrections.check_log(log)
   @commits.insert((channel, base + 1), commit)
