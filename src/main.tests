@@ -67,6 +67,22 @@ test "a mistyped command or an overlong line leaves the connection open" {
   })
 }
 
+test "each command refuses the wrong number of arguments, before it looks at them" {
+  with_server(() => {
+    sign_in("ann")
+    for command in "TABLES CHANNELS UNDO DISCARD DRAFT REBASE HISTORY".words() {
+      expect refusal("ann", "{command} =") == "args"
+    }
+
+    for command in "OPEN READ REPAIRS COUNT MASK DRIFT DESPIKE RETRACT".words() {
+      expect refusal("ann", command) == "args"
+      expect refusal("ann", "{command} = = = = =") == "args"
+    }
+
+    expect refusal("ann", "LOAD = =") == "args"
+  })
+}
+
 test "an overlong line closes a connection that hasn't signed in" {
   with_server(() => {
     reply = write_bytes("stranger", "AUTH {"x".repeat(1_024)}\n", 1s)

@@ -41,50 +41,71 @@ pub fn parse_sign_in(line: [u8]) -> Text? {
 pub fn parse(line: [u8]) -> Request {
   text = line.utf8() else fail Rejection.unknown
   words = text.words().list()
-  match words[..] {
-    ["TABLES"] => :list_tables
-    ["TABLE", name] => :show_table(parse_name(name))
-    ["TABLE", name, ..] => :save_table(parse_name(name), parse_table(words[2..]))
-    ["LOAD", channel, start, _, ..] => parse_load(channel, start, words[3..])
-    ["CHANNELS"] => :list_channels
-    ["OPEN", channel] => :open(parse_name(channel), none)
-    ["OPEN", channel, revision] => :open(parse_name(channel), parse_number(revision, 0))
-    ["READ", from, to] => {
-      period = parse_period(from, to)
+  command = words.first() else fail Rejection.unknown
+  args = words[1..]
+  match command {
+    "TABLES" => without_args(args, :list_tables)
+    "TABLE" => match args {
+      [] => fail Rejection.args
+      [name] => :show_table(parse_name(name))
+      [name, ..] => :save_table(parse_name(name), parse_table(args[1..]))
+    }
+    "LOAD" => {
+      [channel, start, _, ..] = args else fail Rejection.args
+      parse_load(channel, start, args[2..])
+    }
+    "CHANNELS" => without_args(args, :list_channels)
+    "OPEN" => match args {
+      [channel] => :open(parse_name(channel), none)
+      [channel, revision] => :open(parse_name(channel), parse_number(revision, 0))
+      else => fail Rejection.args
+    }
+    "READ" => {
+      period = parse_period(args)
       if period.size() > max_read_ticks { fail Rejection.too_wide }
       :list_readings(period)
     }
-    ["REPAIRS", from, to] => :list_repairs(parse_period(from, to))
-    ["COUNT", from, to, table] => :count(parse_period(from, to), parse_name(table), default_events)
-    ["COUNT", from, to, table, events] =>
-      :count(parse_period(from, to), parse_name(table), parse_number(events, 0, max_events))
-    ["MASK", from, to] => :correct(:mask(parse_period(from, to)))
-    ["DRIFT", from, to, first, last] => :correct(:drift(Drift {
-      period: parse_period(from, to),
-      first: parse_reading(first),
-      last: parse_reading(last),
-    }))
-    ["DESPIKE", from, to, threshold, reach] => :correct(:despike(Despike {
-      period: parse_period(from, to),
-      threshold: parse_number(threshold, 1, i32.max_value()),
-      reach: parse_number(reach, 1, max_reach),
-    }))
-    ["RETRACT", number] => :correct(:retract(parse_number(number, 1)))
-    ["UNDO"] => :undo
-    ["DISCARD"] => :discard
-    ["DRAFT"] => :show_draft
-    ["REBASE"] => :rebase
-    ["COMMIT", ..] => parse_commit(words[1..])
-    ["HISTORY"] => :list_history
-    [word, ..] if is_command(word) => fail Rejection.args
+    "REPAIRS" => :list_repairs(parse_period(args))
+    "COUNT" => match args {
+      [from, to, table] => :count(parse_period([from, to]), parse_name(table), default_events)
+      [from, to, table, events] =>
+        :count(parse_period([from, to]), parse_name(table), parse_number(events, 0, max_events))
+      else => fail Rejection.args
+    }
+    "MASK" => :correct(:mask(parse_period(args)))
+    "DRIFT" => :correct(:drift(parse_drift(args)))
+    "DESPIKE" => :correct(:despike(parse_despike(args)))
+    "RETRACT" => {
+      [number] = args else fail Rejection.args
+      :correct(:retract(parse_number(number, 1)))
+    }
+    "UNDO" => without_args(args, :undo)
+    "DISCARD" => without_args(args, :discard)
+    "DRAFT" => without_args(args, :show_draft)
+    "REBASE" => without_args(args, :rebase)
+    "COMMIT" => parse_commit(args)
+    "HISTORY" => without_args(args, :list_history)
     else => fail Rejection.unknown
   }
 }
 
-fn is_command(word: Str) -> Bool {
-  word is "TABLES" | "TABLE" | "LOAD" | "CHANNELS" | "OPEN" | "READ" | "COUNT" | "MASK" | "DRIFT"
-    | "UNDO" | "DISCARD" | "DRAFT" | "REBASE" | "COMMIT" | "HISTORY" | "RETRACT" | "DESPIKE"
-    | "REPAIRS"
+fn without_args(args: [Str], take request: Request) -> Request {
+  if not args.is_empty() { fail Rejection.args }
+  request
+}
+
+fn parse_drift(args: [Str]) -> Drift {
+  [from, to, first, last] = args else fail Rejection.args
+  Drift { period: parse_period([from, to]), first: parse_reading(first), last: parse_reading(last) }
+}
+
+fn parse_despike(args: [Str]) -> Despike {
+  [from, to, threshold, reach] = args else fail Rejection.args
+  Despike {
+    period: parse_period([from, to]),
+    threshold: parse_number(threshold, 1, i32.max_value()),
+    reach: parse_number(reach, 1, max_reach),
+  }
 }
 
 fn parse_name(word: Str) -> Text {
@@ -133,7 +154,8 @@ fn parse_reading_or_nan(word: Str) -> Reading? {
   none
 }
 
-fn parse_period(from_word: Str, to_word: Str) -> Period {
+fn parse_period(words: [Str]) -> Period {
+  [from_word, to_word] = words else fail Rejection.args
   from = parse_number(from_word, 0, max_tick)
   to = parse_number(to_word, 0, max_tick)
   if from >= to { fail Rejection.bad_period }
