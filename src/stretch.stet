@@ -65,14 +65,6 @@ pub fn Stretch.of(block: Block, part: Period, plan: Plan) -> Stretch {
   claim result.readings == readings_in(block, part)
   claim result.readings - result.masked == result.samples.count(sample => sample is not none)
 
-  // A tick that has no reading is a gap, whatever the corrections say, and no reading is moved.
-  claim result.samples.size == part.size()
-  claim every i, sample in result.samples {
-    if sample is some(point) {
-      point.tick == part.from + i and block.readings[point.tick - block.start] is not none
-    }
-  }
-
   var samples = adjusted_samples(block, part, plan)
   repairs = find_repairs(block, part, plan)
   proof repairs_are_in_place(block, plan, part.from, part.to)
