@@ -22,10 +22,12 @@ fn send(connection: Str, request: Str) -> Text {
   write_bytes(connection, "{request}\n", 10s).bytes().utf8_lossy().trim_end()
 }
 
-// Opens a connection that has the engineer's name.
-fn sign_in(engineer: Str) {
-  expect send(engineer, "AUTH {engineer}-0123456789abcdef") == "OK engineer={engineer}"
+fn sign_in_as(connection: Str, engineer: Str) {
+  expect send(connection, "AUTH {engineer}-0123456789abcdef") == "OK engineer={engineer}"
 }
+
+// Opens a connection that has the engineer's name.
+fn sign_in(engineer: Str) { sign_in_as(engineer, engineer) }
 
 // Sends a request that should be rejected, and returns the word after ERR.
 fn refusal(connection: Str, request: Str) -> Text {
@@ -42,6 +44,33 @@ fn accept(connection: Str, requests: [Str]) {
 // Returns every value that a reply gives for this key, with spaces between them.
 fn column(reply: Str, key: Str) -> Text {
   reply.words().list().filter_map(word => word.strip_prefix("{key}=")).join(" ")
+}
+
+// Signs in on a new connection, and opens a channel there.
+fn open_as(connection: Str, engineer: Str, channel: Str) {
+  sign_in_as(connection, engineer)
+  accept(connection, ["OPEN {channel}"])
+}
+
+// Has Ann save the table `steel`, and then load a channel and open it.
+fn open_record(channel: Str, start_and_readings: Str) {
+  sign_in("ann")
+  accept("ann", ["TABLE steel 5:1 100:1000"])
+  accept("ann", ["LOAD {channel} {start_and_readings}", "OPEN {channel}"])
+}
+
+// Has both engineers open a record with a spike at tick 3.
+fn open_spiky_record() {
+  open_record("deck", "0 0 10 0 900 0 10 0")
+  open_as("bob", "bob", "deck")
+}
+
+fn damage_seen_by(connection: Str) -> Text {
+  column(send(connection, "COUNT 0 8192 steel 0").cut_last('\n').1 else "", "damage")
+}
+
+fn wait_for_summaries(connection: Str) {
+  expect becomes_true(5s, () => column(send(connection, "CHANNELS"), "summaries") == "current")
 }
 
 // ## Connections
@@ -351,17 +380,6 @@ test "the largest range and damage don't overflow" {
 
 // ## Drafts
 
-// Signs in both engineers, and has them open a record with a spike at tick 3.
-fn open_spiky_record() {
-  for engineer in ["ann", "bob"] { sign_in(engineer) }
-  accept("ann", ["TABLE steel 5:1 100:1000", "LOAD deck 0 0 10 0 900 0 10 0", "OPEN deck"])
-  accept("bob", ["OPEN deck"])
-}
-
-fn damage_seen_by(connection: Str) -> Text {
-  column(send(connection, "COUNT 0 8192 steel 0").cut_last('\n').1 else "", "damage")
-}
-
 test "a draft changes only its own session's results, which spell it out" {
   with_server(() => {
     open_spiky_record()
@@ -374,7 +392,7 @@ test "a draft changes only its own session's results, which spell it out" {
     expect damage_seen_by("bob") == "1002"
 
     // Not even the same engineer's other connection sees it.
-    accept("laptop", ["AUTH ann-0123456789abcdef", "OPEN deck"])
+    open_as("laptop", "ann", "deck")
     expect damage_seen_by("laptop") == "1002"
   })
 }
@@ -475,7 +493,7 @@ test "a commit publishes a revision, and the raw readings and older results rema
 
     power_loss()
     start([])
-    accept("later", ["AUTH bob-0123456789abcdef", "OPEN deck"])
+    open_as("later", "bob", "deck")
     expect send("later", "COUNT 0 8192 steel 0").ends_with(
       "OK channel=deck revision=1 draft=0 table=steel from=0 to=8192 readings=7 masked=1 repaired=0 cycles=2 damage=1 gaps=1"
     )
@@ -620,7 +638,7 @@ test "whatever fails, a commit is published whole or not at all, and a confirmed
     accept("ann", ["MASK 3 4", "DRIFT 5 6 6 6"])
     reply = simulate(() => send("ann", "COMMIT"))
 
-    accept("later", ["AUTH bob-0123456789abcdef"])
+    sign_in_as("later", "bob")
     if column(send("later", "OPEN deck"), "revision") == "1" {
       expect damage_seen_by("later") == "1"
       expect not reply.starts_with("ERR down")
@@ -671,8 +689,8 @@ test "results are exact while summaries can't be refreshed, and the refresh resu
     power_loss()
     set_disk_fault(:ok)
     start([])
-    accept("later", ["AUTH bob-0123456789abcdef", "OPEN deck"])
-    expect becomes_true(5s, () => column(send("later", "CHANNELS"), "summaries") == "current")
+    open_as("later", "bob", "deck")
+    wait_for_summaries("later")
     expect damage_seen_by("later") == "2"
   })
 }
@@ -692,19 +710,6 @@ test "the store isn't rewritten just because time has passed" {
 
 // ## Despikes
 
-fn open_record(channel: Str, start_and_readings: Str) {
-  sign_in("ann")
-  accept("ann", [
-    "TABLE steel 5:1 100:1000",
-    "LOAD {channel} {start_and_readings}",
-    "OPEN {channel}",
-  ])
-}
-
-fn wait_for_summaries(connection: Str) {
-  expect becomes_true(5s, () => column(send(connection, "CHANNELS"), "summaries") == "current")
-}
-
 test "a spike on a truck's rise is repaired in private, and the truck's cycle is kept" {
   with_server(() => {
     open_record("truck", "0 0 10 20 900 40 50 40 30 20 10 0")
@@ -722,8 +727,7 @@ test "a spike on a truck's rise is repaired in private, and the truck's cycle is
       """
     expect send("ann", "READ 3 4").contains("\nreading tick=3 raw=900 corrected=40\n")
 
-    sign_in("bob")
-    accept("bob", ["OPEN truck"])
+    open_as("bob", "bob", "truck")
     expect column(send("bob", "COUNT 0 11 steel"), "repaired") == "0"
     expect send("bob", "REPAIRS 0 11")
       == "OK channel=truck revision=0 draft=0 from=0 to=11 repaired=0"
@@ -801,8 +805,7 @@ test "a later load completes a window, and a published despike can be replaced" 
 
     power_loss()
     start([])
-    sign_in("bob")
-    accept("bob", ["OPEN edge"])
+    open_as("bob", "bob", "edge")
     expect send("bob", count) == repaired
     expect send("bob", "HISTORY")
       .contains("\ncorrection number=1 kind=despike from=0 to=1000000 threshold=100 reach=1\n")
@@ -820,7 +823,7 @@ test "loads on both sides of a block's edge may race with the commit of a despik
   with_server(() => {
     open_record("edge", "8191 900")
     accept("ann", ["DESPIKE 0 1000000 100 2"])
-    for connection in ["early", "late"] { accept(connection, ["AUTH bob-0123456789abcdef"]) }
+    for connection in ["early", "late"] { sign_in_as(connection, "bob") }
     _ = simulate(
       only: [],
       () => tasks.all(
@@ -903,23 +906,30 @@ test "NANs at a load's ends, or with no number, add nothing to the list of chann
   })
 }
 
-test "an outage that takes in a whole block is a gap, before and after a restart" {
+test "an outage of whole blocks is one gap, however it's loaded, and after a restart too" {
   with_server(() => {
     sign_in("ann")
-    expect send("ann", "LOAD long 8190 0 10{" NAN".repeat(8_192)} 900 890") == "OK added=4"
     accept("ann", ["TABLE steel 5:1 100:1000"])
+    (resumes, end) = each((16_384, 20_000), (32_768, 50_000))
+    is_spelled_out = each(true, false)
+    if is_spelled_out {
+      outage = " NAN".repeat(resumes - 8_192)
+      expect send("ann", "LOAD long 8190 0 10{outage} 900 890") == "OK added=4"
+    } else {
+      accept("ann", ["LOAD long 8190 0 10", "LOAD long {resumes} 900 890"])
+    }
+
     if each(false, true) {
       power_loss()
       start([])
     }
 
-    sign_in("bob")
-    accept("bob", ["OPEN long"])
-    expect send("bob", "COUNT 0 20000 steel 0")
+    open_as("bob", "bob", "long")
+    expect send("bob", "COUNT 0 {end} steel 0")
       .ends_with(" readings=4 masked=0 repaired=0 cycles=1 damage=1 gaps=1")
-    expect send("bob", "READ 16383 16385") == """
-      reading tick=16384 raw=900 corrected=900
-      OK channel=long revision=0 draft=0 from=16383 to=16385
+    expect send("bob", "READ {resumes - 1} {resumes + 1}") == """
+      reading tick={resumes} raw=900 corrected=900
+      OK channel=long revision=0 draft=0 from={resumes - 1} to={resumes + 1}
       """
   })
 }
@@ -1004,22 +1014,6 @@ test "a mask is a gap, and one that touches a dropout makes one gap with it" {
   })
 }
 
-test "an outage of several blocks is one gap, before and after a restart" {
-  with_server(() => {
-    open_record("long", "8190 0 10")
-    accept("ann", ["LOAD long 32768 900 890"])
-    if each(false, true) {
-      power_loss()
-      start([])
-    }
-
-    sign_in("bob")
-    accept("bob", ["OPEN long"])
-    expect send("bob", "COUNT 0 50000 steel 0")
-      .ends_with(" readings=4 masked=0 repaired=0 cycles=1 damage=1 gaps=1")
-  })
-}
-
 // ## Against a plain model
 
 // Each connection's name, and its engineer's. Ann has two.
@@ -1027,7 +1021,7 @@ const desks: List<(Text, Text)> = [("office", "ann"), ("laptop", "ann"), ("site"
 
 fn connect_all(edit model: Model) {
   for (connection, engineer) in desks {
-    accept(connection, ["AUTH {engineer}-0123456789abcdef"])
+    sign_in_as(connection, engineer)
     model.connect(connection, engineer)
   }
 }
