@@ -1,4 +1,5 @@
-// These tests run the real main on a simulated network, disk and clock.
+// These tests run the real main on a simulated network, disk and clock. A helper that several
+// sections share is at the top, and any other is just above its first use.
 import random
 import tasks
 import server/scenarios {
@@ -69,6 +70,10 @@ fn damage_seen_by(connection: Str) -> Text {
   column(send(connection, "COUNT 0 8192 steel 0").cut_last('\n').1 else "", "damage")
 }
 
+fn repair_lines(request: Str) -> List<Text> {
+  send("ann", request).lines().filter(line => line.starts_with("repair ")).map(line => "{line}")
+}
+
 fn wait_for_summaries(connection: Str) {
   expect becomes_true(5s, () => column(send(connection, "CHANNELS"), "summaries") == "current")
 }
@@ -85,6 +90,38 @@ test "nothing runs without a valid token" {
     expect send("ann", "TABLES") == "OK"
   })
 }
+
+test "an overlong line closes a connection that hasn't signed in" {
+  with_server(() => {
+    reply = write_bytes("stranger", "AUTH {"x".repeat(1_024)}\n", 1s)
+    expect reply.bytes().starts_with("ERR too_long ") and reply.is_closed()
+  })
+}
+
+test "a line that stalls for 30 s closes the connection, with no reply and nothing stored" {
+  with_server(() => {
+    sign_in("ann")
+    early = write_bytes("ann", "LOAD deck 0 1", 29s)
+    expect early.bytes().is_empty() and not early.is_closed()
+    late = write_bytes("ann", "", 2s)
+    expect late.bytes().is_empty() and late.is_closed()
+
+    sign_in("bob")
+    expect send("bob", "CHANNELS") == "OK"
+  })
+}
+
+test "a shutdown doesn't wait for an idle client" {
+  with_server(() => {
+    sign_in("ann")
+    since = checkpoint()
+    send_sigterm()
+    expect since.exit_codes() == [0]
+    expect checkpoint().at - since.at < 1000
+  })
+}
+
+// ## Lines
 
 test "a mistyped command or an overlong line leaves the connection open" {
   with_server(() => {
@@ -112,13 +149,6 @@ test "each command refuses the wrong number of arguments, before it looks at the
   })
 }
 
-test "an overlong line closes a connection that hasn't signed in" {
-  with_server(() => {
-    reply = write_bytes("stranger", "AUTH {"x".repeat(1_024)}\n", 1s)
-    expect reply.bytes().starts_with("ERR too_long ") and reply.is_closed()
-  })
-}
-
 test "spaces, tabs, CRLF and the spelling of numbers are loose, but commands are exact" {
   with_server(() => {
     sign_in("ann")
@@ -133,29 +163,6 @@ test "spaces, tabs, CRLF and the spelling of numbers are loose, but commands are
     }
 
     expect send("ann", "DRAFT") == "OK channel=deck revision=1 draft=0"
-  })
-}
-
-test "a line that stalls for 30 s closes the connection, with no reply and nothing stored" {
-  with_server(() => {
-    sign_in("ann")
-    early = write_bytes("ann", "LOAD deck 0 1", 29s)
-    expect early.bytes().is_empty() and not early.is_closed()
-    late = write_bytes("ann", "", 2s)
-    expect late.bytes().is_empty() and late.is_closed()
-
-    sign_in("bob")
-    expect send("bob", "CHANNELS") == "OK"
-  })
-}
-
-test "a shutdown doesn't wait for an idle client" {
-  with_server(() => {
-    sign_in("ann")
-    since = checkpoint()
-    send_sigterm()
-    expect since.exit_codes() == [0]
-    expect checkpoint().at - since.at < 1000
   })
 }
 
@@ -219,7 +226,7 @@ test "when two engineers give one name to different tables at once, only one suc
   })
 }
 
-// ## Readings
+// ## Loads
 
 test "readings can be loaded in any order, across blocks, and again" {
   with_server(() => {
@@ -357,17 +364,6 @@ test "a flat valley turns at its first tick, and a flat peak at its last" {
   })
 }
 
-test "nothing is paired across a block that has no readings, or outside the period" {
-  with_server(() => {
-    sign_in("ann")
-    accept("ann", ["TABLE steel 1:1", "LOAD deck 8191 0", "LOAD deck 16384 900 0", "OPEN deck"])
-    expect send("ann", "COUNT 0 16385 steel").ends_with(" cycles=0 damage=0 gaps=1")
-    expect send("ann", "COUNT 0 30000 steel").ends_with(" cycles=0.5 damage=0.5 gaps=1")
-    expect send("ann", "COUNT 50000 1000000000000000000 steel")
-      .ends_with(" cycles=0 damage=0 gaps=0")
-  })
-}
-
 test "the largest range and damage don't overflow" {
   with_server(() => {
     sign_in("ann")
@@ -451,33 +447,6 @@ test "a load that's too long doesn't cost the draft" {
   })
 }
 
-// Returns a line that no command accepts, since its last word isn't text. It may be padded to about
-// the longest that's allowed, or far beyond it.
-fn bad_line(junk: [u8], edit rng: random.Rng) -> List<u8> {
-  line = concat([random_request(edit rng), " ", junk.filter(byte => byte != '\n')])
-  size = [0, (1 << 20) - 1 + rng.below(3), 3 << 20][rng.below(3)]
-  concat([line, " ".repeat(max(size - line.size - 1, 1)), [u8(0xff)]])
-}
-
-test "whatever is wrong with a line, it gets one refusal, and the session goes on as it was" (
-  junk: List<u8>,
-  seed: u64,
-) {
-  set_time_limit(120s)
-  with_server(() => {
-    var rng = random.new(seed)
-    open_spiky_record()
-    accept("ann", ["MASK 3 4"])
-    before = send("ann", "DRAFT")
-
-    line = bad_line(junk, edit rng)
-    reply = write_bytes("ann", concat([line, "\nDRAFT\n"]), 10s).bytes().utf8_lossy()
-    (first, rest) = reply.trim_end().cut('\n')
-    expect first.starts_with(if line.size > 1 << 20 { "ERR too_long " } else { "ERR unknown " })
-    expect rest == some(before)
-  })
-}
-
 // ## Revisions
 
 test "a commit publishes a revision, and the raw readings and older results remain" {
@@ -521,6 +490,25 @@ test "corrections apply to readings that are loaded later, and only in their own
     expect damage_seen_by("bob") == "1502"
     expect send("ann", "OPEN deck2") == "OK channel=deck2 revision=0 draft=0"
     expect damage_seen_by("ann") == "500"
+  })
+}
+
+test "a published correction can be retracted once, and then replaced" {
+  with_server(() => {
+    open_spiky_record()
+    accept("ann", ["MASK 3 4", "DRIFT 0 2 5 5"])
+    expect refusal("ann", "RETRACT 1") == "not_in_force"
+    accept("ann", ["COMMIT", "RETRACT 1", "RETRACT 2", "DRIFT 1 2 1 1"])
+    expect refusal("ann", "RETRACT 1") == "not_in_force"
+
+    accept("bob", ["REBASE", "RETRACT 1"])
+    accept("ann", ["COMMIT"])
+    expect refusal("bob", "REBASE") == "not_in_force"
+    expect refusal("ann", "RETRACT 3") == "not_in_force"
+    expect column(send("ann", "READ 0 4"), "corrected") == "0 9 0 900"
+
+    accept("ann", ["OPEN deck 1"])
+    expect column(send("ann", "READ 0 4"), "corrected") == "-5 5 0 masked"
   })
 }
 
@@ -649,65 +637,6 @@ test "whatever fails, a commit is published whole or not at all, and a confirmed
   })
 }
 
-test "a published correction can be retracted once, and then replaced" {
-  with_server(() => {
-    open_spiky_record()
-    accept("ann", ["MASK 3 4", "DRIFT 0 2 5 5"])
-    expect refusal("ann", "RETRACT 1") == "not_in_force"
-    accept("ann", ["COMMIT", "RETRACT 1", "RETRACT 2", "DRIFT 1 2 1 1"])
-    expect refusal("ann", "RETRACT 1") == "not_in_force"
-
-    accept("bob", ["REBASE", "RETRACT 1"])
-    accept("ann", ["COMMIT"])
-    expect refusal("bob", "REBASE") == "not_in_force"
-    expect refusal("ann", "RETRACT 3") == "not_in_force"
-    expect column(send("ann", "READ 0 4"), "corrected") == "0 9 0 900"
-
-    accept("ann", ["OPEN deck 1"])
-    expect column(send("ann", "READ 0 4"), "corrected") == "-5 5 0 masked"
-  })
-}
-
-test "results are exact while summaries can't be refreshed, and the refresh resumes after a crash" {
-  with_server(() => {
-    open_spiky_record()
-    accept("ann", ["MASK 3 4"])
-
-    // The disk fills after the commit is written, and before the refresh is.
-    set_disk_fault(:slow(1s))
-    (reply, _) = tasks.all(
-      () => send("ann", "COMMIT"),
-      () => {
-        wait(500ms)
-        set_disk_fault(:full)
-      },
-    )
-    expect reply == "OK channel=deck revision=1 draft=0"
-    expect column(send("ann", "CHANNELS"), "summaries") == "refreshing"
-    expect damage_seen_by("ann") == "2"
-
-    power_loss()
-    set_disk_fault(:ok)
-    start([])
-    open_as("later", "bob", "deck")
-    wait_for_summaries("later")
-    expect damage_seen_by("later") == "2"
-  })
-}
-
-// A rewrite would end the snapshots of long counts, and costs more as the history grows.
-test "the store isn't rewritten just because time has passed" {
-  with_server(() => {
-    sign_in("ann")
-    accept("ann", ["LOAD untouched 0 1"])
-    wait(1h)
-    accept("ann", ["LOAD deck 0 1"])
-    writes = count_writes_containing("untouched")
-    wait(48h)
-    expect count_writes_containing("untouched") == writes
-  })
-}
-
 // ## Despikes
 
 test "a spike on a truck's rise is repaired in private, and the truck's cycle is kept" {
@@ -756,10 +685,6 @@ test "repairs don't feed each other" {
     expect repairs_under("0 7 100 1") == ("2 3 4", "0 900 0")
     expect repairs_under("0 7 100 2") == ("2 4", "0 0")
   })
-}
-
-fn repair_lines(request: Str) -> List<Text> {
-  send("ann", request).lines().filter(line => line.starts_with("repair ")).map(line => "{line}")
 }
 
 test "drifts and masks come before a despike, even if they're added after it" {
@@ -868,7 +793,7 @@ test "a mistaken despike leaves the draft as it was" {
   })
 }
 
-// ## Missed samples
+// ## Gaps and dropouts
 
 test "a dropout is a gap, until its sample is recovered" {
   with_server(() => {
@@ -891,18 +816,44 @@ test "a dropout is a gap, until its sample is recovered" {
   })
 }
 
-test "NANs at a load's ends, or with no number, add nothing to the list of channels" {
+test "a count says how many gaps lie between the readings of its period" {
+  with_server(() => {
+    open_record("deck", "0 0 40 NAN 120 80 40 0")
+    expect send("ann", "COUNT 0 7 steel 0") == """
+      bin range=5 cycles=0.5 damage=0.5
+      bin range=100 cycles=0.5 damage=500
+      OK channel=deck revision=0 draft=0 table=steel from=0 to=7 readings=6 masked=0 repaired=0 cycles=1 damage=500.5 gaps=1
+      """
+    expect send("ann", "COUNT 0 1000000 steel 0").ends_with(" gaps=1")
+    for period in ["2 7", "0 3", "2 3"] {
+      expect send("ann", "COUNT {period} steel 0").ends_with(" gaps=0")
+    }
+  })
+}
+
+test "a mask is a gap, and one that touches a dropout makes one gap with it" {
+  with_server(() => {
+    open_record("deck", "0 0 40 NAN 120 80 40 0")
+    count = "COUNT 0 7 steel 0"
+    accept("ann", ["MASK 3 4"])
+    expect send("ann", count).ends_with(" readings=6 masked=1 repaired=0 cycles=1 damage=1 gaps=1")
+    accept("ann", ["MASK 5 6"])
+    expect send("ann", count)
+      .ends_with(" readings=6 masked=2 repaired=0 cycles=0.5 damage=0.5 gaps=2")
+    accept("ann", ["DISCARD", "LOAD deck 2 80"])
+    expect send("ann", count)
+      .ends_with(" readings=7 masked=0 repaired=0 cycles=1 damage=1000 gaps=0")
+  })
+}
+
+test "nothing is paired across a block that has no readings, or outside the period" {
   with_server(() => {
     sign_in("ann")
-    expect send("ann", "LOAD pier 100 nan NaN 7 8 NAN") == "OK added=2"
-    expect send("ann", "LOAD pier 100 nan NaN 7 8 NAN") == "OK added=0"
-    channels = "channel name=pier from=102 to=104 readings=2 latest=0 summaries=current\nOK"
-    expect send("ann", "CHANNELS") == channels
-
-    expect send("ann", "LOAD dead 0 NAN NAN") == "OK added=0"
-    expect refusal("ann", "OPEN dead") == "no_channel"
-    expect send("ann", "LOAD pier 500 NAN") == "OK added=0"
-    expect send("ann", "CHANNELS") == channels
+    accept("ann", ["TABLE steel 1:1", "LOAD deck 8191 0", "LOAD deck 16384 900 0", "OPEN deck"])
+    expect send("ann", "COUNT 0 16385 steel").ends_with(" cycles=0 damage=0 gaps=1")
+    expect send("ann", "COUNT 0 30000 steel").ends_with(" cycles=0.5 damage=0.5 gaps=1")
+    expect send("ann", "COUNT 50000 1000000000000000000 steel")
+      .ends_with(" cycles=0 damage=0 gaps=0")
   })
 }
 
@@ -945,6 +896,21 @@ test "a spike beside a dropout is repaired only once the sample is recovered" {
   })
 }
 
+test "NANs at a load's ends, or with no number, add nothing to the list of channels" {
+  with_server(() => {
+    sign_in("ann")
+    expect send("ann", "LOAD pier 100 nan NaN 7 8 NAN") == "OK added=2"
+    expect send("ann", "LOAD pier 100 nan NaN 7 8 NAN") == "OK added=0"
+    channels = "channel name=pier from=102 to=104 readings=2 latest=0 summaries=current\nOK"
+    expect send("ann", "CHANNELS") == channels
+
+    expect send("ann", "LOAD dead 0 NAN NAN") == "OK added=0"
+    expect refusal("ann", "OPEN dead") == "no_channel"
+    expect send("ann", "LOAD pier 500 NAN") == "OK added=0"
+    expect send("ann", "CHANNELS") == channels
+  })
+}
+
 test "only a reading may be NAN, and a mistake changes nothing" {
   with_server(() => {
     open_record("pier", "100 nan NaN 7 8 NAN")
@@ -982,60 +948,49 @@ test "a recovered sample is kept, whether the logger's column races with it or c
   })
 }
 
-// ## Gaps
+// ## Upkeep of the store
 
-test "a count says how many gaps lie between the readings of its period" {
+test "results are exact while summaries can't be refreshed, and the refresh resumes after a crash" {
   with_server(() => {
-    open_record("deck", "0 0 40 NAN 120 80 40 0")
-    expect send("ann", "COUNT 0 7 steel 0") == """
-      bin range=5 cycles=0.5 damage=0.5
-      bin range=100 cycles=0.5 damage=500
-      OK channel=deck revision=0 draft=0 table=steel from=0 to=7 readings=6 masked=0 repaired=0 cycles=1 damage=500.5 gaps=1
-      """
-    expect send("ann", "COUNT 0 1000000 steel 0").ends_with(" gaps=1")
-    for period in ["2 7", "0 3", "2 3"] {
-      expect send("ann", "COUNT {period} steel 0").ends_with(" gaps=0")
-    }
-  })
-}
-
-test "a mask is a gap, and one that touches a dropout makes one gap with it" {
-  with_server(() => {
-    open_record("deck", "0 0 40 NAN 120 80 40 0")
-    count = "COUNT 0 7 steel 0"
+    open_spiky_record()
     accept("ann", ["MASK 3 4"])
-    expect send("ann", count).ends_with(" readings=6 masked=1 repaired=0 cycles=1 damage=1 gaps=1")
-    accept("ann", ["MASK 5 6"])
-    expect send("ann", count)
-      .ends_with(" readings=6 masked=2 repaired=0 cycles=0.5 damage=0.5 gaps=2")
-    accept("ann", ["DISCARD", "LOAD deck 2 80"])
-    expect send("ann", count)
-      .ends_with(" readings=7 masked=0 repaired=0 cycles=1 damage=1000 gaps=0")
+
+    // The disk fills after the commit is written, and before the refresh is.
+    set_disk_fault(:slow(1s))
+    (reply, _) = tasks.all(
+      () => send("ann", "COMMIT"),
+      () => {
+        wait(500ms)
+        set_disk_fault(:full)
+      },
+    )
+    expect reply == "OK channel=deck revision=1 draft=0"
+    expect column(send("ann", "CHANNELS"), "summaries") == "refreshing"
+    expect damage_seen_by("ann") == "2"
+
+    power_loss()
+    set_disk_fault(:ok)
+    start([])
+    open_as("later", "bob", "deck")
+    wait_for_summaries("later")
+    expect damage_seen_by("later") == "2"
   })
 }
 
-// ## Against a plain model
-
-// Each connection's name, and its engineer's. Ann has two.
-const desks: List<(Text, Text)> = [("office", "ann"), ("laptop", "ann"), ("site", "bob")]
-
-fn connect_all(edit model: Model) {
-  for (connection, engineer) in desks {
-    sign_in_as(connection, engineer)
-    model.connect(connection, engineer)
-  }
+// A rewrite would end the snapshots of long counts, and costs more as the history grows.
+test "the store isn't rewritten just because time has passed" {
+  with_server(() => {
+    sign_in("ann")
+    accept("ann", ["LOAD untouched 0 1"])
+    wait(1h)
+    accept("ann", ["LOAD deck 0 1"])
+    writes = count_writes_containing("untouched")
+    wait(48h)
+    expect count_writes_containing("untouched") == writes
+  })
 }
 
-fn without_times(reply: Str) -> Text {
-  reply.lines()
-    .map(line => line.words().list().filter(word => not word.starts_with("time=")).join(" "))
-    .join("\n")
-}
-
-fn check_reply(edit model: Model, connection: Str, request: Str) {
-  reply = without_times(send(connection, request))
-  expect (connection, request, reply) == (connection, request, model.reply(connection, request))
-}
+// ## Generated requests
 
 // Returns a tick near the end of the first block, or sometimes near the start of the fourth.
 fn random_tick(edit rng: random.Rng) -> Int {
@@ -1083,6 +1038,54 @@ fn random_request(edit rng: random.Rng) -> Text {
     26 => "REPAIRS {random_period(edit rng)}"
     else => "COUNT {random_period(edit rng)} {["steel", "iron"][rng.below(2)]} 0"
   }
+}
+
+// Returns a line that no command accepts, since its last word isn't text. It may be padded to about
+// the longest that's allowed, or far beyond it.
+fn bad_line(junk: [u8], edit rng: random.Rng) -> List<u8> {
+  line = concat([random_request(edit rng), " ", junk.filter(byte => byte != '\n')])
+  size = [0, (1 << 20) - 1 + rng.below(3), 3 << 20][rng.below(3)]
+  concat([line, " ".repeat(max(size - line.size - 1, 1)), [u8(0xff)]])
+}
+
+test "whatever is wrong with a line, it gets one refusal, and the session goes on as it was" (
+  junk: List<u8>,
+  seed: u64,
+) {
+  set_time_limit(120s)
+  with_server(() => {
+    var rng = random.new(seed)
+    open_spiky_record()
+    accept("ann", ["MASK 3 4"])
+    before = send("ann", "DRAFT")
+
+    line = bad_line(junk, edit rng)
+    reply = write_bytes("ann", concat([line, "\nDRAFT\n"]), 10s).bytes().utf8_lossy()
+    (first, rest) = reply.trim_end().cut('\n')
+    expect first.starts_with(if line.size > 1 << 20 { "ERR too_long " } else { "ERR unknown " })
+    expect rest == some(before)
+  })
+}
+
+// Each connection's name, and its engineer's. Ann has two.
+const desks: List<(Text, Text)> = [("office", "ann"), ("laptop", "ann"), ("site", "bob")]
+
+fn connect_all(edit model: Model) {
+  for (connection, engineer) in desks {
+    sign_in_as(connection, engineer)
+    model.connect(connection, engineer)
+  }
+}
+
+fn without_times(reply: Str) -> Text {
+  reply.lines()
+    .map(line => line.words().list().filter(word => not word.starts_with("time=")).join(" "))
+    .join("\n")
+}
+
+fn check_reply(edit model: Model, connection: Str, request: Str) {
+  reply = without_times(send(connection, request))
+  expect (connection, request, reply) == (connection, request, model.reply(connection, request))
 }
 
 const looks: List<Text> = [
