@@ -5,8 +5,29 @@ import tasks
 import server/saved_state_disk
 
 with Fs, Disk, FileInfo, FileControl = FakeDisk.new()
+with saved_state.Store = saved_state_disk.open_in(database, "data")
 
 fn send(edit session: Session, line: Str) -> Text { run(edit session, protocol.parse(line)) }
+
+// Runs the store, and gives the test a session that has a short record open, with a draft.
+fn with_deck_open<E>(check: fn(edit Session) fails E) {
+  database.upkeep().run(() => {
+    var session = Session("ann")
+    for line in ["TABLE steel 1:1", "LOAD deck 0 0 10 0 900 0", "OPEN deck", "MASK 3 4"] {
+      _ = send(edit session, line)
+    }
+
+    check(edit session)
+  })
+}
+
+// ## Ended snapshots
+
+// A COUNT takes one snapshot for its table and one for its corrections, which are in memory and so
+// can be read from an ended one. It tries its whole period on the third. So it takes this many
+// ended snapshots to make every query go on in legs. READ and REPAIRS then lose their first leg
+// too.
+const snapshots_before_legs = 3
 
 // Returns a snapshot whose rows can no longer be read, as a long query's may become.
 fn ended_snapshot() -> Frozen<State> {
@@ -47,30 +68,18 @@ fn send_during(snapshots: [Frozen<State>], edit session: Session, line: Str) -> 
   }
 }
 
-fn open_deck() -> Session {
-  var session = Session("ann")
-  for line in ["TABLE steel 1:1", "LOAD deck 0 0 10 0 900 0", "OPEN deck", "MASK 3 4"] {
-    _ = send(edit session, line)
-  }
-
-  session
-}
-
 test "a query gets its usual reply, even if the store ends its snapshot again and again" {
   query = each("COUNT 0 8192 steel", "COUNT 1 4 steel", "READ 0 9", "REPAIRS 0 9", "HISTORY")
-  with saved_state.Store = saved_state_disk.open_in(database, "data") {
-    database.upkeep().run(() => {
-      var session = open_deck()
-      ended = ended_snapshot()
-      usual = send(edit session, query)
-      snapshots = List.filled(each(1..=3), ended) + [database.state()]
-      expect send_during(snapshots, edit session, query) == usual
-    })
-  }
+  with_deck_open(session => {
+    ended = ended_snapshot()
+    usual = send(edit session, query)
+    snapshots = List.filled(each(1..=snapshots_before_legs), ended) + [database.state()]
+    expect send_during(snapshots, edit session, query) == usual
+  })
 }
 
 test "a query whose rows can never be read gives up" {
-  var opened = saved_state_disk.open_in(database, "data")
+  var opened = saved_state_disk.open_in(database, "unreadable")
   opened.fail_reads("deck")
   with saved_state.Store = edit opened {
     var session = Session("ann")
@@ -103,46 +112,44 @@ fn load_ticks(edit state: State, channel: Str, start: Int, size: Int) {
 test "whatever is loaded while snapshots keep ending, a result is that of one moment" {
   set_time_limit(120s)
   seed = each(0..200)
-  with saved_state.Store = saved_state_disk.open_in(database, "data") {
-    database.upkeep().run(() => {
-      var rng = random.new(seed), session = open_deck()
-      _ = send(edit session, "DESPIKE 0 1000 100 {[1, 3, 50][rng.below(3)]}")
-      ended = ended_snapshot()
-      (first, missed) = patchy_record(edit rng)
+  with_deck_open(session => {
+    var rng = random.new(seed)
+    _ = send(edit session, "DESPIKE 0 1000 100 {[1, 3, 50][rng.below(3)]}")
+    ended = ended_snapshot()
+    (first, missed) = patchy_record(edit rng)
 
-      // These fill a dropout, or complete the windows at one end of the period.
-      var near = missed.map(tick => (tick, 1)) + [(50, 50), (700, 50)]
-      rng.shuffle(edit near)
-      near.truncate([0, 1, 2, 10][rng.below(4)])
-      may_be_busy = near.size > 2
+    // These fill a dropout, or complete the windows at one end of the period.
+    var near = missed.map(tick => (tick, 1)) + [(50, 50), (700, 50)]
+    rng.shuffle(edit near)
+    near.truncate([0, 1, 2, 10][rng.below(4)])
+    may_be_busy = near.size > 2
 
-      var moments: List<Frozen<State>> = [Frozen.of(copy first)]
-      var state = first, snapshots = List.filled(3, ended) + moments
-      for step in 0..50 {
-        match rng.below(6) {
-          0 => if near.pop() is some((start, size)) {
-            load_ticks(edit state, "deck", start, size)
-            moments.push(Frozen.of(copy state))
-          }
-          1 => load_ticks(edit state, "deck", 49 - step, 1)
-          2 => load_ticks(edit state, "deck", 750 + step, 1)
-          3 => load_ticks(edit state, "pier", 100 + step, 1)
-          4 => snapshots.push(ended)
-          else => {}
+    var moments: List<Frozen<State>> = [Frozen.of(copy first)]
+    var state = first, snapshots = List.filled(snapshots_before_legs, ended) + moments
+    for step in 0..50 {
+      match rng.below(6) {
+        0 => if near.pop() is some((start, size)) {
+          load_ticks(edit state, "deck", start, size)
+          moments.push(Frozen.of(copy state))
         }
-
-        snapshots.push(Frozen.of(copy state))
+        1 => load_ticks(edit state, "deck", 49 - step, 1)
+        2 => load_ticks(edit state, "deck", 750 + step, 1)
+        3 => load_ticks(edit state, "pier", 100 + step, 1)
+        4 => snapshots.push(ended)
+        else => {}
       }
 
-      query = ["COUNT 100 700 steel", "READ 100 700", "REPAIRS 100 700"][rng.below(3)]
-      reply = send_during(snapshots, edit session, query) catch Rejection(reason) {
-        expect reason == :busy and may_be_busy
-        return
-      }
+      snapshots.push(Frozen.of(copy state))
+    }
 
-      expect moments.map(moment => send_during([moment], edit session, query)).has(reply)
-    })
-  }
+    query = ["COUNT 100 700 steel", "READ 100 700", "REPAIRS 100 700"][rng.below(3)]
+    reply = send_during(snapshots, edit session, query) catch Rejection(reason) {
+      expect reason == :busy and may_be_busy
+      return
+    }
+
+    expect moments.map(moment => send_during([moment], edit session, query)).has(reply)
+  })
 }
 
 // Has spikes at ticks 100 and 699, whose widest windows each lack just their outermost reading.
@@ -158,54 +165,50 @@ fn with_spikes_at_the_ends() -> State {
 }
 
 test "a load that lands during a query, just 50 ticks outside its period, is seen at both ends or neither" {
-  with saved_state.Store = saved_state_disk.open_in(database, "data") {
-    database.upkeep().run(() => {
-      var session = open_deck(), state = with_spikes_at_the_ends()
-      _ = send(edit session, "DESPIKE 0 1000 100 50")
-      var snapshots =
-        List.filled(3, ended_snapshot()) + List.filled(each(0..9), Frozen.of(copy state))
-      for tick in [50, 749] { load_ticks(edit state, "deck", tick, 1) }
-      snapshots.push(Frozen.of(state))
+  with_deck_open(session => {
+    var state = with_spikes_at_the_ends()
+    _ = send(edit session, "DESPIKE 0 1000 100 50")
+    var snapshots = List.filled(snapshots_before_legs, ended_snapshot())
+      + List.filled(each(0..9), Frozen.of(copy state))
+    for tick in [50, 749] { load_ticks(edit state, "deck", tick, 1) }
+    snapshots.push(Frozen.of(state))
 
-      reply = send_during(snapshots, edit session, "REPAIRS 100 700")
-      expect reply.ends_with(" repaired=0") or reply.ends_with(" repaired=2")
-    })
-  }
+    reply = send_during(snapshots, edit session, "REPAIRS 100 700")
+    expect reply.ends_with(" repaired=0") or reply.ends_with(" repaired=2")
+  })
 }
 
 test "a long query gives up if loads keep landing behind it" {
-  with saved_state.Store = saved_state_disk.open_in(database, "data") {
-    database.upkeep().run(() => {
-      var session = open_deck(), state = with_spikes_at_the_ends()
-      var snapshots = List.filled(3, ended_snapshot())
-      for tick in 0..=50 {
-        load_ticks(edit state, "deck", tick, 1)
-        snapshots.push(Frozen.of(copy state))
-      }
+  with_deck_open(session => {
+    var state = with_spikes_at_the_ends()
+    var snapshots = List.filled(snapshots_before_legs, ended_snapshot())
+    for tick in 0..=50 {
+      load_ticks(edit state, "deck", tick, 1)
+      snapshots.push(Frozen.of(copy state))
+    }
 
-      expect send_during(snapshots, edit session, "READ 0 700") fails Rejection.busy
-    })
-  }
+    expect send_during(snapshots, edit session, "READ 0 700") fails Rejection.busy
+  })
 }
 
 test "a long query keeps up with a logger at the end of its period, but doesn't chase a bulk load" {
-  with saved_state.Store = saved_state_disk.open_in(database, "data") {
-    database.upkeep().run(() => {
-      var session = open_deck(), state = with_spikes_at_the_ends()
-      var snapshots = List.filled(3, ended_snapshot())
-      size = each(1, 400)
-      for step in 0..20 {
-        load_ticks(edit state, "deck", 749 + step * size, size)
-        snapshots.push(Frozen.of(copy state))
-      }
+  with_deck_open(session => {
+    var state = with_spikes_at_the_ends()
+    var snapshots = List.filled(snapshots_before_legs, ended_snapshot())
+    size = each(1, 400)
+    for step in 0..20 {
+      load_ticks(edit state, "deck", 749 + step * size, size)
+      snapshots.push(Frozen.of(copy state))
+    }
 
-      query = "READ 0 100000"
-      if size == 1 {
-        reply = send_during(snapshots, edit session, query)
-        expect snapshots[3..].map(moment => send_during([moment], edit session, query)).has(reply)
-      } else {
-        expect send_during(snapshots, edit session, query) fails Rejection.busy
-      }
-    })
-  }
+    query = "READ 0 100000"
+    if size == 1 {
+      reply = send_during(snapshots, edit session, query)
+      expect snapshots[snapshots_before_legs..]
+        .map(moment => send_during([moment], edit session, query))
+        .has(reply)
+    } else {
+      expect send_during(snapshots, edit session, query) fails Rejection.busy
+    }
+  })
 }
