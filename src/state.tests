@@ -1,10 +1,8 @@
 // Most of these tests break a rule in `State.rules` on purpose, which the commands never do.
 import ./damage { Row }
+import ./helpers { commit_of, publish }
 
-fn masking_commit() -> Commit {
-  mask = Correction.mask(Period { from: 0, to: 2 })
-  Commit { author: "ann", time: Moment.epoch(), note: "", corrections: [mask] }
-}
+fn masking_commit() -> Commit { commit_of([:mask(Period { from: 0, to: 2 })]) }
 
 // Returns whether the rules allow this edit to a State that has a table, a reading and a revision.
 fn is_allowed(make_edit: fn(edit State) fails Rejection) -> Bool {
@@ -103,10 +101,6 @@ test "a full server refuses a new table or channel, but not one that it has" {
   expect state.load("another", 0, [none]) == 0
   expect state.save_table("table0", table) succeeds
   expect state.load("gauge0", 1, [8]) == 1
-}
-
-fn publish(edit state: State, corrections: [Correction]) -> Int {
-  state.publish("deck", state.latest_revision("deck"), Commit { ..masking_commit(), corrections })
 }
 
 test "a retraction needs no room in a channel, and frees none" {

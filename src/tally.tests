@@ -4,11 +4,11 @@ import ./blocks { Reading }
 import ./corrections { Correction, Drift, Plan }
 import ./damage { Row }
 import ./despikes { Despike }
+import ./helpers { publish }
 import ./rainflow { Point }
 import ./repairs { Repairs }
 import ./report { Event }
 import ./session { View }
-import ./state { Commit }
 import ./summaries { max_events }
 
 // Each range up to 80 has a bin of its own, but neighboring ones do the same damage.
@@ -46,14 +46,7 @@ fn stored(record: [Int?], log: [Correction], block_size: Int, edit rng: random.R
   while revision < log.size or not loads.is_empty() {
     if rng.below(3) == 0 { state.refresh_summaries(1 + rng.below(3)) }
     if revision < log.size and rng.below(2) == 0 {
-      commit = Commit {
-        author: "ann",
-        time: Moment.epoch(),
-        note: "",
-        corrections: [log[revision]],
-      }
-
-      revision = state.publish("deck", revision, commit)
+      revision = publish(edit state, [log[revision]])
     } else if loads.pop() is some((start, values)) {
       _ = state.load("deck", start, values)
     }
@@ -268,21 +261,12 @@ test "refreshing ends with every summary fit for the latest revision" (seed: u64
   check_report(report_of(state, view, [period], max_events), record, log, period)
 }
 
-fn publish(edit state: State, correction: Correction) {
-  commit = Commit { author: "ann", time: Moment.epoch(), note: "", corrections: [correction] }
-  _ = state.publish("deck", state.latest_revision("deck"), commit)
-}
-
 // The first block ends in a spike that's one reading short of a window, and has a current summary.
 fn with_a_spike_at_the_edge() -> State {
   var state = State.with_block_size(4)
   _ = state.load("deck", 0, [0, 0, 0, 9])
-  publish(edit state, :despike(Despike {
-    period: Period { from: 0, to: 8 },
-    threshold: 1,
-    reach: 1,
-  }))
-
+  despike = Despike { period: Period { from: 0, to: 8 }, threshold: 1, reach: 1 }
+  _ = publish(edit state, [:despike(despike)])
   state.refresh_summaries(9)
   state
 }
@@ -294,7 +278,7 @@ fn repaired_in_first_block(state: State, revision: Int) -> Int {
 test "a load completes a window for an older revision, whose summary hasn't been replaced yet" {
   var state = with_a_spike_at_the_edge()
   expect repaired_in_first_block(state, 1) == 0
-  publish(edit state, :retract(1))
+  _ = publish(edit state, [:retract(1)])
   _ = state.load("deck", 4, [0])
   expect repaired_in_first_block(state, 1) == 1
   expect repaired_in_first_block(state, 2) == 0
@@ -303,7 +287,7 @@ test "a load completes a window for an older revision, whose summary hasn't been
 test "a mask in the next block undoes a repair, before a refresh and after it" {
   var state = with_a_spike_at_the_edge()
   _ = state.load("deck", 4, [0])
-  publish(edit state, :mask(Period { from: 4, to: 5 }))
+  _ = publish(edit state, [:mask(Period { from: 4, to: 5 })])
   expect repaired_in_first_block(state, 2) == 0
   state.refresh_summaries(9)
   expect state.summaries_in("deck", state.block_span(0)).map(row => row.value().repaired) == [0]
