@@ -98,7 +98,7 @@ test "where no two readings are equal, each cycle is just the one that the stand
   expect found.sorted_by(it => it.from) == astm.swings(record).sorted_by(it => it.from)
 }
 
-// NOTES.md asks the owner about this. The standard finds a whole cycle in both.
+// This follows from the rule for ties in NOTES.md. The standard finds a whole cycle in both.
 test "a swing that returns exactly to its start is whole from a peak, but not from a valley" {
   expect count_at_once([-1_000, 0, -900, 0]).map(cycle => cycle.is_whole) == [false, true]
   expect count_at_once([1_000, 0, 900, 0]).map(cycle => cycle.is_whole) == [false, false, false]
