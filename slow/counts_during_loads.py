@@ -9,28 +9,21 @@ import concurrent.futures
 import os
 import random
 import sys
-import tempfile
 import time
 
 sys.path.insert(0, os.path.join(os.path.dirname(os.path.abspath(__file__)), "..", "test"))
-from harness import Client, start_server
+from harness import Client, Server
 
 SIZE = 10_000_000
 LINE = 200_000
 SECONDS = 180
+DESPIKE = f"DESPIKE 0 {SIZE} 400 50"
 COUNT = f"COUNT 0 {SIZE} steel"
 
 
-def draft_a_despike():
-    client = Client()
-    client.socket.settimeout(SECONDS)
-    client.ask("OPEN deck")
-    client.ask(f"DESPIKE 0 {SIZE} 400 50")
-    return client
-
-
 def keep_counting(alone):
-    client, deadline = draft_a_despike(), time.time() + SECONDS
+    client = Client(timeout=SECONDS).with_draft("deck", DESPIKE)
+    deadline = time.time() + SECONDS
     while time.time() < deadline:
         assert client.ask(COUNT) == alone
 
@@ -42,7 +35,7 @@ def check_counts_while_loading(channel, start):
         readings = " ".join(map(str, rng.choices(range(1_000), k=LINE)))
         client.ask(f"LOAD deck {tick} {readings}")
 
-    alone = draft_a_despike().ask(COUNT)
+    alone = Client(timeout=SECONDS).with_draft("deck", DESPIKE).ask(COUNT)
     with concurrent.futures.ThreadPoolExecutor(4) as pool:
         counts = [pool.submit(keep_counting, alone) for _ in range(4)]
         while not all(count.done() for count in counts):
@@ -54,11 +47,5 @@ def check_counts_while_loading(channel, start):
 
 
 for channel, start in [("pier", 0), ("deck", SIZE + 100)]:
-    with tempfile.TemporaryDirectory() as folder:
-        os.chdir(folder)
-        server = start_server(STET_MEMORY="256MB")
-        try:
-            check_counts_while_loading(channel, start)
-        finally:
-            server.kill()
-            server.wait()
+    with Server(STET_MEMORY="256MB"):
+        check_counts_while_loading(channel, start)

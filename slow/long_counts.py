@@ -10,22 +10,18 @@ import concurrent.futures
 import os
 import random
 import sys
-import tempfile
 import time
 
 sys.path.insert(0, os.path.join(os.path.dirname(os.path.abspath(__file__)), "..", "test"))
-from harness import Client, sign_in_promptly, start_server
+from harness import Client, Server, sign_in_promptly
 
 SIZE = 100_000_000
 ENGINEERS = 25
 
 
-def count_under_a_drift():
+def count_every_reading():
     """No saved summary holds under this draft, so the count goes through every reading."""
-    client = sign_in_promptly()
-    client.socket.settimeout(1_200)
-    client.ask("OPEN deck")
-    client.ask(f"DRIFT 0 {SIZE} 0 900")
+    client = sign_in_promptly(timeout=1_200).with_draft("deck", f"DRIFT 0 {SIZE} 0 900")
     return client.ask(f"COUNT 0 {SIZE} steel")
 
 
@@ -36,11 +32,11 @@ def check_long_counts():
     for start in range(0, SIZE, 200_000):
         client.ask(f"LOAD deck {start} {readings}")
 
-    alone = count_under_a_drift()
+    alone = count_every_reading()
 
     # Counts share a core, so each of these takes as long as one over a far longer record.
     with concurrent.futures.ThreadPoolExecutor(ENGINEERS) as pool:
-        counts = [pool.submit(count_under_a_drift) for _ in range(ENGINEERS)]
+        counts = [pool.submit(count_every_reading) for _ in range(ENGINEERS)]
         start = 0
         while concurrent.futures.wait(counts, timeout=0.1).not_done:
             client.ask(f"LOAD pier {start} {readings}")
@@ -53,18 +49,11 @@ def check_long_counts():
 def check_a_shutdown_in_the_middle(server):
     with concurrent.futures.ThreadPoolExecutor(10) as pool:
         for _ in range(10):
-            pool.submit(count_under_a_drift)  # These are cut short.
+            pool.submit(count_every_reading)  # These are cut short.
         time.sleep(1)
-        server.terminate()
-        assert server.wait(6) == 0, "the server didn't stop cleanly"
+        server.stop_cleanly(seconds=6)
 
 
-with tempfile.TemporaryDirectory() as folder:
-    os.chdir(folder)
-    server = start_server()
-    try:
-        check_long_counts()
-        check_a_shutdown_in_the_middle(server)
-    finally:
-        server.kill()
-        server.wait()
+with Server() as server:
+    check_long_counts()
+    check_a_shutdown_in_the_middle(server)

@@ -1,26 +1,19 @@
 #!/usr/bin/env python3
 """Runs the built server with too little memory, which mustn't cost anyone their draft.
 
-The test runner sets PROGRAM and PORT, and starts this in an empty folder.
+The test runner sets PROGRAM and PORT.
 """
 import concurrent.futures
 import itertools
-import shutil
 
-from harness import Client, start_server
+from harness import Client, Server
 
+MASK = "MASK 0 1"
 DRAFT = ["draft kind=mask from=0 to=1\n", "OK channel=deck revision=0 draft=1\n"]
 
 
-def start_a_draft():
-    client = Client()
-    client.ask("OPEN deck")
-    client.ask("MASK 0 1")
-    return client
-
-
 def check_a_count_that_does_not_fit():
-    client = start_a_draft()
+    client = Client().with_draft("deck", MASK)
     client.ask("COUNT 0 999999 steel", expected="ERR busy")
     assert client.ask("DRAFT") == DRAFT
     client.ask("COUNT 0 1000 steel")
@@ -37,9 +30,7 @@ def fill_memory(client, numbers):
 
 def check_counts_that_do_not_fit_together():
     """Each count takes about 1 MB while it corrects a block, and there's room for a few dozen."""
-    clients = [start_a_draft() for _ in range(100)]
-    for client in clients:
-        client.ask("DESPIKE 0 1000000 1 1")
+    clients = [Client().with_draft("deck", MASK, "DESPIKE 0 1000000 1 1") for _ in range(100)]
     count = "COUNT 0 1000000 steel"
     alone = clients[0].ask(count)
 
@@ -50,7 +41,7 @@ def check_counts_that_do_not_fit_together():
 
 def check_requests_of_every_size():
     """With memory full, a request gets its usual reply or a refusal that changes nothing."""
-    client = start_a_draft()
+    client = Client().with_draft("deck", MASK)
     sizes = [10, 1_000, 5_000, 10_000, 20_000, 40_000, 70_000, 100_000]
     reads = ["CHANNELS", "HISTORY"]
     reads += [f"READ 0 {size}" for size in sizes] + [f"COUNT 0 {size} steel" for size in sizes]
@@ -69,8 +60,7 @@ def check_requests_of_every_size():
         assert client.ask("DRAFT") == DRAFT
 
 
-server = start_server(STET_MEMORY="256MB")
-try:
+with Server(STET_MEMORY="256MB"):
     loader = Client()
     loader.ask("TABLE steel 1:1")
 
@@ -78,16 +68,9 @@ try:
     loader.load("deck", [tick if tick % 2 else -tick for tick in range(1_000_000)])
     check_requests_of_every_size()
     check_a_count_that_does_not_fit()
-finally:
-    server.kill()
-    server.wait()
 
-shutil.rmtree("data")
-server = start_server(STET_MEMORY="256MB")
-try:
+with Server(STET_MEMORY="256MB"):
     loader = Client()
     loader.ask("TABLE steel 1:1")
     loader.load("deck", [tick * tick % 1_009 for tick in range(1_000_000)])
     check_counts_that_do_not_fit_together()
-finally:
-    server.kill()

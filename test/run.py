@@ -1,7 +1,7 @@
 #!/usr/bin/env python3
 """Runs the built server at its largest sizes, and checks its counts against ASTM E1049.
 
-The test runner sets PROGRAM and PORT, and starts this in an empty folder.
+The test runner sets PROGRAM and PORT.
 """
 import collections
 import itertools
@@ -9,9 +9,20 @@ import math
 import random
 import time
 
-from harness import Client, start_server
+from harness import Client, Server
 
 MAX_LINE = 1 << 20
+
+
+def save_the_cubic_table(client):
+    """Gives each range a row of its own, for cycles_by_range."""
+    client.ask("TABLE cubic " + " ".join(f"{size}:{size ** 3}" for size in range(1, 4_097)))
+
+
+def cycles_by_range(client, start, end):
+    lines = client.ask(f"COUNT {start} {end} cubic 100")
+    bins = [dict(word.split("=") for word in line.split()[1:]) for line in lines if line.startswith("bin ")]
+    return {int(row["range"]): float(row["cycles"]) for row in bins}
 
 
 def astm_cycles_by_range(record):
@@ -47,7 +58,6 @@ def publish_a_long_record(client):
         raw[tick] += 2_000
         corrected[tick] = None
 
-    client.ask("TABLE cubic " + " ".join(f"{size}:{size ** 3}" for size in range(1, 4_097)))
     client.load("deck", raw)
     client.ask("OPEN deck")
     client.ask(f"DRIFT 0 {size} 0 900")
@@ -68,14 +78,14 @@ def wait_for_summaries(client):
 def check_a_long_record(client, raw, corrected):
     client.ask("OPEN deck")
     expected = astm_cycles_by_range(corrected[77:1_999_000])
-    assert client.cycles_by_range(77, 1_999_000) == expected
+    assert cycles_by_range(client, 77, 1_999_000) == expected
 
     wait_for_summaries(client)
-    assert client.cycles_by_range(77, 1_999_000) == expected
+    assert cycles_by_range(client, 77, 1_999_000) == expected
     assert len(client.ask("READ 0 100000")) == 100_001
 
     client.ask("OPEN deck 0")
-    assert client.cycles_by_range(0, len(raw)) == astm_cycles_by_range(raw)
+    assert cycles_by_range(client, 0, len(raw)) == astm_cycles_by_range(raw)
 
 
 def check_a_despike_over_the_future(client):
@@ -102,7 +112,7 @@ def check_a_despike_over_the_future(client):
     for start in starts:
         client.ask(f"LOAD noisy {start} " + " ".join(map(str, raw[start:start + 4_096])))
 
-    assert client.cycles_by_range(0, 10**18) == astm_cycles_by_range(corrected)
+    assert cycles_by_range(client, 0, 10**18) == astm_cycles_by_range(corrected)
     *listed, last = client.ask(f"REPAIRS 0 {10**18}")
     assert listed == repairs[:1_000] and last.endswith(f" repaired={len(repairs)}\n")
     values = [int(line.split("corrected=")[1]) for line in client.ask("READ 8000 108000")[:-1]]
@@ -118,7 +128,7 @@ def check_a_day_with_dropouts(client):
 
     client.load("patchy", day)
     client.ask("OPEN patchy")
-    assert client.cycles_by_range(0, size) == astm_cycles_by_range(day)
+    assert cycles_by_range(client, 0, size) == astm_cycles_by_range(day)
     totals = client.ask(f"COUNT 0 {size} cubic")[-1]
     runs = sum(not is_gap for is_gap, _ in itertools.groupby(day, lambda raw: raw is None))
     assert f" readings={size - day.count(None)} masked=0 " in totals and totals.endswith(f" gaps={runs - 1}\n")
@@ -143,7 +153,7 @@ def check_the_limits(client):
         for tick in range(first, first + 20_000, 2):
             client.ask(f"MASK {tick} {tick + 1}")
         client.ask("COMMIT")
-    assert client.cycles_by_range(0, 10**18) == {9: (524_281 - 199_999 - 1) / 2}
+    assert cycles_by_range(client, 0, 10**18) == {9: (524_281 - 199_999 - 1) / 2}
     assert len(client.ask("HISTORY")) == 100_011
     client.ask("MASK 1 2")
     client.ask("COMMIT", expected="ERR quota")
@@ -153,7 +163,7 @@ def check_the_limits(client):
     client.load("growing", [tick if tick % 2 else -tick for tick in range(1_100_000)])
     client.ask("OPEN growing")
     client.ask("MASK 0 1")
-    assert sum(client.cycles_by_range(0, 999_999).values()) == 999_997 / 2
+    assert sum(cycles_by_range(client, 0, 999_999).values()) == 999_997 / 2
     client.ask("COUNT 0 1100000 cubic", expected="ERR unmatched")
     assert len(client.ask("DRAFT")) == 2
 
@@ -184,22 +194,16 @@ def check_the_full_channel(client):
     client.ask("DISCARD")
 
 
-server = start_server()
-try:
+with Server() as server:
+    save_the_cubic_table(Client())
     retract_in_a_full_channel(Client())
     raw, corrected = publish_a_long_record(Client())
-    server.kill()
-    server.wait()
+    server.crash_and_restart()
 
-    server = start_server()
     client = Client()
     check_a_long_record(client, raw, corrected)
     check_a_despike_over_the_future(client)
     check_a_day_with_dropouts(client)
     check_the_limits(client)
     check_the_full_channel(Client())
-
-    server.terminate()
-    assert server.wait(10) == 0, "the server didn't stop cleanly"
-finally:
-    server.kill()
+    server.stop_cleanly(seconds=10)
