@@ -137,7 +137,7 @@ def check_a_day_with_dropouts(client):
     ]
 
 
-def check_the_limits(client):
+def check_the_longest_lines(client):
     longest = "LOAD longest 0" + " 0 9" * ((MAX_LINE - 14) // 4) + " 0"
     assert len(longest) == MAX_LINE
     client.ask(longest, expected="OK added=524281")
@@ -147,19 +147,9 @@ def check_the_limits(client):
     assert client.ask(outage) == ["OK added=2\n"]
     assert any("name=outage from=0 to=262141 readings=2 " in line for line in client.ask("CHANNELS"))
 
-    # A channel can have 100,000 corrections.
-    client.ask("OPEN longest")
-    for first in range(0, 200_000, 20_000):
-        for tick in range(first, first + 20_000, 2):
-            client.ask(f"MASK {tick} {tick + 1}")
-        client.ask("COMMIT")
-    assert cycles_by_range(client, 0, 10**18) == {9: (524_281 - 199_999 - 1) / 2}
-    assert len(client.ask("HISTORY")) == 100_011
-    client.ask("MASK 1 2")
-    client.ask("COMMIT", expected="ERR quota")
-    client.ask("DISCARD")
 
-    # Each swing is larger than the last, so none is ever matched. The draft has to outlive that.
+def check_too_many_unmatched_points(client):
+    """Each swing is larger than the last, so none is ever matched. The draft has to outlive that."""
     client.load("growing", [tick if tick % 2 else -tick for tick in range(1_100_000)])
     client.ask("OPEN growing")
     client.ask("MASK 0 1")
@@ -170,16 +160,34 @@ def check_the_limits(client):
     # That limit is on counts alone. With a reach of 1, nearly every reading here is a spike.
     client.ask(f"DESPIKE 0 {10**18} 1 1")
     assert client.ask(f"REPAIRS 0 {10**18}")[-1].endswith(" repaired=1099997\n")
+    client.ask("DISCARD")
+
+
+def fill_with_masks(client, channel, spacing, width):
+    """Publishes as many masks as a channel can have, in ten of the largest drafts."""
+    masks = [f"MASK {tick} {tick + width}" for tick in range(0, 100_000 * spacing, spacing)]
+    for first in range(0, len(masks), 10_000):
+        client.with_draft(channel, *masks[first:first + 10_000]).ask("COMMIT")
+
+
+def check_that_no_mask_fits(client):
+    client.ask("MASK 1 2")
+    client.ask("COMMIT", expected="ERR quota")
+    client.ask("DISCARD")
+
+
+def check_a_count_under_the_most_masks(client):
+    client.load("masked", [0, 9] * 262_140 + [0])
+    fill_with_masks(client, "masked", spacing=2, width=1)
+    assert cycles_by_range(client, 0, 10**18) == {9: (524_281 - 199_999 - 1) / 2}
+    assert len(client.ask("HISTORY")) == 100_011
+    check_that_no_mask_fits(client)
 
 
 def retract_in_a_full_channel(client):
     client.ask("TABLE steel 5:1 100:1000")
     client.ask("LOAD full 0 0 900 0")
-    client.ask("OPEN full")
-    for first in range(0, 1_000_000, 100_000):
-        for tick in range(first, first + 100_000, 10):
-            client.ask(f"MASK {tick} {tick + 3}")
-        client.ask("COMMIT")
+    fill_with_masks(client, "full", spacing=10, width=3)
     client.ask("RETRACT 1")
     assert client.ask("COMMIT") == ["OK channel=full revision=11 draft=0\n"]
     check_the_full_channel(client)
@@ -189,9 +197,7 @@ def check_the_full_channel(client):
     client.ask("OPEN full")
     assert client.ask("HISTORY")[-2] == "correction number=100001 kind=retract target=1\n"
     assert client.ask("COUNT 0 3 steel 0")[-1].endswith(" readings=3 masked=0 repaired=0 cycles=1 damage=1000 gaps=0\n")
-    client.ask("MASK 1 2")
-    client.ask("COMMIT", expected="ERR quota")
-    client.ask("DISCARD")
+    check_that_no_mask_fits(client)
 
 
 with Server() as server:
@@ -204,6 +210,8 @@ with Server() as server:
     check_a_long_record(client, raw, corrected)
     check_a_despike_over_the_future(client)
     check_a_day_with_dropouts(client)
-    check_the_limits(client)
-    check_the_full_channel(Client())
+    check_the_longest_lines(client)
+    check_too_many_unmatched_points(client)
+    check_a_count_under_the_most_masks(client)
+    check_the_full_channel(client)
     server.stop_cleanly(seconds=10)
