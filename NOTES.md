@@ -15,7 +15,6 @@
 
 ## Other rules
 ### Connections and drafts
-- A draft belongs to one connection, and is lost when that closes, at a restart, or after 8 idle hours.
 - A first line that doesn't sign in closes the connection. After that a mistyped command, an overlong line or a request that runs out of memory doesn't, so that it can't cost a draft.
 - OPEN is refused while the draft has anything in it.
 - A COMMIT is checked for `bad_name`, `bad_note`, `not_open`, `wrong_channel`, `no_draft` and `behind`, in that order.
@@ -40,7 +39,7 @@
 - Of two equal readings the later counts as higher. So a flat peak is at its last tick and a flat valley at its first. In `1000 0 900 0` the 900 is two half cycles, each ranked below the half cycle of 1000, and in `-1000 0 -900 0` it's one whole cycle, which ranks first. Totals are the same either way.
 - Events are ranked by damage, then by range, and then earliest first. A cycle that does no damage isn't an event.
 - A COUNT is refused if it finds over a million turning points in a row unmatched at the end of a block, which takes a swing that grows or shrinks for that long.
-- After a commit, CHANNELS says `summaries=refreshing` until the summaries have caught up. Counts are slower meanwhile, but the same. Later loads never put the summaries behind again, even under a despike.
+- After a commit, CHANNELS says `summaries=refreshing` until the summaries have caught up. Counts are slower meanwhile, but the same. Summaries follow the latest revision, so an older one stays slow wherever its corrections differ. Later loads never put the summaries behind again, even under a despike.
 
 ### Long queries
 - If the store compacts itself during a long query, as it does a minute after starting and often during a bulk load, the query begins again, in short legs that outlast that. It gives `ERR busy` if three times running a load adds a reading within 50 ticks of what it has gone through, or if loads meanwhile lengthen the record by over 256 blocks inside its period.

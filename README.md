@@ -9,7 +9,7 @@ Readings are kept in blocks of 8,192 ticks, each with a summary of its completed
     stet build
     TOKENS=ann:replace-with-a-random-token tmp/main --listen 127.0.0.1:7400 --data data
 
-TOKENS is a list of `name:token` pairs, with commas between them. Every engineer may do everything. The connection isn't encrypted, so reach it from other machines through a tunnel. Give it at least 256 MB of memory, or a connection may be dropped, with its draft, for want of room for one line or reply.
+TOKENS is a list of `name:token` pairs, with commas between them. Every engineer may do everything. The connection isn't encrypted, so reach it from other machines through a tunnel.
 
 Connect with any line-based client, such as `nc 127.0.0.1 7400`, and type what follows each `>`:
 
@@ -45,6 +45,10 @@ Connect with any line-based client, such as `nc 127.0.0.1 7400`, and type what f
     ERR wrong_channel that isn't the channel that you have open
     > DISCARD
     OK channel=deck revision=1 draft=0
+
+If someone else has published to the channel since you opened it, COMMIT gives `ERR behind`. Send REBASE to move your draft onto their revision, check your counts, and commit again.
+
+**If REBASE gives `ERR overlap`,** one of your drifts or despikes overlaps one of theirs, which HISTORY shows. List your draft with DRAFT, then send DISCARD and REBASE, and send its corrections again without the one that clashes.
 
 ## Loading a record with dropouts
 Where the logger missed a sample, leave its `NAN` in the load. That takes up one tick and stores nothing, so it leaves an ordinary gap, which a later load may fill:
@@ -119,7 +123,16 @@ After `ERR unsure` or no reply, a write may or may not have been saved. A LOAD o
 
 A COUNT, READ or REPAIRS shows the readings of one moment. However long it runs, it isn't failed by other queries, by loads to other channels, or by loads more than 50 ticks outside its period. If loads keep landing nearer than that, a long one may give `ERR busy`. Ask again once they've finished, or end the period over 50 ticks before them. A store that really fails gives `ERR down`.
 
+## Limits
 The limits are 1 MiB a line, 100 events a COUNT, 100,000 ticks a READ, 4,096 rows a table, 10,000 corrections a draft, and 10,000 each of channels and tables. A channel can have 100,000 masks, drifts and despikes, including retracted ones, so a retraction needs no room there, and frees none.
+
+**Time.** A draft belongs to one connection, and is lost when that closes or the server restarts. The server closes a connection, with no `ERR`, if its client does any of these:
+- It sends nothing for 30 s, either partway through a line or before it has signed in.
+- It takes over 2 minutes to send one line.
+- It reads none of a large reply for 60 s.
+- It's idle for 8 hours.
+
+**Memory.** Give the server at least 256 MB, or it may drop a connection, with its draft, for want of room for one line or reply. Readings stay on disk, but tables and corrections are held in memory, and can't be deleted. So 256 MB fills at about 2,870 of the largest tables or 4.3 million corrections, and commits then give `ERR down`.
 
 ## What's proved, and what isn't
 **Proved,** for every input:
