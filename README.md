@@ -1,17 +1,18 @@
 # Bridge fatigue history
 
-A TCP server that keeps strain readings and counts their load cycles, by the rainflow method, over any period. An engineer can mask bad readings, repair spikes and correct drift in a private draft, see what that does to the damage, and then publish it as a revision. The raw readings and every earlier revision stay readable.
+This is a TCP server for engineers who estimate how much fatigue a bridge has suffered. It stores the readings of each strain gauge, and counts their load cycles over any period by the rainflow method, which pairs peaks with valleys. You supply a table of the damage that each size of cycle does, and it gives the total damage and the worst events.
 
-Readings are kept in blocks of 8,192 ticks, each with a summary of its completed cycles and unmatched turning points. A count merges those, and only goes through the readings at the period's ends and where the session's corrections differ. For 100 million readings, we measured 7 s to load, 0.1 s to count, and 4 s to count under a draft drift that covered them all. A draft despike over them all takes about 10 s to count. Once it's published and the summaries have caught up, a count takes no longer than one without it, and a load takes up to twice as long.
+Gauges spike and drift. So you can mask bad readings, repair spikes and correct drift in a private *draft*, see what that does to the damage, and then publish the draft as a *revision*. The raw readings and every earlier revision stay readable.
 
 ## Running it
+Build the server and start it:
 
     stet build
     TOKENS=ann:replace-with-a-random-token tmp/main --listen 127.0.0.1:7400 --data data
 
 TOKENS is a list of `name:token` pairs, with commas between them. Every engineer may do everything. The connection isn't encrypted, so reach it from other machines through a tunnel.
 
-Connect with any line-based client, such as `nc 127.0.0.1 7400`, and type what follows each `>`:
+In another terminal, connect with any line-based client, such as `nc 127.0.0.1 7400`, and type what follows each `>`. This session saves a damage table, and loads seven readings from tick 0 into the *channel* `deck`. It counts their cycles, masks the spike of 900, counts again and publishes the mask:
 
     > AUTH replace-with-a-random-token
     OK engineer=ann
@@ -35,6 +36,9 @@ Connect with any line-based client, such as `nc 127.0.0.1 7400`, and type what f
     > COMMIT lightning strike
     OK channel=deck revision=1 draft=0
 
+The table says that a cycle with a range of 5 or more does 1 unit of damage, and one of 100 or more does 1,000. So the spike accounted for 1,000 of the 1,002. The other examples on this page carry on from this session.
+
+## Publishing safely
 **In a script, name the channel in each COMMIT.** A refused OPEN leaves the earlier channel open, so after a typo a plain COMMIT would publish there:
 
     > OPEN peir
@@ -123,7 +127,7 @@ After `ERR unsure` or no reply, a write may or may not have been saved. A LOAD o
 
 A COUNT, READ or REPAIRS shows the readings of one moment. However long it runs, it isn't failed by other queries, by loads to other channels, or by loads more than 50 ticks outside its period. If loads keep landing nearer than that, a long one may give `ERR busy`. Ask again once they've finished, or end the period over 50 ticks before them. A store that really fails gives `ERR down`.
 
-## Limits
+## Limits and speed
 The limits are 1 MiB a line, 100 events a COUNT, 100,000 ticks a READ, 4,096 rows a table, 10,000 corrections a draft, and 10,000 each of channels and tables. A channel can have 100,000 masks, drifts and despikes, including retracted ones, so a retraction needs no room there, and frees none.
 
 **Time.** A draft belongs to one connection, and is lost when that closes or the server restarts. The server closes a connection, with no `ERR`, if its client does any of these:
@@ -134,37 +138,28 @@ The limits are 1 MiB a line, 100 events a COUNT, 100,000 ticks a READ, 4,096 row
 
 **Memory.** Give the server at least 256 MB, or it may drop a connection, with its draft, for want of room for one line or reply. Readings stay on disk, but tables and corrections are held in memory, and can't be deleted. So 256 MB fills at about 2,870 of the largest tables or 4.3 million corrections, and commits then give `ERR down`.
 
-## What's proved, and what isn't
-**Proved,** for every input:
-- **Counts.** A COUNT finds just what one pass over the period's corrected readings would: the cycles in each row, the most damaging events in order, and the `readings`, `masked`, `repaired` and `gaps` totals. That holds wherever blocks begin and end, whichever are missing, in whatever order they were loaded, and whichever summaries are out of date.
-- **Refused counts.** `ERR unmatched` takes over a million unmatched turning points in a row. What's proved is that it takes that many in the whole period, counting each gap as one. That a gap starts the tally again, as a long record with dropouts needs, is only tested.
-- **Gaps.** Both ends of each counted cycle are corrected readings of the period, and no tick between them is masked or lacks a reading.
-- **Corrections.** A count applies the commits up to the session's revision and then its draft, leaving out whatever is retracted. A masked reading is a gap, and any other has its drift subtracted, and may then be repaired. A drift is the straight line from `first` to `last`, rounded to the nearest integer and upward from a half.
-- **Despikes.** A reading is repaired exactly when a despike covers it, every tick of its window has an unmasked reading, and it's more than the threshold from that window's median. It then counts as that median, which is one of the window's readings less its drift. So a despike never fills a gap, makes one or draws on a reading across one.
-- **Repairs.** REPAIRS finds the period's earliest repairs in order, each with its raw reading, and its total counts them all, whichever summaries are out of date.
-- **One moment.** If part of a period, with 50 ticks on each side, has as many readings as it had earlier, then its corrected readings and its repairs are the same too. Counts and repairs are the same however a period is cut into such parts.
-- **Loads.** A load that succeeds stores each of its numbers at its own tick, and leaves every other tick as it was, including a NAN's. One is only refused if a number contradicts a reading, or it's for a new channel when the server has its limit of them. Saving a table, committing and refreshing summaries never add a reading, and a load adds no revision or table.
-- **Missed samples.** `added` counts just the numbers whose ticks had no reading, and the channel's total grows by that much. A load that has no number is accepted, and changes nothing. If a load moves a channel's `from` or `to`, there's a real reading at that end. That a first load creates its channel, and that `from` and `to` take in every reading, is only tested.
-- **Commits.** A commit publishes the whole draft as the next revision, and alters no earlier one. One that names a channel never publishes to another. It's refused exactly when it names one that isn't open, the draft is empty or behind, it would give the channel too many masks, drifts and despikes, a retraction is invalid or two drifts or two despikes overlap. A draft of just retractions is never refused for the channel's limit.
-- **Every write,** including any that's added later, leaves the raw readings, revisions and damage tables that it found unchanged, and adds a revision only after its channel's latest. It leaves each block with a summary that's true to its readings, and to any beside it that a despike draws on.
-- **Drafts.** Only a COMMIT saves anything from a session, and a request that's refused leaves the session as it was. The compiler checks that a connection's code reaches no shared state but the store, the sign-in throttle, a count of the running queries, and the log.
+**Speed.** Readings are kept in blocks of 8,192 ticks, each with a summary of its completed cycles and unmatched turning points. A count merges those, and only goes through the readings at the period's ends and where the session's corrections differ. For 100 million readings, we measured 7 s to load and 0.1 s to count. A count took 4 s under a draft drift that covered them all, and about 10 s under a draft despike. Once a despike is published and the summaries have caught up, a count takes no longer than one without it, and a load takes up to twice as long.
 
-**Where the proofs stop:**
-- They cover the counting, correcting and storing. That a command hands that code the right channel, period, table and corrections, and writes its answer correctly, is only tested.
-- The proofs of counts and repairs are about one snapshot of the store. That a query which reads its parts from several checks them properly, and so shows one moment, is only tested.
-- Of parsing, just two things are proved. Once a load's readings have been picked out of its line, each takes one tick, as the number that it spells or as a NAN. And once a COMMIT's words have, a first one that begins with `channel=` names the channel that it spells.
-- Whatever is said above about refusals, a request can also fail because it's malformed, has no open channel or names an unknown table, or because loads keep landing in a long query's period, the store fails, memory runs out or the code panics.
-- The proofs of counts, repairs and loads take the saved blocks and summaries to be right. That's proved of a new server and kept by every write, but it isn't checked of the files that a server starts with. A test notices if a new build would summarize one sample block differently.
-- They take the store's word for how its tables behave, and say nothing of crashes or of how long a reply takes. The store refuses to read a damaged file. But after a crash it accepts a log whose end has been cut off, and goes on without the writes that were there.
-- The one pass of the proofs shares with the code its tests for a turning point and for an enclosed cycle.
+## What's proved, and what's only tested
+**These are proved for every input:**
+- **Counts equal one pass.** The cycles in each row, the worst events, and the `readings`, `masked`, `repaired` and `gaps` totals are those of one pass over the corrected readings. REPAIRS finds the earliest repairs in order, and counts them all. Neither depends on where blocks end, the order of loads, or whether summaries are up to date.
+- **No cycle crosses a gap,** and both of its ends are corrected readings of the period.
+- **COUNT and REPAIRS use the session's corrections,** which are those of its revision and its draft, less any that are retracted. Masks, drifts and despikes do just what this page says, so a despike never fills a gap, makes one or draws on a reading across one.
+- **A load stores each number at its own tick,** changes no other reading, and counts just the new ones in `added`. It's only refused for a contradiction, or at the limit on channels.
+- **A commit publishes the whole draft as the next revision,** and never to another channel than the one that it names. It's refused exactly when it names the wrong channel, or its draft is empty, is behind, overlaps, has an invalid retraction or adds too much to the channel.
+- **No write changes a raw reading, a revision or a damage table,** and each leaves every summary true to its readings. The server also checks the first of those on every write. Only a load adds readings.
+- **Only a COMMIT saves anything from a draft,** and a refused request leaves the session as it was.
 
-**Also checked as the server runs:** a write isn't saved if it changes a raw reading, a revision, a damage table or the size of a block, or adds a revision out of turn. Nor is it if it leaves a block or a summary without the other, or the two disagree on how many readings there are. Drifts or despikes that overlap each other are never applied.
+**The proofs take some things for granted.** They assume that the store works as it says, and that the files which the server starts with are sound. The store refuses a damaged file, but after a crash it accepts a log whose end has been cut off, and goes on without those writes. The proofs' one pass uses the code's own tests for a turning point and an enclosed cycle. Any request can also fail because it's malformed, lacks a channel or a table, or meets a busy server, a failing store or a panic.
 
-**Only tested:**
-- That one pass gives as many cycles of each range as ASTM E1049 does. It's compared with plain versions of that standard's method, over generated records and over 2 million readings in the built server. The events are the standard's too where no two readings are equal. Elsewhere one may be a whole cycle here and two halves there, or the other way round.
-- Parsing, signing in, multiplying a row's cycles by its damage and adding those up, and the text of each reply, including the names of a result's corrections and table.
-- That REPAIRS stops listing at 1,000, how READ finds and puts together the readings that it corrects, what CHANNELS and HISTORY list, and how OPEN, REBASE and the draft's commands change a session.
-- That no reply depends on another session's draft. Three sessions make generated requests, through power losses, and each whole reply is compared with that of a plain model in which drafts are private.
-- That a draft outlives an overlong line or a request that runs out of memory, that counts which don't fit in memory together wait for room, and that an AUTH is answered within 2 s while 25 long queries run.
-- That a query outlives the store's compactions, and that it then counts each part's readings again, and begins again if any has gained one. Generated loads land between its parts, and its reply has to be that of one moment. The scripts in slow/ try long counts on the built server, and aren't part of the gate.
-- That a refused write saves nothing, that a refresh catches up and later loads keep it so, that only one of two racing commits succeeds, and that confirmed writes survive crashes, power loss and a full disk.
+**These are only tested:**
+- One pass finds as many cycles of each range as the standard ASTM E1049 does. Where two readings are equal, an event may be one whole cycle here and two halves there, or the other way round.
+- Signing in works, and requests are parsed and carried out with the right session, period and table. Of parsing, only a load's numbers and a commit's channel name are proved.
+- Each reply is written correctly, including its sums of damage and the names of its corrections and table. That covers all that READ, CHANNELS and HISTORY list, and the limit of 1,000 in REPAIRS.
+- OPEN, REBASE and the draft's commands change a session as they should, and no reply depends on anyone else's draft. Replies to generated requests are compared with a plain model's.
+- A long query that's read in parts takes in its whole period, and shows one moment. It's only proved that the cuts make no difference, and that a part is unchanged if it has gained no reading within 50 ticks.
+- A gap restarts the run of a million unmatched points that gives `ERR unmatched`. It's only proved that the period has that many, counting each gap as one.
+- Confirmed writes survive crashes, power loss and a full disk, a refused write saves nothing, only one of two racing commits succeeds, and summaries catch up after a commit.
+- A draft outlives an overlong line or a lack of memory, counts wait for room, and signing in stays prompt during long queries.
+
+To check all of this, run `stet prove --thorough` and `stet test --thorough --scripts`. The scripts in slow/ take minutes, and are run by hand.
