@@ -76,7 +76,6 @@ pub fn Ranking.offer_largest(
   proof if is_sound { largest_are_worst(largest, cycles, table) }
   spec var offered = 0
   for at, cycle in largest {
-    invariant offered == at
     invariant if is_sound {
       are_worst_of(@events, @limit, table, earlier + largest[..at])
     }

@@ -78,7 +78,6 @@ fn Repairs.add_from_readings(edit self, state: State, selection: Selection, part
 
   found = selection.stretch(state, part).repairs
   span = state.block_span(part.from)
-  proof if is_sound { state.ticks_of_span(span) }
   block = state.block(selection.channel, span)
   @listed.append(found.first_items(max_listed - @listed.size).map(point => Repair.of(block, point)))
   @count += found.size

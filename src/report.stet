@@ -120,7 +120,6 @@ pub proof fn every_cycle_is_real(state: State, selection: Selection, cycle: Cycl
   claim is_real(cycle, state, selection)
 
   rainflow.no_reading_is_invented(record, cycle)
-  prove record.has(some(cycle.from)) and record.has(some(cycle.to))
   prove period.has(cycle.from.tick) and period.has(cycle.to.tick)
   prove every tick in min(cycle.from.tick, cycle.to.tick)..max(cycle.from.tick, cycle.to.tick) {
     sample_at(state, selection, tick) is not none

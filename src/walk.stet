@@ -113,7 +113,6 @@ fn Piece.of(
     and part.to <= span.to
   claim if is_sound { result.stands_for(state, selection, part) }
 
-  proof if is_sound { state.ticks_of_span(span) }
   if part != span or summary.plan != selection.plan.affecting(span) { return :unsummarized }
   proof if is_sound {
     state.summary_is_true(selection.channel, selection.log, span, summary)
