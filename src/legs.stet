@@ -79,7 +79,7 @@ fn is_outrun(state: State, channel: Str, period: Period, old_end: Tick) -> Bool 
   state.first_blocks(channel, ahead, max_new_blocks) != ahead
 }
 
-// ## How long a leg is
+// ## The length of a leg
 
 type Stride { blocks: Int = blocks_per_leg }
 

@@ -48,6 +48,7 @@ pub trait Total {
           @covers(state, selection, part.to)
         }
 
+  // Whether this holds too much to go on. It's asked at the end of each stored block.
   is_too_large(self) -> Bool
 }
 
