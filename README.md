@@ -147,7 +147,7 @@ The limits are 1 MiB a line, 100 events a COUNT, 100,000 ticks a READ, 4,096 row
 - **COUNT and REPAIRS use the session's corrections,** which are those of its revision and its draft, less any that are retracted. Masks, drifts and despikes do just what this page says, so a despike never fills a gap, makes one or draws on a reading across one.
 - **A load stores each number at its own tick,** changes no other reading, and counts just the new ones in `added`. It's only refused for a contradiction, or at the limit on channels.
 - **A commit publishes the whole draft as the next revision,** and never to another channel than the one that it names. It's refused exactly when it names the wrong channel, or its draft is empty, is behind, overlaps, has an invalid retraction or adds too much to the channel.
-- **No write changes a raw reading, a revision or a damage table,** which the server also checks as it runs. Each write leaves every summary true to its readings, and only a load adds any.
+- **No write changes a raw reading, a revision or a damage table,** which the server also checks as it runs. Each write leaves every summary true to its readings, and only a load adds a reading.
 - **Only a COMMIT saves anything from a draft,** and a refused request leaves the session as it was.
 
 **The proofs take some things for granted.** They assume that the store works as it says, and that the files which the server starts with are sound. The store refuses a damaged file, but after a crash it accepts a log whose end has been cut off, and goes on without those writes. The proofs' one pass uses the code's own tests for a turning point and an enclosed cycle. Any request can also fail because it's malformed, lacks a channel or a table, or meets a busy server, a failing store or a panic.
